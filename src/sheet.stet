@@ -1,0 +1,74 @@
+// Reads an uploaded CSV file, which has the columns `date` and `rain_mm`.
+import csv
+import error
+import time
+import ./record { Millimeters, Reading, Tenths }
+
+// New Zealand's oldest rainfall records begin in the 1850s.
+const earliest_year = 1850
+
+// A row of the file.
+pub data Entry { day: Int, reading: Reading }
+
+// Returns the rows in the order of their dates. If any row is wrong, the whole file is refused.
+pub fn read_entries(text: Str, today: time.Date) -> List<Entry> {
+  var entries = read_rows(text, today) catch csv.ParseError(e) {
+    fail refusal(e.line, "isn't valid CSV")
+  }
+
+  if entries.is_empty() {
+    fail error.bad_request("the file has no rows", code: "bad_file")
+  }
+
+  entries.sort_by_int(entry => entry.day)
+  entries
+}
+
+fn read_rows(text: Str, today: time.Date) -> List<Entry> {
+  var rows = csv.named_reader(text, ',', max_cells: 1_000)
+  rows.rename_columns(name => name.trim().lower_ascii())
+  (date_column, rain_column) = (column(rows, "date"), column(rows, "rain_mm"))
+
+  var entries = List<Entry>(), seen = Set<Int>()
+  while rows.next() {
+    // A spreadsheet saves an empty row as commas.
+    if rows.row.all(cell => cell.is_blank()) { continue }
+    date = read_date(rows.row[date_column].trim())
+      else fail refusal(rows.line, "needs a date such as 2026-03-31 or 31/3/2026")
+    if date.year < earliest_year { fail refusal(rows.line, "has a date before {earliest_year}") }
+    if date > today { fail refusal(rows.line, "has a date in the future") }
+
+    day = date.day_number()
+    if seen.has(day) { fail refusal(rows.line, "repeats an earlier date") }
+    seen.add(day)
+    entries.push(Entry { day, reading: read_reading(rows.row[rain_column].trim(), rows.line) })
+  }
+
+  entries
+}
+
+fn column(rows: csv.Reader, name: Str) -> Int {
+  rows.names.find(name) else fail refusal(1, "has to name the columns date and rain_mm")
+}
+
+// With slashes the day comes first, as it does in New Zealand.
+fn read_date(cell: Str) -> time.Date? {
+  [day, month, year] = cell.split('/').list() else return time.Date.parse(cell)
+  if year.size != 4 { return none }
+  time.Date.of(try year.to_int(), try month.to_int(), try day.to_int())
+}
+
+fn read_reading(cell: Str, line: Int) -> Reading {
+  // A blank is missing, and nothing else is.
+  claim if succeeds { (result is none) == cell.is_empty() }
+  claim if cell.is_empty() { succeeds }
+
+  if cell.is_empty() { return none }
+  rain = Millimeters.read(cell)
+    else fail refusal(line, "needs a blank, or millimeters to the nearest tenth")
+  some(Tenths.of(rain.units) else fail refusal(line, "needs a blank, or from 0 to 998.9 mm"))
+}
+
+fn refusal(line: Int, problem: error.Sentence) -> error.Error {
+  error.bad_request("line {line} {problem}", code: "bad_file")
+}

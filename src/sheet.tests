@@ -1,0 +1,59 @@
+const today = time.Date { year: 2027, month: 3, day: 1 }
+
+fn readings(text: Str) -> List<(Text, Reading)> {
+  read_entries(text, today).map(entry => ("{record.date_of(entry.day)}", entry.reading))
+}
+
+fn problem(text: Str) -> Text {
+  _ = read_entries(text, today) catch e { return e.public_message() }
+  "accepted"
+}
+
+test "a blank is missing, a zero is dry, and rows can be in any order" {
+  expect readings("date,rain_mm\n2027-03-01,12.3\n2027-02-27,\n2027-02-28,0\n")
+    == [("2027-02-27", none), ("2027-02-28", 0), ("2027-03-01", 123)]
+}
+
+test "a spreadsheet's export is read" {
+  expect readings(
+    "\u{feff}Notes, Date ,Rain_mm\r\n\"hail, wind\",2/1/2026, 4.50 \r\n,,\r\n,03/01/2026, \r\n"
+  ) == [("2026-01-02", 45), ("2026-01-03", none)]
+}
+
+test "an amount is never rounded or guessed" {
+  for cell in ["1.25", "trace", "-", "NaN", "99999999999999999999"] {
+    expect problem("date,rain_mm\n2026-01-01,{cell}")
+      == "line 2 needs a blank, or millimeters to the nearest tenth"
+  }
+
+  for cell in ["-0.1", "-99", "999", "6553.6"] {
+    expect problem("date,rain_mm\n2026-01-01,{cell}")
+      == "line 2 needs a blank, or from 0 to 998.9 mm"
+  }
+}
+
+test "a wrong date refuses the file" {
+  for cell in ["", "2026-02-29", "1/13/2026", "1/2/26", "1/2/3/2026"] {
+    expect problem("date,rain_mm\n{cell},1")
+      == "line 2 needs a date such as 2026-03-31 or 31/3/2026"
+  }
+
+  expect problem("date,rain_mm\n1849-12-31,1") == "line 2 has a date before 1850"
+  expect problem("date,rain_mm\n2027-03-02,1") == "line 2 has a date in the future"
+  expect problem("date,rain_mm\n2026-01-02,1\n2/1/2026,1") == "line 3 repeats an earlier date"
+}
+
+expect problem("day,mm\n2026-01-01,1") == "line 1 has to name the columns date and rain_mm"
+expect problem("") == "line 1 has to name the columns date and rain_mm"
+expect problem("date,rain_mm\n") == "the file has no rows"
+expect problem("date,rain_mm\n2026-01-01") == "line 2 isn't valid CSV"
+
+test "every amount reads back exactly" (rain: Tenths) {
+  expect readings("date,rain_mm\n2026-01-01,{rain / 10}.{rain % 10}")
+    == [("2026-01-01", some(rain))]
+}
+
+test "no cell causes a panic" (date: Text, rain: Text) {
+  _ = problem("date,rain_mm\n{date},1")
+  _ = problem("date,rain_mm\n2026-01-01,{rain}")
+}
