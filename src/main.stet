@@ -12,10 +12,12 @@ import server/saved_state
 import ./accounts
 import ./gauges
 import ./state { database, owner_role }
+import ./uploads
 
 fn add_routes(edit router: http.Router<Text>) {
   accounts.add_routes(edit router)
   gauges.add_routes(edit router)
+  uploads.add_routes(edit router)
   router.health("/healthz", () => true)
 }
 

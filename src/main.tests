@@ -1,5 +1,6 @@
 // These tests run the real server on a simulated network, disk and clock.
 import json
+import tasks
 import server/access_test { Customer }
 import server/request_search
 import server/scenarios { Reply, TestClient, anonymous, as_user, kill, start }
@@ -77,6 +78,71 @@ test "staff can replace the password that the owner gave them" {
   })
 }
 
+fn upload(client: TestClient, gauge: Str, rows: Str, query: Str = "") -> Reply {
+  client.post("/gauges/{gauge}/readings{query}", "date,rain_mm\n{rows}", :text)
+}
+
+// One column of a gauge's readings, such as "1.5 null 0.0".
+fn column(client: TestClient, gauge: Str, name: Str, query: Str = "") -> Text {
+  reply = client.get("/gauges/{gauge}/readings{query}")
+  List.filled_by(reply.int_at("days.size"), at => reply.json_at("days.{at}.{name}")).join(" ")
+}
+
+test "blank days and days that a file skips are missing" {
+  with_server(() => {
+    sam = new_staff(log_in("olive"), "sam")
+    gauge = add_gauge(sam, "Top paddock")
+    expect column(sam, gauge, "uploaded_mm") == ""
+    expect upload(sam, gauge, "2026-01-03,1.5\n2026-01-04,\n2026-01-06,0").body
+      == `{"rows":3,"blank_rows":1,"days_added":2,"days_replaced":0}`
+    expect upload(sam, gauge, "2026-01-01,7").status() == 200
+    expect column(sam, gauge, "uploaded_mm") == "7.0 null 1.5 null null 0.0"
+    expect column(sam, gauge, "uploaded_mm", "?from=2026-01-02&to=2026-01-03") == "null 1.5"
+    expect column(sam, gauge, "uploaded_mm", "?from=2026-01-03&to=2026-01-01") == ""
+    expect upload(sam, "other", "2026-01-01,7").status() == 404
+  })
+}
+
+test "a file that's wrong, or that differs from an earlier one, saves nothing" {
+  with_server(() => {
+    owner = log_in("olive")
+    gauge = add_gauge(owner, "Top paddock")
+    expect upload(owner, gauge, "2026-01-01,1\n2026-01-02,2").status() == 200
+    expect upload(owner, gauge, "2026-01-02,2\n2026-01-03,3").int_at("days_added") == 1
+
+    expect upload(owner, gauge, "2026-01-04,4\n2026-01-05,wet").status() == 400
+    correction = "2026-01-01,\n2026-01-02,2.5\n2026-01-04,4"
+    expect upload(owner, gauge, correction)
+      .contains("2 of the readings already uploaded, first on 1/1/2026")
+    expect column(owner, gauge, "uploaded_mm") == "1.0 2.0 3.0"
+
+    expect upload(owner, gauge, correction, "?replace=true").int_at("days_replaced") == 2
+    expect column(owner, gauge, "uploaded_mm") == "2.5 3.0 4.0"
+  })
+}
+
+test "this morning's reading is accepted while it's still yesterday in UTC" {
+  with_server(() => {
+    scenarios.wait(10h)  // It's now 8 a.m. on 2 March in New Zealand.
+    owner = log_in("olive")
+    gauge = add_gauge(owner, "Top paddock")
+    expect upload(owner, gauge, "2027-03-02,1").status() == 200
+    expect upload(owner, gauge, "2027-03-03,1").status() == 400
+  })
+}
+
+test "two files that are uploaded at once are both kept" {
+  with_server(() => {
+    owner = log_in("olive")
+    gauge = add_gauge(owner, "Top paddock")
+    simulate(only: [], () => {
+      _ = tasks.map_index(2, at => upload(owner, gauge, "2026-01-0{at + 1},{at}").status())
+    })
+
+    expect column(owner, gauge, "uploaded_mm") == "0.0 1.0"
+  })
+}
+
 // The next two tests find each route by themselves. This gives them people, and something to work
 // on.
 fn set_up(name: Str) -> Customer {
@@ -84,7 +150,8 @@ fn set_up(name: Str) -> Customer {
   same_password =
     json.object().put("old_password", "{name} password").put("password", "{name} password").finish()
   staff = as_user(name).with_login(new_staff(owner, name).post("/password", same_password))
-  _ = add_gauge(staff, "{name}'s farm")
+  gauge = add_gauge(staff, "{name}'s farm")
+  _ = upload(staff, gauge, "2026-01-01,1")
   Customer { people: [owner, staff], refused: [(staff, "/staff/*")] }
 }
 

@@ -11,6 +11,10 @@ pub type Millimeters = Decimal(1)
 // A day's reading, or none if it's missing. That's never the same as 0.
 pub type Reading = Tenths?
 
+pub fn millimeters(reading: Reading) -> Millimeters? {
+  reading.map(rain => Millimeters.units(Int(rain)))
+}
+
 // Days are numbered as `time.Date.day_number` does, so that they can be added and subtracted.
 pub fn date_of(day: Int) -> time.Date { time.Date.from_day_number(day) }
 
@@ -38,7 +42,11 @@ pub fn Record.write(edit self, first: Int, readings: [Reading]) {
   // Every other day stays as it was, so a gap that this opens is missing and not dry.
   claim every day: Int {
     reading_on(self, day)
-      == if first <= day < first + readings.size { readings[day - first] } else { reading_on(old self, day) }
+      == if first <= day < first + readings.size {
+        readings[day - first]
+      } else {
+        reading_on(old self, day)
+      }
   }
 
   if @days.is_empty() { @first = first }
@@ -48,12 +56,19 @@ pub fn Record.write(edit self, first: Int, readings: [Reading]) {
   }
 
   offset = first - @first
-  if offset + readings.size > @days.size { @days.grow_by(offset + readings.size - @days.size, none) }
+  if offset + readings.size > @days.size {
+    @days.grow_by(offset + readings.size - @days.size, none)
+  }
+
   @days[offset..offset + readings.size].copy_from(readings)
 }
 
 pub spec fn reading_on(record: Record, day: Int) -> Reading {
-  if record.first <= day < record.first + record.days.size { record.days[day - record.first] } else { none }
+  if record.first <= day < record.first + record.days.size {
+    record.days[day - record.first]
+  } else {
+    none
+  }
 }
 
 // The same record, from its first reading to its last.

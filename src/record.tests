@@ -8,5 +8,7 @@ test "writing past either end leaves the days between missing" {
   expect record.recorded() == [1, 5, 0, 7] and record.missing_days() == 3
 }
 
-expect Record { first: 3, days: [none, 0, none, 2, none] }.trimmed() == Record { first: 4, days: [0, none, 2] }
+expect Record { first: 3, days: [none, 0, none, 2, none] }.trimmed()
+  == Record { first: 4, days: [0, none, 2] }
+
 expect Record { first: 3, days: [none] }.trimmed() == Record {}

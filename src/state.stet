@@ -3,6 +3,7 @@
 import server/saved_state { Tx }
 import server/store
 import ./place { Place }
+import ./record { Record }
 
 // Staff have role 0.
 pub const owner_role = 1
@@ -13,8 +14,14 @@ pub type Name = Text where not it.is_blank() and it.size <= 200, "must have 1 to
 
 pub data Gauge { name: Name, place: Place }
 
-pub type State { pub gauges: store.Table<Text, Gauge> = store.Table() }
+pub type State {
+  pub gauges: store.Table<Text, Gauge> = store.Table(),
+  pub records: store.Table<Text, Record> = store.Table(),  // by gauge, as they were uploaded
+}
+
 pub State is store.Tables
+
+pub fn State.uploaded(self, gauge: Str) -> Record { @records.get(gauge) else Record {} }
 
 pub const database = saved_state.Database<State>.new()
 
@@ -23,7 +30,7 @@ pub State is saved_state.Stored {
 
   fn rules(before: State, after: State, edit tx: Tx) {
     // A new table won't compile until it's listed here.
-    State { gauges } = after
+    State { gauges, records } = after
 
     gauges_stay = gauges.all_changes(before.gauges, (_, _, gauge) => gauge is not none)
     tx.guard_rule("a gauge is never removed", gauges_stay)
@@ -32,5 +39,8 @@ pub State is saved_state.Stored {
       gauges.size() <= max_gauges,
       message: "There can be at most 1,000 gauges.",
     )
+
+    records_have_gauges = records.all_changes(before.records, (gauge, _, _) => gauges.has(gauge))
+    tx.guard_rule("a record belongs to a gauge", records_have_gauges)
   }
 }

@@ -40,3 +40,8 @@ test "there are at most 1,000 gauges" {
     state => for i in 0..1_001 { add_gauge(edit state, "{i}") },
   )
 }
+
+test "a record belongs to a gauge" {
+  expect is_allowed(one_gauge(), staff_role, state => state.records.put("g", Record {}))
+  expect not is_allowed(one_gauge(), staff_role, state => state.records.put("other", Record {}))
+}

@@ -1,0 +1,94 @@
+// The routes that take a gauge's readings and show them.
+import error
+import json { Json }
+import time
+import server/http { Request, Response, SignedIn }
+import server/verbs { Verbs }
+import ./record { Millimeters, Reading, Record }
+import ./sheet { Entry }
+import ./state { database }
+
+pub fn add_routes(edit router: http.Router<Text>) {
+  // That's room for every day since 1850, with a column of notes.
+  router.with(http.Options { max_body: 4 << 20, cpu: 2s }, group => {
+    group.write("POST /gauges/:gauge/readings", upload)
+    group.read("GET /gauges/:gauge/readings", show)
+  })
+}
+
+// The Chatham Islands are 13:45 ahead of UTC in summer, so no gauge's date is later than this.
+fn latest_date(now: Moment) -> time.Date { time.date(now + 14h) }
+
+// Returns the record with the file's rows written in. A date that the file leaves out isn't
+// touched.
+fn merged(uploaded: Record, entries: [Entry]) -> Record {
+  var result = copy uploaded
+  for entry in entries { result.write(entry.day, [entry.reading]) }
+  result.trimmed()
+}
+
+data UploadOptions is http.Query { replace: Bool = false }
+
+data UploadReport is Json { rows: Int, blank_rows: Int, days_added: Int, days_replaced: Int }
+
+fn upload(
+  caller: SignedIn<Text>,
+  request: Request,
+  gauge: Str,
+  options: UploadOptions,
+  file: http.Body,
+) -> Response {
+  today = latest_date(Clock.now())
+  entries = request.compute(() => sheet.read_entries(file.bytes.utf8_lossy(), today))
+  database.write(request, caller, (state, _) => {
+    if not state.gauges.has(gauge) { fail error.not_found() }
+    uploaded = state.uploaded(gauge)
+    changed = entries.filter(entry => entry.reading != uploaded.on(entry.day))
+    replaced = changed.filter(entry => uploaded.on(entry.day) is not none)
+    if replaced.first() is some(first) and not options.replace {
+      fail differs(replaced.size, first.day)
+    }
+
+    state.records.put(gauge, merged(uploaded, changed))
+    http.json_of(200, UploadReport {
+      rows: entries.size,
+      blank_rows: entries.count(entry => entry.reading is none),
+      days_added: changed.size - replaced.size,
+      days_replaced: replaced.size,
+    })
+  })
+}
+
+fn differs(days: Int, first_day: Int) -> error.Error {
+  time.Date { year, month, day } = record.date_of(first_day)
+  error.conflict(
+    "the file differs from {days} of the readings already uploaded, first on {day}/{month}/{year}; add ?replace=true to replace them",
+    code: "readings_differ",
+  )
+}
+
+data Period is http.Query { from: time.Date?, to: time.Date? }
+
+data DayView { date: time.Date, uploaded_mm: Millimeters? }
+DayView is Json { writes_null = true }
+
+data Days is Json { days: List<DayView> }
+
+fn show(_: SignedIn<Text>, request: Request, gauge: Str, period: Period) -> Days {
+  database.read(request, state => {
+    if not state.gauges.has(gauge) { fail error.not_found() }
+    uploaded = state.uploaded(gauge)
+    first = max(uploaded.first, period.from?.day_number() else uploaded.first)
+    end = min(uploaded.end(), period.to.map(date => date.day_number() + 1) else uploaded.end())
+
+    var days = List<DayView>()
+    for day in first..end {
+      days.push(DayView {
+        date: record.date_of(day),
+        uploaded_mm: record.millimeters(uploaded.on(day)),
+      })
+    }
+
+    Days { days }
+  })
+}
