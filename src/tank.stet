@@ -1,0 +1,176 @@
+// Runs a household's tank through a gauge's readings, a day at a time. Water is counted in whole
+// milliliters, which is exact: a tenth of a millimeter on a hundredth of a square meter is one.
+import ./record { Tenths }
+
+pub type Litres = Int where 1 <= it <= 10_000_000
+pub type SquareMeters = Decimal(2)
+pub type RoofArea = SquareMeters where 0 < it <= 100_000, "must be above 0, and at most 100000"
+pub type DaysInAYear = Int where 0 <= it <= 365
+
+pub data Household { roof_m2: RoofArea, daily_litres: Litres, max_empty_days: DaysInAYear }
+
+const year = 365
+
+// Returns the most empty days that a tank of this size has in any 365 readings in a row.
+pub fn worst_year(home: Household, litres: Litres, rain: [Tenths]) -> Int {
+  claim every end in 0..rain.size + 1 { empty_days_in_year(home, litres, rain, end) <= result }
+  claim any end in 0..rain.size + 1 { empty_days_in_year(home, litres, rain, end) == result }
+
+  (roof, capacity, use) = (home.roof_m2.units, litres * 1000, home.daily_litres * 1000)
+
+  // A first run from empty finds the starting level, so all the water in the tank fell on the roof.
+  var level = 0
+  for day, tenths in rain {
+    invariant level == level_after(home, litres, 0, rain, day)
+
+    level = max(min(level + roof * Int(tenths), capacity) - use, 0)
+  }
+
+  var empty_before = List.filled(rain.size + 1, 0), worst = 0
+  spec var worst_end = 0
+  for day, tenths in rain {
+    invariant level == level_after(home, litres, starting_level(home, litres, rain), rain, day)
+    invariant every end in 0..day + 1 { empty_before[end] == empty_days(home, litres, rain, end) }
+    invariant every end in 0..day + 1 { empty_days_in_year(home, litres, rain, end) <= worst }
+    invariant 0 <= worst_end <= day and empty_days_in_year(home, litres, rain, worst_end) == worst
+
+    water = min(level + roof * Int(tenths), capacity)
+    level = max(water - use, 0)
+    empty_before[day + 1] = empty_before[day] + Int(water < use)
+    in_year = empty_before[day + 1] - empty_before[max(day + 1 - year, 0)]
+    if in_year > worst {
+      worst = in_year
+      spec worst_end = day + 1
+    }
+  }
+
+  worst
+}
+
+// What follows says the same for the prover, and is never run.
+
+// The day's rain comes in, and what doesn't fit spills before any is used.
+spec fn topped_up(home: Household, litres: Int, level: Int, tenths: Int) -> Int {
+  min(level + home.roof_m2.units * tenths, litres * 1000)
+}
+
+spec fn level_after(home: Household, litres: Int, start: Int, rain: [Tenths], days: Int) -> Int {
+  if days <= 0 or days > rain.size { return start }
+  before = level_after(home, litres, start, rain, days - 1)
+  max(topped_up(home, litres, before, rain[days - 1]) - home.daily_litres * 1000, 0)
+}
+
+spec fn starting_level(home: Household, litres: Int, rain: [Tenths]) -> Int {
+  level_after(home, litres, 0, rain, rain.size)
+}
+
+// How many of the first days are empty, which is when the household can't have all that it uses.
+spec fn empty_days(home: Household, litres: Int, rain: [Tenths], days: Int) -> Int {
+  if days <= 0 or days > rain.size { return 0 }
+  before = level_after(home, litres, starting_level(home, litres, rain), rain, days - 1)
+  is_empty = topped_up(home, litres, before, rain[days - 1]) < home.daily_litres * 1000
+  empty_days(home, litres, rain, days - 1) + Int(is_empty)
+}
+
+pub spec fn empty_days_in_year(home: Household, litres: Int, rain: [Tenths], end: Int) -> Int {
+  empty_days(home, litres, rain, end) - empty_days(home, litres, rain, max(end - 365, 0))
+}
+
+pub spec fn meets_limit(home: Household, litres: Int, rain: [Tenths]) -> Bool {
+  every end in 0..rain.size + 1 {
+    empty_days_in_year(home, litres, rain, end) <= home.max_empty_days
+  }
+}
+
+// A larger tank is never worse, which is what lets a search skip sizes.
+pub proof fn larger_meets_limit(home: Household, small: Int, large: Int, rain: [Tenths]) {
+  require small <= large
+  claim if meets_limit(home, small, rain) { meets_limit(home, large, rain) }
+
+  prove every end in 0..rain.size + 1 {
+    empty_days_in_year(home, large, rain, end) <= empty_days_in_year(home, small, rain, end)
+  } by {
+    larger_is_empty_less(home, small, large, rain, max(end - 365, 0), end)
+  }
+}
+
+proof fn larger_is_empty_less(
+  home: Household,
+  small: Int,
+  large: Int,
+  rain: [Tenths],
+  first: Int,
+  end: Int,
+) {
+  require small <= large, 0 <= first <= end <= rain.size
+  claim empty_days(home, large, rain, end) - empty_days(home, large, rain, first)
+    <= empty_days(home, small, rain, end) - empty_days(home, small, rain, first)
+
+  if first < end {
+    larger_is_empty_less(home, small, large, rain, first, end - 1)
+    fuller_stays_fuller(home, small, large, 0, 0, rain, rain.size)
+    fuller_stays_fuller(
+      home,
+      small,
+      large,
+      starting_level(home, small, rain),
+      starting_level(home, large, rain),
+      rain,
+      end - 1,
+    )
+  }
+}
+
+proof fn fuller_stays_fuller(
+  home: Household,
+  small: Int,
+  large: Int,
+  low: Int,
+  high: Int,
+  rain: [Tenths],
+  days: Int,
+) {
+  require small <= large, low <= high
+  claim level_after(home, small, low, rain, days) <= level_after(home, large, high, rain, days)
+
+  if days > 0 {
+    fuller_stays_fuller(home, small, large, low, high, rain, days - 1)
+  }
+}
+
+// However large the tank, it can't go without an empty day unless the roof caught all that was
+// used.
+pub proof fn no_water_from_nowhere(home: Household, litres: Litres, rain: [Tenths]) {
+  claim if home.max_empty_days == 0 and meets_limit(home, litres, rain) {
+    home.roof_m2.units * rain.sum() >= home.daily_litres * 1000 * rain.size
+  }
+
+  if home.max_empty_days == 0 and meets_limit(home, litres, rain) {
+    water_adds_up(home, litres, rain, rain.size)
+    fuller_stays_fuller(
+      home,
+      litres,
+      litres,
+      0,
+      starting_level(home, litres, rain),
+      rain,
+      rain.size,
+    )
+  }
+}
+
+proof fn water_adds_up(home: Household, litres: Int, rain: [Tenths], days: Int) {
+  require home.max_empty_days == 0, meets_limit(home, litres, rain), 0 <= days <= rain.size
+  decreases days
+
+  spec start = starting_level(home, litres, rain)
+  claim empty_days(home, litres, rain, days) == 0
+  claim level_after(home, litres, start, rain, days) + home.daily_litres * 1000 * days
+    <= start + home.roof_m2.units * rain[..days].sum()
+
+  if days > 0 {
+    water_adds_up(home, litres, rain, days - 1)
+    water_adds_up(home, litres, rain, max(days - 365, 0))
+    prove empty_days_in_year(home, litres, rain, days) <= 0
+  }
+}
