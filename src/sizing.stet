@@ -1,0 +1,82 @@
+// Chooses a tank for a household.
+import ./record { Record, Tenths }
+import ./tank { Household, Litres }
+
+// With fewer, a season may be left out, and a winter's readings would pass almost any tank.
+const readings_needed_each_month = 20
+
+// The sizes that the installer sells, from the smallest up.
+pub data Stock { sizes: List<Litres> = [] } where sizes.is_sorted()
+
+// A record, made ready to run many tanks through.
+pub type Rainfall { pub readonly rain: List<Tenths>, pub readonly covers_every_month: Bool }
+
+// A missing day is left out, so it neither fills the tank nor drains it.
+pub fn Rainfall.of(readings: Record) -> Rainfall {
+  claim result.rain == readings.days.filter_map(reading => reading)
+
+  Rainfall { rain: readings.recorded(), covers_every_month: covers_every_month(readings) }
+}
+
+// The worst that the missing days could have been. This is only shown beside a recommendation,
+// under its own name, so that a reader can see how much the gaps matter.
+pub fn Rainfall.if_missing_were_dry(readings: Record) -> Rainfall {
+  Rainfall {
+    rain: readings.days.map(reading => reading else 0),
+    covers_every_month: covers_every_month(readings),
+  }
+}
+
+fn covers_every_month(readings: Record) -> Bool {
+  var counts = [0; 12]
+  for at, reading in readings.days {
+    if reading is not none { counts[record.date_of(readings.first + at).month - 1] += 1 }
+  }
+
+  counts.all(count => count >= readings_needed_each_month)
+}
+
+pub type Recommendation = tank(Litres) | no_size_is_enough | record_too_short
+
+pub fn recommend(home: Household, rainfall: Rainfall, stock: Stock) -> Recommendation {
+  claim (result is :record_too_short) == not rainfall.covers_every_month
+  claim if result is :tank(chosen) {
+    stock.sizes.has(chosen) and tank.meets_limit(home, chosen, rainfall.rain)
+  }
+
+  claim if result is :tank(chosen) {
+    every size in stock.sizes {
+      size >= chosen or not tank.meets_limit(home, size, rainfall.rain)
+    }
+  }
+
+  claim if result is :no_size_is_enough {
+    every size in stock.sizes { not tank.meets_limit(home, size, rainfall.rain) }
+  }
+
+  if not rainfall.covers_every_month { return :record_too_short }
+  (sizes, rain) = (stock.sizes[..], rainfall.rain[..])
+  var low = 0, high = sizes.size
+  while low < high {
+    invariant 0 <= low <= high <= sizes.size
+    invariant every at in 0..low { not tank.meets_limit(home, sizes[at], rain) }
+    invariant high == sizes.size or tank.meets_limit(home, sizes[high], rain)
+
+    middle = (low + high) / 2
+    if tank.worst_year(home, sizes[middle], rain) <= home.max_empty_days {
+      high = middle
+    } else {
+      prove every at in 0..middle + 1 { not tank.meets_limit(home, sizes[at], rain) } by {
+        tank.larger_meets_limit(home, sizes[at], sizes[middle], rain)
+      }
+
+      low = middle + 1
+    }
+  }
+
+  :tank(sizes.get(low) else return :no_size_is_enough)
+}
+
+pub fn Recommendation.litres(self) -> Litres? {
+  if self is :tank(litres) { litres } else { none }
+}

@@ -1,0 +1,79 @@
+import random
+import time
+import ./record { Reading }
+
+const cottage = Household { roof_m2: 100, daily_litres: 100, max_empty_days: 0 }
+const stock = Stock { sizes: [500, 1_000, 2_000, 5_000] }
+const new_year = time.Date { year: 2025, month: 1, day: 1 }.day_number()
+
+// A wet year, except for some days from 1 March.
+fn wet_year_with(days: Size, reading: Reading) -> Record {
+  var readings = Record { first: new_year, days: List.filled<Reading>(365, 500) }
+  readings.write(new_year + 59, List.filled<Reading>(days, reading))
+  readings
+}
+
+test "the smallest size that lasts the drought is chosen" {
+  expect recommend(cottage, Rainfall.of(wet_year_with(9, 0)), stock) == :tank(1_000)
+  expect recommend(cottage, Rainfall.of(wet_year_with(10, 0)), stock) == :tank(2_000)
+  expect recommend(
+    Household { ..cottage, max_empty_days: 1 },
+    Rainfall.of(wet_year_with(10, 0)),
+    stock,
+  ) == :tank(1_000)
+}
+
+test "the largest size isn't recommended if it isn't enough" {
+  expect recommend(cottage, Rainfall.of(wet_year_with(50, 0)), stock) == :no_size_is_enough
+  expect recommend(cottage, Rainfall.of(wet_year_with(0, 0)), Stock {}) == :no_size_is_enough
+}
+
+test "missing days aren't a drought, except in the figure that says so" {
+  gappy = wet_year_with(11, none)
+  expect recommend(cottage, Rainfall.of(gappy), stock) == :tank(500)
+  expect recommend(cottage, Rainfall.if_missing_were_dry(gappy), stock) == :tank(2_000)
+}
+
+test "a month with 19 readings is too few" {
+  expect recommend(cottage, Rainfall.of(wet_year_with(12, none)), stock) == :record_too_short
+  expect recommend(cottage, Rainfall.of(Record {}), stock) == :record_too_short
+}
+
+// A plain version, written from NOTES.md, that tries every size. It counts in tenths of a litre.
+fn plain_choice(days: [Reading], roof: Int, use: Int, limit: Int, sizes: [Int]) -> Int? {
+  sizes
+    .filter(size => {
+      var level = 0, is_empty = List<Bool>()
+      for run in 0..2 {
+        for day in days {
+          rain = day else continue
+          level += Int(rain) * roof
+          if level > size * 10 { level = size * 10 }
+          level -= use * 10
+          if run == 1 { is_empty.push(level < 0) }
+          if level < 0 { level = 0 }
+        }
+      }
+
+      var passes = true
+      for first in 0..is_empty.size {
+        if is_empty[first..].first_items(365).count(empty => empty) > limit { passes = false }
+      }
+
+      passes
+    })
+    .min()
+}
+
+test "the choice agrees with a plain version" (seed: u32) {
+  var rng = random.new(seed)
+  days = List.filled_by<Reading>(800, _ => {
+    if rng.chance(0.03) { none } else if rng.chance(0.7) { 0 } else { Tenths.of(rng.below(250)) }
+  })
+
+  (roof, use, limit) = (50 + rng.below(200), 100 + rng.below(600), rng.below(20))
+  sizes: List<Litres> = [1_000, 3_000, 5_000, 10_000, 25_000]
+  home = Household { roof_m2: tank.SquareMeters(roof), daily_litres: use, max_empty_days: limit }
+  expect recommend(home, Rainfall.of(Record { first: new_year, days }), Stock { sizes }).litres()
+    == plain_choice(days, roof, use, limit, sizes.map(size => Int(size)))
+}
