@@ -11,13 +11,17 @@ import server/members
 import server/saved_state
 import ./accounts
 import ./gauges
+import ./quotes
 import ./state { database, owner_role }
+import ./tanks
 import ./uploads
 
 fn add_routes(edit router: http.Router<Text>) {
   accounts.add_routes(edit router)
   gauges.add_routes(edit router)
   uploads.add_routes(edit router)
+  tanks.add_routes(edit router)
+  quotes.add_routes(edit router)
   router.health("/healthz", () => true)
 }
 
@@ -33,7 +37,7 @@ fn main() {
   http_config = http.Config {
     max_body: 65_536,
     staff_role: owner_role,
-    logged_params: ["gauge", "member"],
+    logged_params: ["gauge", "member", "quote"],
   }
 
   // Check the settings first, since opening the data may upgrade it, and that can't be undone.

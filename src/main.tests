@@ -1,6 +1,7 @@
 // These tests run the real server on a simulated network, disk and clock.
 import json
 import tasks
+import time
 import server/access_test { Customer }
 import server/request_search
 import server/scenarios { Reply, TestClient, anonymous, as_user, kill, start }
@@ -143,6 +144,90 @@ test "two files that are uploaded at once are both kept" {
   })
 }
 
+// Rows for 2025, in which it rains 20 mm a day until June and from August. Those two months are
+// dry, apart from `winter`, which has the cell for some of their dates.
+fn year_of_rows(winter: [(Str, Str)] = []) -> Text {
+  dates =
+    time.Date { year: 2025, month: 1, day: 1 }.through(time.Date { year: 2025, month: 12, day: 31 })
+  dates
+    .map(date => {
+      usual = if date.month is 6 | 7 { "0" } else { "20" }
+      "{date},{winter.first_where(((day, _)) => "2025-{day}" == "{date}")?.1 else usual}"
+    })
+    .join("\n")
+}
+
+// Each millimeter on this roof is a day's use, so 61 dry days take a tank of 6,200 L.
+fn quote_form(gauge: Str, max_empty_days: Int = 0) -> Text {
+  json.object()
+    .put("customer", "Hemi")
+    .put("gauge", gauge)
+    .put("roof_m2", 100)
+    .put("daily_litres", 100)
+    .put("max_empty_days", max_empty_days)
+    .finish()
+}
+
+fn add_quote(client: TestClient, gauge: Str, max_empty_days: Int = 0) -> Text {
+  client.post("/quotes", quote_form(gauge, max_empty_days)).text_at("id")
+}
+
+fn recommended(client: TestClient, quote: Str) -> Text {
+  client.get("/quotes/{quote}").json_at("recommendation.tank_litres")
+}
+
+fn restock(owner: TestClient, litres: Str = "[3000,5000,6200,9000]") -> Reply {
+  owner.put("/tanks", "\{\"litres\":{litres}}")
+}
+
+test "only the owner sets the stocked sizes" {
+  with_server(() => {
+    owner = log_in("olive")
+    sam = new_staff(owner, "sam")
+    expect restock(owner, "[5000,1000,5000]").status() == 200
+    expect restock(owner, "[0]").status() == 400
+    expect restock(sam).status() == 403
+    expect sam.get("/tanks").body == `{"litres":[1000,5000]}`
+  })
+}
+
+test "an open quote follows the readings and the stock, and a closed one doesn't" {
+  with_server(() => {
+    owner = log_in("olive")
+    gauge = add_gauge(owner, "Top paddock")
+    (open, closed) = (add_quote(owner, gauge), add_quote(owner, gauge))
+    expect owner.get("/quotes/{open}").text_at("recommendation.why_none") == "record_too_short"
+    _ = upload(owner, gauge, year_of_rows())
+    _ = restock(owner, "[6199]")
+    expect owner.get("/quotes/{open}").text_at("recommendation.why_none") == "no_size_is_enough"
+    _ = restock(owner)
+    expect recommended(owner, open) == "6200"
+
+    expect owner.post("/quotes/{closed}/close", "").status() == 200
+    _ = restock(owner, "[5000,9000]")
+    expect recommended(owner, open) == "9000" and recommended(owner, closed) == "6200"
+    expect owner.put("/quotes/{open}", quote_form(gauge, 12)).int_at("recommendation.tank_litres")
+      == 5000
+    expect owner.put("/quotes/{closed}", quote_form(gauge, 12)).status() == 409
+    expect owner.post("/quotes/{closed}/close", "").status() == 409
+    expect owner.post("/quotes", quote_form("other")).status() == 400
+    expect owner.get("/quotes").int_at("quotes.size") == 2
+  })
+}
+
+test "a quote says how many days are missing, and what they would mean if they were dry" {
+  with_server(() => {
+    owner = log_in("olive")
+    gauge = add_gauge(owner, "Top paddock")
+    _ = restock(owner, "[6000,6200]")
+    _ = upload(owner, gauge, year_of_rows([("06-10", ""), ("06-11", "")]))
+    quote = owner.post("/quotes", quote_form(gauge))
+    expect quote.int_at("recommendation.tank_litres") == 6000
+    expect quote.int_at("recorded_days") == 363 and quote.int_at("missing_days") == 2
+    expect quote.int_at("if_missing_days_were_dry.tank_litres") == 6200
+  })
+}
+
 // The next two tests find each route by themselves. This gives them people, and something to work
 // on.
 fn set_up(name: Str) -> Customer {
@@ -152,7 +237,9 @@ fn set_up(name: Str) -> Customer {
   staff = as_user(name).with_login(new_staff(owner, name).post("/password", same_password))
   gauge = add_gauge(staff, "{name}'s farm")
   _ = upload(staff, gauge, "2026-01-01,1")
-  Customer { people: [owner, staff], refused: [(staff, "/staff/*")] }
+  _ = restock(owner)
+  _ = add_quote(staff, gauge)
+  Customer { people: [owner, staff], refused: [(staff, "/staff/*"), (staff, "PUT /tanks")] }
 }
 
 // Everyone works for one installer, so they share all the data.

@@ -80,3 +80,24 @@ pub fn recommend(home: Household, rainfall: Rainfall, stock: Stock) -> Recommend
 pub fn Recommendation.litres(self) -> Litres? {
   if self is :tank(litres) { litres } else { none }
 }
+
+// A recommendation, with how much of the record it rests on.
+pub data Advice {
+  recommendation: Recommendation,
+  recorded_days: Int,
+  missing_days: Int,
+  if_missing_were_dry: Recommendation,
+}
+
+pub fn advise(home: Household, readings: Record, stock: Stock) -> Advice {
+  claim result.recommendation == recommend(home, Rainfall.of(readings), stock)
+  claim result.missing_days == readings.days.count(reading => reading is none)
+
+  rainfall = Rainfall.of(readings)
+  Advice {
+    recommendation: recommend(home, rainfall, stock),
+    recorded_days: rainfall.rain.size,
+    missing_days: readings.missing_days(),
+    if_missing_were_dry: recommend(home, Rainfall.if_missing_were_dry(readings), stock),
+  }
+}

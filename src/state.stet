@@ -4,19 +4,39 @@ import server/saved_state { Tx }
 import server/store
 import ./place { Place }
 import ./record { Record }
+import ./sizing { Advice, Stock }
+import ./tank { Household }
 
 // Staff have role 0.
 pub const owner_role = 1
 
 const max_gauges = 1_000
 
+// A preview reruns all of a gauge's open quotes, so this bounds how long one takes.
+const max_open_quotes = 100
+
 pub type Name = Text where not it.is_blank() and it.size <= 200, "must have 1 to 200 bytes"
 
 pub data Gauge { name: Name, place: Place }
 
+// A closed quote keeps the advice that it had when it was closed.
+pub data Quote { customer: Name, gauge: Text, home: Household, closed_with: Advice? = none }
+
+pub fn Quote.is_open(self) -> Bool { @closed_with is none }
+
+pub data QuoteIndexes { open_by_gauge: store.Index<Text> }
+
+pub QuoteIndexes is store.Indexes<Text, Quote> {
+  fn add_keys(edit self, _id: Text, quote: Quote) {
+    if quote.is_open() { @open_by_gauge.add(quote.gauge) }
+  }
+}
+
 pub type State {
   pub gauges: store.Table<Text, Gauge> = store.Table(),
   pub records: store.Table<Text, Record> = store.Table(),  // by gauge, as they were uploaded
+  pub stock: Stock = Stock {},
+  pub quotes: store.Table<Text, Quote, store.InMemory, QuoteIndexes> = store.Table(),
 }
 
 pub State is store.Tables
@@ -30,7 +50,8 @@ pub State is saved_state.Stored {
 
   fn rules(before: State, after: State, edit tx: Tx) {
     // A new table won't compile until it's listed here.
-    State { gauges, records } = after
+    State { gauges, records, stock, quotes } = after
+    is_owner = tx.role >= owner_role
 
     gauges_stay = gauges.all_changes(before.gauges, (_, _, gauge) => gauge is not none)
     tx.guard_rule("a gauge is never removed", gauges_stay)
@@ -42,5 +63,27 @@ pub State is saved_state.Stored {
 
     records_have_gauges = records.all_changes(before.records, (gauge, _, _) => gauges.has(gauge))
     tx.guard_rule("a record belongs to a gauge", records_have_gauges)
+
+    tx.guard_rule("only the owner changes the stock", is_owner or stock == before.stock)
+
+    tx.guard_rule(
+      "a closed quote never changes",
+      quotes.all_old_rows(before.quotes, quote => quote.is_open()),
+    )
+
+    quotes_have_gauges =
+      quotes.all_new_values(before.quotes, quote => quote.gauge, gauge => gauges.has(gauge))
+    tx.guard_rule("a quote uses a gauge", quotes_have_gauges)
+
+    within_limit = quotes.all_new_values(
+      before.quotes,
+      quote => quote.gauge,
+      gauge => quotes.count_by(it => it.open_by_gauge, gauge) <= max_open_quotes,
+    )
+    tx.guard_rule(
+      "a gauge has at most 100 open quotes",
+      within_limit,
+      message: "A gauge can have at most 100 open quotes.",
+    )
   }
 }

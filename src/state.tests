@@ -45,3 +45,48 @@ test "a record belongs to a gauge" {
   expect is_allowed(one_gauge(), staff_role, state => state.records.put("g", Record {}))
   expect not is_allowed(one_gauge(), staff_role, state => state.records.put("other", Record {}))
 }
+
+test "only the owner changes the stock" {
+  expect is_allowed(State {}, owner_role, state => state.stock = Stock { sizes: [500] })
+  expect not is_allowed(State {}, staff_role, state => state.stock = Stock { sizes: [500] })
+}
+
+fn open_quote() -> Quote {
+  Quote {
+    customer: "Hemi",
+    gauge: "g",
+    home: Household { roof_m2: 100, daily_litres: 100, max_empty_days: 0 },
+  }
+}
+
+fn closed_quote() -> Quote {
+  Quote { ..open_quote(), closed_with: sizing.advise(open_quote().home, Record {}, Stock {}) }
+}
+
+test "a closed quote never changes" {
+  var before = one_gauge()
+  before.quotes.put("open", open_quote())
+  before.quotes.put("closed", closed_quote())
+  expect is_allowed(before, staff_role, state => state.quotes.put("open", closed_quote()))
+  expect not is_allowed(before, owner_role, state => state.quotes.put("closed", open_quote()))
+  expect not is_allowed(before, owner_role, state => state.quotes.remove("closed"))
+}
+
+test "a quote uses a gauge" {
+  expect not is_allowed(State {}, staff_role, state => state.quotes.put("q", open_quote()))
+}
+
+test "a gauge has at most 100 open quotes" {
+  var before = one_gauge()
+  before.quotes.put("closed", closed_quote())
+  expect is_allowed(
+    before,
+    staff_role,
+    state => for i in 0..100 { state.quotes.put("{i}", open_quote()) },
+  )
+  expect not is_allowed(
+    before,
+    staff_role,
+    state => for i in 0..101 { state.quotes.put("{i}", open_quote()) },
+  )
+}

@@ -1,0 +1,137 @@
+// The routes for quotes. An open quote's recommendation is worked out whenever it's read, so it's
+// never behind the readings or the stock.
+import error
+import json { Json }
+import server/http { Created, Reply, Request, Response, SignedIn }
+import server/verbs { Verbs }
+import ./paging { PageWanted }
+import ./sizing { Advice, Recommendation }
+import ./state { database, Name, Quote, State }
+import ./tank { DaysInAYear, Household, Litres, RoofArea }
+
+pub fn add_routes(edit router: http.Router<Text>) {
+  router.read("GET /quotes", list)
+  router.read("GET /quotes/:quote", show)
+  router.write("POST /quotes", create)
+  router.write("PUT /quotes/:quote", revise)
+  router.write("POST /quotes/:quote/close", close)
+}
+
+data QuoteForm is Json {
+  customer: Name,
+  gauge: Text,
+  roof_m2: RoofArea,
+  daily_litres: Litres,
+  max_empty_days: DaysInAYear,
+}
+
+fn QuoteForm.quote(self, state: State) -> Quote {
+  if not state.gauges.has(@gauge) {
+    fail error.with_field(error.bad_request("isn't a gauge's id"), "gauge")
+  }
+
+  home = Household {
+    roof_m2: @roof_m2,
+    daily_litres: @daily_litres,
+    max_empty_days: @max_empty_days,
+  }
+
+  Quote { customer: @customer, gauge: @gauge, home }
+}
+
+type WhyNone = no_size_is_enough | record_too_short
+
+pub data RecommendationView { tank_litres: Litres?, why_none: WhyNone? }
+pub RecommendationView is Json { writes_null = true }
+
+pub fn RecommendationView.new(recommendation: Recommendation) -> RecommendationView {
+  claim result.tank_litres == recommendation.litres()
+
+  match recommendation {
+    :tank(litres) => RecommendationView { tank_litres: litres, why_none: none }
+    :no_size_is_enough => RecommendationView { tank_litres: none, why_none: :no_size_is_enough }
+    :record_too_short => RecommendationView { tank_litres: none, why_none: :record_too_short }
+  }
+}
+
+data QuoteView is Json {
+  id: Text,
+  customer: Text,
+  gauge: Text,
+  roof_m2: RoofArea,
+  daily_litres: Litres,
+  max_empty_days: DaysInAYear,
+  is_open: Bool,
+  recommendation: RecommendationView,
+  recorded_days: Int,
+  missing_days: Int,
+  if_missing_days_were_dry: RecommendationView,
+}
+
+fn QuoteView.new(state: State, id: Str, quote: Quote) -> QuoteView {
+  advice = quote.closed_with else current_advice(state, quote)
+  QuoteView {
+    id,
+    customer: quote.customer,
+    gauge: quote.gauge,
+    roof_m2: quote.home.roof_m2,
+    daily_litres: quote.home.daily_litres,
+    max_empty_days: quote.home.max_empty_days,
+    is_open: quote.is_open(),
+    recommendation: RecommendationView(advice.recommendation),
+    recorded_days: advice.recorded_days,
+    missing_days: advice.missing_days,
+    if_missing_days_were_dry: RecommendationView(advice.if_missing_were_dry),
+  }
+}
+
+fn current_advice(state: State, quote: Quote) -> Advice {
+  sizing.advise(quote.home, state.uploaded(quote.gauge), state.stock)
+}
+
+data QuoteList { quotes: List<QuoteView>, next: Text? }
+QuoteList is Json { writes_null = true }
+
+fn list(_: SignedIn<Text>, request: Request, wanted: PageWanted) -> QuoteList {
+  database.read(request, state => {
+    page =
+      state.quotes.all().page(wanted.from, wanted.limit, (id, quote) => QuoteView(state, id, quote))
+    QuoteList { quotes: page.items, next: page.next }
+  })
+}
+
+fn show(_: SignedIn<Text>, request: Request, quote: Str) -> QuoteView {
+  database.read(request, state => QuoteView(state, quote, error.found(state.quotes.get(quote))))
+}
+
+fn create(caller: SignedIn<Text>, request: Request, form: QuoteForm) -> Response {
+  database.write(request, caller, (state, tx) => {
+    (id, new) = (tx.new_id(), form.quote(state))
+    state.quotes.insert(id, new)
+    Created(QuoteView(state, id, new)).respond()
+  })
+}
+
+fn revise(caller: SignedIn<Text>, request: Request, quote: Str, form: QuoteForm) -> Response {
+  database.write(request, caller, (state, _) => {
+    _ = open_quote(state, quote)
+    revised = form.quote(state)
+    state.quotes.put(quote, revised)
+    http.json_of(200, QuoteView(state, quote, revised))
+  })
+}
+
+fn close(caller: SignedIn<Text>, request: Request, quote: Str) -> Response {
+  database.write(request, caller, (state, _) => {
+    open = open_quote(state, quote)
+    closed = Quote { ..open, closed_with: current_advice(state, open) }
+    state.quotes.put(quote, closed)
+    http.json_of(200, QuoteView(state, quote, closed))
+  })
+}
+
+fn open_quote(state: State, id: Str) -> Quote {
+  quote = error.found(state.quotes.get(id))
+  if not quote.is_open() { fail error.conflict("the quote is closed", code: "closed") }
+  quote
+}
