@@ -18,6 +18,9 @@ pub fn millimeters(reading: Reading) -> Millimeters? {
 // Days are numbered as `time.Date.day_number` does, so that they can be added and subtracted.
 pub fn date_of(day: Int) -> time.Date { time.Date.from_day_number(day) }
 
+// Day 4 was Monday, 5 January 1970.
+pub fn is_monday(day: Int) -> Bool { day.floor_mod(7) == 4 }
+
 // One reading for each day from `first`. Every day outside those is missing.
 pub data Record { first: Int = 0, days: List<Reading> = [] }
 

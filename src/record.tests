@@ -12,3 +12,7 @@ expect Record { first: 3, days: [none, 0, none, 2, none] }.trimmed()
   == Record { first: 4, days: [0, none, 2] }
 
 expect Record { first: 3, days: [none] }.trimmed() == Record {}
+
+test "Mondays agree with the calendar" (date: time.Date) {
+  expect is_monday(date.day_number()) == (date.weekday() == 1)
+}
