@@ -1,6 +1,6 @@
 // Compares a gauge with its neighbours, and proposes repairs. These are judgments about weather, so
 // they can be wrong, which is why the owner decides. Amounts are in tenths of a millimeter.
-import ./record { Record }
+import ./record { Record, Tenths }
 import ./repair { Kind, Repair }
 
 // Returns repairs in the order of their dates. They never share a day, so any of them can be made
@@ -12,7 +12,9 @@ pub fn propose(own: Record, nearby: Record, decided: [Repair]) -> List<Repair> {
   }
 
   var proposed = List<Repair>(), taken = Set<Int>()
-  for candidate in blanks_as_zero(own, nearby) {
+
+  // Where two explain the same day, the first wins, since a weekend total leaves false zeros too.
+  for candidate in weekend_totals(own, nearby) + blanks_as_zero(own, nearby) {
     days = List.filled_by(candidate.before.size, at => candidate.first + at)
     if days.all(day => settled.has((candidate.kind, day))) or days.any(day => taken.has(day)) {
       continue
@@ -25,6 +27,58 @@ pub fn propose(own: Record, nearby: Record, decided: [Repair]) -> List<Repair> {
   proposed.sort_by_int(each => each.first)
   proposed
 }
+
+fn weekend_totals(own: Record, nearby: Record) -> List<Repair> {
+  var found = List<Repair>()
+  for day in own.first..own.end() {
+    if record.is_monday(day) and weekend_total(own, nearby, day) is some(spread) {
+      found.push(spread)
+    }
+  }
+
+  found
+}
+
+// With less than this at the neighbours, a weekend counts as nearly dry.
+const wet_weekend = 20
+
+fn weekend_total(own: Record, nearby: Record, monday: Int) -> Repair? {
+  total = try own.on(monday)
+  first = try first_unread_day(own, monday)
+  around = nearby.between(first, monday + 1)
+  if around.has(none) { return none }
+
+  var weights: List<Tenths> = around.filter_map(reading => reading)
+  expected = weights.sum(rain => Int(rain))
+  on_weekend = expected - Int(weights[weights.size - 1])
+  if not is_roughly(Int(total), expected) { return none }
+
+  // After a wet weekend, Monday has to look more like the neighbours' total than like their Monday.
+  // After a dry one, zeros are right as they are, but blanks can be filled.
+  is_called_for = if on_weekend >= wet_weekend {
+    Int(total) * 2 > expected * 2 - on_weekend
+  } else {
+    own.on(first) is none
+  }
+
+  if not is_called_for { return none }
+
+  // If the neighbours had nothing at all, the rain stays on the day that it was read.
+  if expected == 0 { weights[weights.size - 1] = 1 }
+  Repair.spread(first, own.between(first, monday), total, weights)
+}
+
+// Returns Saturday or Sunday, if the days from then until Monday are all blank or all zero. The day
+// before them needs a reading, or nobody knows when the gauge was last emptied.
+fn first_unread_day(own: Record, monday: Int) -> Int? {
+  (friday, saturday, sunday) = (own.on(monday - 3), own.on(monday - 2), own.on(monday - 1))
+  if not repair.holds_no_rain(sunday) { return none }
+  if saturday == sunday and friday is not none { return monday - 2 }
+  if saturday is not none { monday - 1 } else { none }
+}
+
+// Within a factor of three, give or take a millimeter, as hill and valley gauges can be.
+fn is_roughly(a: Int, b: Int) -> Bool { a <= b * 3 + 10 and b <= a * 3 + 10 }
 
 // A shower can miss one farm, but this much rain on most of its neighbours seldom does.
 const widespread_rain = 50

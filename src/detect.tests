@@ -36,6 +36,37 @@ test "a zero isn't a blank if its rain was written on the next day" {
   expect kinds("0 0 12 0", "0 12 0 0") == []
 }
 
+test "a weekend total is shared out as the neighbours' rain was" {
+  nearby = "0 0 0 0 1 10 5 5 0"
+  expect repaired("0 0 0 0 1 _ _ 22.1 0", nearby) == days("0 0 0 0 1 11 5.5 5.6 0")
+  expect repaired("0 0 0 0 1 0 0 22.1 0", nearby) == days("0 0 0 0 1 11 5.5 5.6 0")
+  expect kinds("0 0 0 0 1 0 0 22.1 0", nearby) == [:weekend_total]
+}
+
+test "a Saturday that was read is left alone" {
+  expect repaired("0 0 0 0 1 9 0 12", "0 0 0 0 1 10 5 5") == days("0 0 0 0 1 9 6 6")
+  expect repaired("0 0 0 0 1 0 _ 12", "0 0 0 0 1 1 5 5") == days("0 0 0 0 1 0 6 6")
+}
+
+test "a Monday with only its own rain isn't spread" {
+  expect kinds("0 0 0 0 1 _ _ 11", "0 0 0 0 1 4 4 10") == []
+  expect kinds("0 0 0 0 1 0 0 11", "0 0 0 0 1 10 0 10") == [:blanks_as_zero]
+  expect kinds("0 0 0 0 1 0 0 11", "0 0 0 0 1 0 0 10") == []
+}
+
+test "a blank weekend is only proposed as dry if Monday and the neighbours both say so" {
+  expect repaired("0 0 0 0 1 _ _ 11", "0 0 0 0 1 0 0 10") == days("0 0 0 0 1 0 0 11")
+  expect repaired("0 0 0 0 1 _ _ 0.5", "0 0 0 0 1 0 0 0") == days("0 0 0 0 1 0 0 0.5")
+  expect kinds("0 0 0 0 1 _ _ 0", "0 0 0 0 1 8 0 0") == []
+  expect kinds("0 0 0 0 1 _ _ 40", "0 0 0 0 1 0 0 0") == []
+  expect kinds("0 0 0 0 1 _ _ 0", "0 0 0 0 1 _ 0 0") == []
+}
+
+test "the end of a longer gap isn't taken for a weekend" {
+  expect kinds("0 0 _ _ _ _ _ 20", "0 0 5 0 1 10 5 5") == []
+  expect kinds("_ _ _ _ _ _ _ 20", "0 0 0 0 0 10 5 5") == []
+}
+
 test "what the owner has decided isn't proposed again" {
   (own, nearby) = (days("0 0 1 0 0"), days("9 0 1 9 0"))
   proposed = propose(own, nearby, [])
