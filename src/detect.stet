@@ -2,6 +2,7 @@
 // they can be wrong, which is why the owner decides. Amounts are in tenths of a millimeter.
 import ./record { Record, Tenths }
 import ./repair { Kind, Repair }
+import ./shifts
 
 // Returns repairs in the order of their dates. They never share a day, so any of them can be made
 // with or without the others. `nearby` is the neighbours' consensus.
@@ -13,8 +14,11 @@ pub fn propose(own: Record, nearby: Record, decided: [Repair]) -> List<Repair> {
 
   var proposed = List<Repair>(), taken = Set<Int>()
 
-  // Where two explain the same day, the first wins, since a weekend total leaves false zeros too.
-  for candidate in weekend_totals(own, nearby) + blanks_as_zero(own, nearby) {
+  // Where two explain the same day, the first wins, since each fault can look like the next.
+  candidates = shifts.shifted_stretches(own, nearby)
+    + weekend_totals(own, nearby)
+    + blanks_as_zero(own, nearby)
+  for candidate in candidates {
     days = List.filled_by(candidate.before.size, at => candidate.first + at)
     if days.all(day => settled.has((candidate.kind, day))) or days.any(day => taken.has(day)) {
       continue

@@ -1,3 +1,5 @@
+import random
+import ./nearby
 import ./record { Millimeters, Reading, Tenths }
 
 const monday = 4
@@ -13,14 +15,14 @@ fn reading_in(word: Str) -> Reading {
 }
 
 // The gauge's readings once everything that's proposed is accepted.
-fn repaired(own: Str, nearby: Str) -> Record {
+fn repaired(own: Str, around: Str) -> Record {
   var readings = days(own)
-  for each in propose(days(own), days(nearby), []) { expect each.apply_to(edit readings) }
+  for fix in propose(days(own), days(around), []) { expect fix.apply_to(edit readings) }
   readings
 }
 
-fn kinds(own: Str, nearby: Str) -> List<Kind> {
-  propose(days(own), days(nearby), []).map(each => each.kind)
+fn kinds(own: Str, around: Str) -> List<Kind> {
+  propose(days(own), days(around), []).map(fix => fix.kind)
 }
 
 test "zeros on the neighbours' wet days become missing, and the rest stay dry" {
@@ -37,10 +39,10 @@ test "a zero isn't a blank if its rain was written on the next day" {
 }
 
 test "a weekend total is shared out as the neighbours' rain was" {
-  nearby = "0 0 0 0 1 10 5 5 0"
-  expect repaired("0 0 0 0 1 _ _ 22.1 0", nearby) == days("0 0 0 0 1 11 5.5 5.6 0")
-  expect repaired("0 0 0 0 1 0 0 22.1 0", nearby) == days("0 0 0 0 1 11 5.5 5.6 0")
-  expect kinds("0 0 0 0 1 0 0 22.1 0", nearby) == [:weekend_total]
+  around = "0 0 0 0 1 10 5 5 0"
+  expect repaired("0 0 0 0 1 _ _ 22.1 0", around) == days("0 0 0 0 1 11 5.5 5.6 0")
+  expect repaired("0 0 0 0 1 0 0 22.1 0", around) == days("0 0 0 0 1 11 5.5 5.6 0")
+  expect kinds("0 0 0 0 1 0 0 22.1 0", around) == [:weekend_total]
 }
 
 test "a Saturday that was read is left alone" {
@@ -67,17 +69,118 @@ test "the end of a longer gap isn't taken for a weekend" {
   expect kinds("_ _ _ _ _ _ _ 20", "0 0 0 0 0 10 5 5") == []
 }
 
+const showers = "0 0 8 0 0 15 3 0 0 20 0 0 6 0 0 9 0 0"
+
+test "readings that are a day late or early are moved, and the day that they leave is missing" {
+  late = "0 0 0 8 0 0 15 3 0 0 20 0 0 6 0 0 9 0"
+  expect kinds(late, showers) == [:dated_a_day_late]
+  expect repaired(late, showers) == days("0 0 8 0 0 15 3 0 0 20 0 0 6 0 0 9 _ 0")
+
+  early = "0 8 0 0 15 3 0 0 20 0 0 6 0 0 9 0 0 0"
+  expect kinds(early, showers) == [:dated_a_day_early]
+  expect repaired(early, showers) == days("0 _ 8 0 0 15 3 0 0 20 0 0 6 0 0 9 0 0")
+}
+
+test "only the stretch that's shifted is moved" {
+  right = "0 30 0 0 25 0 0"
+  expect repaired(
+    "{right} 0 0 0 8 0 0 15 3 0 0 20 0 0 6 0 0 9 0 {right}",
+    "{right} {showers} {right}",
+  ) == days("{right} 0 0 8 0 0 15 3 0 0 20 0 0 6 0 0 9 _ 0 {right}")
+}
+
+test "three wet days aren't enough to show a shift" {
+  expect kinds("0 0 8 0 9 0 7 0", "0 8 0 9 0 7 0 0") == []
+}
+
+test "wet Sundays that are read on Monday aren't a shift" {
+  expect kinds("0 {"0 0 0 0 0 0 10 ".repeat(5)}", "0 {"0 0 0 0 0 10 0 ".repeat(5)}")
+    == List.filled(5, Kind.weekend_total)
+}
+
+test "a shift isn't blamed on a gauge that agrees with one of its two neighbours" {
+  (right, late) = (days(showers), days("0 {showers}"))
+  expect propose(right, nearby.consensus([right, late], right.first, right.end()), []) == []
+}
+
 test "what the owner has decided isn't proposed again" {
-  (own, nearby) = (days("0 0 1 0 0"), days("9 0 1 9 0"))
-  proposed = propose(own, nearby, [])
+  (own, around) = (days("0 0 1 0 0"), days("9 0 1 9 0"))
+  proposed = propose(own, around, [])
   expect proposed.size == 2
-  expect propose(own, nearby, proposed[..1]) == proposed[1..]
+  expect propose(own, around, proposed[..1]) == proposed[1..]
 }
 
 test "any readings give repairs that can all be made together" (pairs: List<(Reading, Reading)>) {
   own = Record { first: monday, days: pairs.map(pair => pair.0) }
   var readings = copy own
-  for each in propose(own, Record { first: monday, days: pairs.map(pair => pair.1) }, []) {
-    expect each.fits(own) and each.apply_to(edit readings) and each.after != each.before
+  for fix in propose(own, Record { first: monday, days: pairs.map(pair => pair.1) }, []) {
+    expect fix.fits(own) and fix.apply_to(edit readings) and fix.after != fix.before
   }
+}
+
+// Made-up weather for four gauges, with wet and dry spells. Each gauge has its own exposure,
+// catches its own share of each storm, and misses some showers.
+fn district(seed: Int, size: Size) -> List<Record> {
+  var rng = random.new(seed), is_wet = false
+  storms = List.filled_by(size, _ => {
+    is_wet = rng.chance(if is_wet { 0.55 } else { 0.25 })
+    if is_wet { -80.0 * (1.0 - rng.float()).ln() } else { 0.0 }
+  })
+
+  [1.0, 0.8, 1.3, 1.1].map(exposure => Record {
+    first: monday,
+    days: storms.map<Reading>(storm => {
+      caught = if storm < 30.0 and rng.chance(0.3) {
+        0.0
+      } else {
+        storm * exposure * (0.3 * rng.normal()).exp()
+      }
+
+      Tenths.of(caught.to_int_clamped(0, 9_000))
+    }),
+  })
+}
+
+fn proposed_in(gauges: [Record], own: Record) -> List<Repair> {
+  propose(own, nearby.consensus(gauges[1..], own.first - 1, own.end() + 1), [])
+}
+
+test "thirty years of sound readings get no shift, and few other proposals" {
+  gauges = district(each(0..5), 30 * 365)
+  proposed = proposed_in(gauges, gauges[0])
+  expect proposed.all(fix => fix.kind is :weekend_total | :blanks_as_zero)
+  expect proposed.size <= 15
+}
+
+test "two months of shifted dates are found in noisy weather" {
+  gauges = district(each(0..10), 365)
+  (step, kind) = each((-1, Kind.dated_a_day_late), (1, Kind.dated_a_day_early))
+  var own = copy gauges[0]
+  own.write(100, gauges[0].between(100 + step, 160 + step))
+  found = proposed_in(gauges, own).filter(fix => fix.kind is :dated_a_day_late | :dated_a_day_early)
+  expect found.size == 1 and found[0].kind == kind
+  expect found[0].first >= 90 and found[0].end() <= 170 and found[0].before.size >= 35
+}
+
+test "a farmer who never reads the gauge at weekends gets most of that rain back on its day" {
+  gauges = district(each(0..5), 7 * 150 + 1)
+  var own = copy gauges[0]
+  unread: Reading = each(none, some(0))
+  for saturday in monday + 5..own.end() by 7 {
+    total = own.between(saturday, saturday + 3).sum(reading => Int(reading else 0))
+    own.write(saturday, [unread, unread, Tenths(total)])
+  }
+
+  var readings = copy own
+  for fix in proposed_in(gauges, own) { expect fix.apply_to(edit readings) }
+  expect misplaced(readings, gauges[0]) * 4 < misplaced(own, gauges[0])
+}
+
+fn misplaced(readings: Record, truth: Record) -> Int {
+  var total = 0
+  for day in truth.first..truth.end() {
+    total += (Int(readings.on(day) else 0) - Int(truth.on(day) else 0)).abs()
+  }
+
+  total
 }

@@ -1,0 +1,105 @@
+// Finds stretches of a record that match the neighbours much better one day over.
+import ./record { Record, Tenths }
+import ./repair { Repair }
+
+// Which way the readings would have to move.
+table Direction | step: Int {
+  earlier       | -1
+  later         | 1
+}
+
+// Rain on every second day fits a move either way, so the stretches that gain the most come first.
+pub fn shifted_stretches(own: Record, nearby: Record) -> List<Repair> {
+  var found = List<(Int, Repair)>()
+  for direction in Direction.all {
+    gains = List.filled_by(own.days.size, at => {
+      errors = errors_on(own, nearby, own.first + at, direction) else return 0
+      errors.as_dated - errors.if_moved
+    })
+
+    for (start, end) in gaining_runs(gains) {
+      shift = shift_of(own, nearby, own.first + start, own.first + end, direction) else continue
+      found.push((gains[start..end].sum(), shift))
+    }
+  }
+
+  found.sort_by_int(((gain, _)) => -gain)
+  found.map(((_, shift)) => shift)
+}
+
+// How far a reading is from the neighbours' on its own day, and on the day that it would move to.
+data Errors { as_dated: Int, if_moved: Int }
+
+// Returns none unless all three readings are there. A missing day is no evidence either way.
+fn errors_on(own: Record, nearby: Record, day: Int, direction: Direction) -> Errors? {
+  rain = wetness(try own.on(day))
+  Errors {
+    as_dated: (rain - wetness(try nearby.on(day))).abs(),
+    if_moved: (rain - wetness(try nearby.on(day + direction.step))).abs(),
+  }
+}
+
+// A square root keeps one downpour from outweighing many ordinary days: 1 mm is 10, and 100 mm
+// is 100.
+fn wetness(rain: Tenths) -> Int { (Int(rain) * 10).isqrt() }
+
+// A stretch ends once this much evidence has gone against it, which is about two days of 10 mm that
+// are dated rightly.
+const tolerated_loss = 100
+
+// Returns the start and end of each run of days that gains from moving, from its first gain to its
+// peak.
+fn gaining_runs(gains: [Int]) -> List<(Int, Int)> {
+  var runs = List<(Int, Int)>(), at = 0
+  while at < gains.size {
+    var total = 0, peak = 0, end = at + 1
+    for next in at..gains.size {
+      // Each day costs a little, so that a stray shower can't drag the end across a dry spell.
+      total += gains[next] - 1
+      if total > peak {
+        peak = total
+        end = next + 1
+      }
+
+      if total <= 0 or total < peak - tolerated_loss { break }
+    }
+
+    if peak > 0 { runs.push((at, end)) }
+    at = end
+  }
+
+  runs
+}
+
+const clear_days_needed = 4
+
+fn shift_of(own: Record, nearby: Record, first: Int, end: Int, direction: Direction) -> Repair? {
+  var as_dated = 0, if_moved = 0, clear_days = 0
+  for day in first..end {
+    errors = errors_on(own, nearby, day, direction) else continue
+    as_dated += errors.as_dated
+    if_moved += errors.if_moved
+
+    // Sunday's rain on a Monday looks a day late, but is more often a weekend total.
+    may_be_total = direction is :earlier and record.is_monday(day)
+    is_wet = own.on(day) is some(rain) and rain >= 20
+    if is_wet and errors.if_moved * 2 < errors.as_dated and not may_be_total { clear_days += 1 }
+  }
+
+  if clear_days < clear_days_needed or if_moved * 2 > as_dated { return none }
+
+  // The readings move into a day beside the stretch. If that has rain of its own, the stretch is
+  // cut back to the first day that doesn't.
+  match direction {
+    :earlier => {
+      readings = own.between(first - 1, end)
+      start = try readings[..readings.size - 1].find_where(reading => repair.holds_no_rain(reading))
+      Repair.move_earlier(first - 1 + start, readings[start..])
+    }
+    :later => {
+      readings = own.between(first, end + 1)
+      last = 1 + try readings[1..].find_last_where(reading => repair.holds_no_rain(reading))
+      Repair.move_later(first, readings[..=last])
+    }
+  }
+}
