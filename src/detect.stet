@@ -101,10 +101,10 @@ fn blanks_as_zero(own: Record, nearby: Record) -> List<Repair> {
     first_wet = was_wet.find(true) else continue
     last_wet = was_wet.find_last_where(is_wet => is_wet) else continue
 
-    // If the rain turns up on the next day or the one before, it was read, but under the wrong
-    // date.
+    // The rain wasn't lost if it turns up in the next reading, or was written one day early.
     unseen = around.filter_map(reading => reading).sum(rain => Int(rain))
-    if max(surplus(own, nearby, first - 1), surplus(own, nearby, end)) * 2 >= unseen { continue }
+    elsewhere = max(surplus(own, nearby, end), surplus(own, nearby, first + first_wet - 1))
+    if elsewhere * 2 >= unseen { continue }
     found.push(Repair.restore_blanks(first + first_wet, was_wet[first_wet..=last_wet]))
   }
 

@@ -38,6 +38,10 @@ test "a zero isn't a blank if its rain was written on the next day" {
   expect kinds("0 0 12 0", "0 12 0 0") == []
 }
 
+test "a large reading some days earlier doesn't explain a zero" {
+  expect kinds("30 0 0 0 0", "5 0 0 12 0") == [:blanks_as_zero]
+}
+
 test "a weekend total is shared out as the neighbours' rain was" {
   around = "0 0 0 0 1 10 5 5 0"
   expect repaired("0 0 0 0 1 _ _ 22.1 0", around) == days("0 0 0 0 1 11 5.5 5.6 0")

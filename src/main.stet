@@ -12,6 +12,7 @@ import server/saved_state
 import ./accounts
 import ./gauges
 import ./quotes
+import ./repairs
 import ./state { database, owner_role }
 import ./tanks
 import ./uploads
@@ -22,6 +23,7 @@ fn add_routes(edit router: http.Router<Text>) {
   uploads.add_routes(edit router)
   tanks.add_routes(edit router)
   quotes.add_routes(edit router)
+  repairs.add_routes(edit router)
   router.health("/healthz", () => true)
 }
 

@@ -228,6 +228,69 @@ test "a quote says how many days are missing, and what they would mean if they w
   })
 }
 
+// Two neighbours had 20 mm on Saturday 28 June, and 10 mm on Wednesday 16 July.
+const neighbours_winter: [(Str, Str)] = [("06-28", "20"), ("07-16", "10")]
+
+// The farmer wrote the first on Monday, and has a zero for the second.
+const farm_winter: [(Str, Str)] = [("06-28", ""), ("06-29", ""), ("06-30", "20.1")]
+
+fn gauge_with(client: TestClient, name: Str, latitude: F64, winter: [(Str, Str)]) -> Text {
+  gauge = add_gauge(client, name, latitude)
+  expect upload(client, gauge, year_of_rows(winter)).status() == 200
+  gauge
+}
+
+// Returns the farm's gauge.
+fn add_district(client: TestClient) -> Text {
+  _ = gauge_with(client, "North", -39.4, neighbours_winter)
+  _ = gauge_with(client, "South", -39.7, neighbours_winter)
+  gauge_with(client, "Farm", -39.5, farm_winter)
+}
+
+fn repair_path(gauge: Str, listed: Reply, at: Int) -> Text {
+  "/gauges/{gauge}/repairs/{listed.text_at("repairs.{at}.id")}"
+}
+
+test "repairs are proposed with their evidence, and change nothing by themselves" {
+  with_server(() => {
+    sam = new_staff(log_in("olive"), "sam")
+    farm = add_district(sam)
+    listed = sam.get("/gauges/{farm}/repairs")
+    expect listed.int_at("repairs.size") == 2 and listed.json_at("neighbours.0.km") == "11.1"
+    expect listed.text_at("repairs.0.kind") == "weekend_total"
+    expect listed.text_at("repairs.0.from") == "2025-06-28"
+      and listed.text_at("repairs.0.to") == "2025-06-30"
+    expect listed.text_at("repairs.1.kind") == "blanks_as_zero"
+    expect sam.get(repair_path(farm, listed, 0)).json_at("days.0")
+      == `{"date":"2025-06-28","before_mm":null,"after_mm":20.1,"nearby_mm":20.0}`
+    expect column(sam, farm, "uploaded_mm", "?from=2025-06-28&to=2025-06-30") == "null null 20.1"
+
+    next = sam.get("/gauges/{farm}/repairs?limit=1").text_at("next")
+    last_page = sam.get("/gauges/{farm}/repairs?limit=1&from={next}")
+    expect last_page.text_at("repairs.0.kind") == "blanks_as_zero"
+      and last_page.json_at("next") == "null"
+    expect sam.get("/gauges/{farm}/repairs/other").status() == 404
+    expect sam.get("/gauges/other/repairs").status() == 404
+  })
+}
+
+test "a gauge is checked once two gauges within 25 km have readings for the same days" {
+  with_server(() => {
+    owner = log_in("olive")
+    farm = gauge_with(owner, "Farm", -39.5, farm_winter)
+    _ = gauge_with(owner, "North", -39.4, neighbours_winter)
+    far = gauge_with(owner, "South", -39.73, neighbours_winter)
+    _ = upload(owner, add_gauge(owner, "Old"), "1990-01-01,5")
+    listed = owner.get("/gauges/{farm}/repairs")
+    expect listed.int_at("neighbours.size") == 1 and listed.int_at("repairs.size") == 0
+    expect listed.int_at("unchecked_days") == 363
+
+    _ = owner.put("/gauges/{far}", gauge_form("South", -39.72))
+    expect owner.get("/gauges/{farm}/repairs").int_at("repairs.size") == 2
+    expect owner.get("/gauges/{farm}/repairs").int_at("unchecked_days") == 0
+  })
+}
+
 // The next two tests find each route by themselves. This gives them people, and something to work
 // on.
 fn set_up(name: Str) -> Customer {

@@ -27,6 +27,10 @@ pub data Record { first: Int = 0, days: List<Reading> = [] }
 // The day after the last.
 pub fn Record.end(self) -> Int { @first + @days.size }
 
+pub fn Record.overlaps(self, other: Record) -> Bool {
+  max(@first, other.first) < min(@end(), other.end())
+}
+
 pub fn Record.on(self, day: Int) -> Reading {
   if @first <= day and day < @end() { @days[day - @first] } else { none }
 }

@@ -1,0 +1,82 @@
+// The routes that show the repairs that are proposed for a gauge.
+import json { Json }
+import time
+import server/http { Request, SignedIn }
+import server/verbs { Verbs }
+import ./inspection { Neighbour }
+import ./paging { ShortPageWanted }
+import ./record { Millimeters }
+import ./repair { Kind, Repair }
+import ./state { database }
+
+pub fn add_routes(edit router: http.Router<Text>) {
+  router.read("GET /gauges/:gauge/repairs", list)
+  router.read("GET /gauges/:gauge/repairs/:repair", show)
+}
+
+data ProposalView is Json { id: Text, kind: Kind, from: time.Date, to: time.Date }
+
+fn ProposalView.new(proposal: Repair) -> ProposalView {
+  ProposalView {
+    id: inspection.id_of(proposal),
+    kind: proposal.kind,
+    from: record.date_of(proposal.first),
+    to: record.date_of(proposal.end() - 1),
+  }
+}
+
+data NeighbourView is Json { id: Text, name: Text, km: F64 }
+
+fn NeighbourView.new(neighbour: Neighbour) -> NeighbourView {
+  NeighbourView { id: neighbour.id, name: neighbour.name, km: (neighbour.km * 10.0).round() / 10.0 }
+}
+
+data ProposalList {
+  neighbours: List<NeighbourView>,
+  unchecked_days: Int,
+  repairs: List<ProposalView>,
+  next: Text?,
+}
+
+ProposalList is Json { writes_null = true }
+
+fn list(_: SignedIn<Text>, request: Request, gauge: Str, wanted: ShortPageWanted) -> ProposalList {
+  database.read(request, state => {
+    found = inspection.inspect(state, gauge)
+    rest = found.proposals[
+      found.proposals.partition_point(proposal => inspection.id_of(proposal) < wanted.from)..
+    ]
+    ProposalList {
+      neighbours: found.neighbours.map(neighbour => NeighbourView(neighbour)),
+      unchecked_days: found.unchecked_days(),
+      repairs: rest.first_items(wanted.limit).map(proposal => ProposalView(proposal)),
+      next: rest.get(wanted.limit).map(proposal => inspection.id_of(proposal)),
+    }
+  })
+}
+
+data DayView {
+  date: time.Date,
+  before_mm: Millimeters?,
+  after_mm: Millimeters?,
+  nearby_mm: Millimeters?,
+}
+
+DayView is Json { writes_null = true }
+
+data ProposalDetail is Json { repair: ProposalView, days: List<DayView> }
+
+fn show(_: SignedIn<Text>, request: Request, gauge: Str, repair: Str) -> ProposalDetail {
+  database.read(request, state => {
+    found = inspection.inspect(state, gauge)
+    proposal = found.proposal(repair)
+    days = List.filled_by(proposal.before.size, at => DayView {
+      date: record.date_of(proposal.first + at),
+      before_mm: record.millimeters(proposal.before[at]),
+      after_mm: record.millimeters(proposal.after[at]),
+      nearby_mm: record.millimeters(found.nearby.on(proposal.first + at)),
+    })
+
+    ProposalDetail { repair: ProposalView(proposal), days }
+  })
+}
