@@ -291,6 +291,32 @@ test "a gauge is checked once two gauges within 25 km have readings for the same
   })
 }
 
+// The farm's dry spell is 59 readings, with 20.1 mm after the first 27. That takes 3,990 L. With
+// the weekend's two days back it takes 4,190 L, and without the false zero, 100 L less.
+test "a preview shows the open quotes whose tank would change, and no others" {
+  with_server(() => {
+    owner = log_in("olive")
+    farm = add_district(owner)
+    _ = restock(owner, "[3900,4000,4200]")
+    (affected, _relaxed, closed) =
+      (add_quote(owner, farm), add_quote(owner, farm, 30), add_quote(owner, farm))
+    _ = owner.post("/quotes/{closed}/close", "")
+
+    listed = owner.get("/gauges/{farm}/repairs")
+    expect listed.int_at("repairs.0.changes.size") == 1
+    expect listed.text_at("repairs.0.changes.0.quote") == affected
+    expect listed.int_at("repairs.0.changes.0.before.tank_litres") == 4000
+    expect listed.int_at("repairs.0.changes.0.after.tank_litres") == 4200
+    expect listed.int_at("repairs.1.changes.0.after.tank_litres") == 3900
+    expect recommended(owner, affected) == "4000"
+
+    _ = restock(owner, "[4000]")
+    listed_again = owner.get("/gauges/{farm}/repairs")
+    expect listed_again.text_at("repairs.0.changes.0.after.why_none") == "no_size_is_enough"
+    expect listed_again.int_at("repairs.1.changes.size") == 0
+  })
+}
+
 // The next two tests find each route by themselves. This gives them people, and something to work
 // on.
 fn set_up(name: Str) -> Customer {

@@ -1,10 +1,12 @@
-// The routes that show the repairs that are proposed for a gauge.
+// The routes that show the repairs that are proposed for a gauge, and what each would change.
 import json { Json }
 import time
 import server/http { Request, SignedIn }
 import server/verbs { Verbs }
 import ./inspection { Neighbour }
 import ./paging { ShortPageWanted }
+import ./preview { Baseline, Change }
+import ./quotes { RecommendationView }
 import ./record { Millimeters }
 import ./repair { Kind, Repair }
 import ./state { database }
@@ -14,14 +16,38 @@ pub fn add_routes(edit router: http.Router<Text>) {
   router.read("GET /gauges/:gauge/repairs/:repair", show)
 }
 
-data ProposalView is Json { id: Text, kind: Kind, from: time.Date, to: time.Date }
+data ChangeView is Json {
+  quote: Text,
+  customer: Text,
+  before: RecommendationView,
+  after: RecommendationView,
+}
 
-fn ProposalView.new(proposal: Repair) -> ProposalView {
+fn ChangeView.new(change: Change) -> ChangeView {
+  ChangeView {
+    quote: change.quote,
+    customer: change.customer,
+    before: RecommendationView(change.before),
+    after: RecommendationView(change.after),
+  }
+}
+
+data ProposalView is Json {
+  id: Text,
+  kind: Kind,
+  from: time.Date,
+  to: time.Date,
+  changes: List<ChangeView>,
+}
+
+fn ProposalView.new(proposal: Repair, baseline: Baseline) -> ProposalView {
+  changes = baseline.changes_from([proposal])
   ProposalView {
     id: inspection.id_of(proposal),
     kind: proposal.kind,
     from: record.date_of(proposal.first),
     to: record.date_of(proposal.end() - 1),
+    changes: changes.map(change => ChangeView(change)),
   }
 }
 
@@ -46,10 +72,11 @@ fn list(_: SignedIn<Text>, request: Request, gauge: Str, wanted: ShortPageWanted
     rest = found.proposals[
       found.proposals.partition_point(proposal => inspection.id_of(proposal) < wanted.from)..
     ]
+    baseline = Baseline(state, gauge, found.readings)
     ProposalList {
       neighbours: found.neighbours.map(neighbour => NeighbourView(neighbour)),
       unchecked_days: found.unchecked_days(),
-      repairs: rest.first_items(wanted.limit).map(proposal => ProposalView(proposal)),
+      repairs: rest.first_items(wanted.limit).map(proposal => ProposalView(proposal, baseline)),
       next: rest.get(wanted.limit).map(proposal => inspection.id_of(proposal)),
     }
   })
@@ -77,6 +104,6 @@ fn show(_: SignedIn<Text>, request: Request, gauge: Str, repair: Str) -> Proposa
       nearby_mm: record.millimeters(found.nearby.on(proposal.first + at)),
     })
 
-    ProposalDetail { repair: ProposalView(proposal), days }
+    ProposalDetail { repair: ProposalView(proposal, Baseline(state, gauge, found.readings)), days }
   })
 }

@@ -1,0 +1,49 @@
+// Works out which open quotes would get another recommendation if a gauge's record were repaired.
+import ./record { Record }
+import ./repair { Repair }
+import ./sizing { Rainfall, Recommendation, Stock }
+import ./state { State }
+import ./tank { Household }
+
+pub data Change { quote: Text, customer: Text, before: Recommendation, after: Recommendation }
+
+data OpenQuote { id: Text, customer: Text, home: Household, recommendation: Recommendation }
+
+// What a gauge's open quotes recommend now, so that many repairs can be tried against it.
+pub type Baseline { readings: Record, stock: Stock, quotes: List<OpenQuote> }
+
+pub fn Baseline.new(state: State, gauge: Str, readings: Record) -> Baseline {
+  rainfall = Rainfall.of(readings)
+  quotes = state.quotes
+    .all_with_key(it => it.open_by_gauge, gauge)
+    .to_list()
+    .map(((id, quote)) => OpenQuote {
+      id,
+      customer: quote.customer,
+      home: quote.home,
+      recommendation: sizing.recommend(quote.home, rainfall, state.stock),
+    })
+
+  Baseline { readings, stock: state.stock, quotes }
+}
+
+// The repairs have to be proposals for the baseline's readings.
+pub fn Baseline.changes_from(self, repairs: [Repair]) -> List<Change> {
+  if @quotes.is_empty() { return [] }
+  var readings = copy @readings
+  for each_repair in repairs {
+    if not each_repair.apply_to(edit readings) {
+      panic("a proposal fits the readings that it was made from")
+    }
+  }
+
+  rainfall = Rainfall.of(readings)
+  @quotes
+    .map(quote => Change {
+      quote: quote.id,
+      customer: quote.customer,
+      before: quote.recommendation,
+      after: sizing.recommend(quote.home, rainfall, @stock),
+    })
+    .filter(change => change.after != change.before)
+}
