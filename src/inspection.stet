@@ -22,16 +22,17 @@ pub data Inspection {
 }
 
 pub fn inspect(state: State, gauge: Str) -> Inspection {
-  readings = state.uploaded(gauge)
+  readings = state.repaired(gauge)
   neighbours = neighbours_of(state, gauge, readings)
 
   // A shift can move a reading one day past either end.
   around = nearby.consensus(
-    neighbours.map(other => state.uploaded(other.id)),
+    neighbours.map(other => state.repaired(other.id)),
     readings.first - 1,
     readings.end() + 1,
   )
-  proposals = detect.propose(readings, around, [])
+  proposals =
+    detect.propose(readings, around, state.history(gauge).map(decision => decision.repair))
   Inspection { readings, neighbours, nearby: around, proposals }
 }
 

@@ -10,6 +10,7 @@ import server/http
 import server/members
 import server/saved_state
 import ./accounts
+import ./decisions
 import ./gauges
 import ./quotes
 import ./repairs
@@ -24,6 +25,7 @@ fn add_routes(edit router: http.Router<Text>) {
   tanks.add_routes(edit router)
   quotes.add_routes(edit router)
   repairs.add_routes(edit router)
+  decisions.add_routes(edit router)
   router.health("/healthz", () => true)
 }
 
@@ -39,7 +41,7 @@ fn main() {
   http_config = http.Config {
     max_body: 65_536,
     staff_role: owner_role,
-    logged_params: ["gauge", "member", "quote"],
+    logged_params: ["gauge", "member", "quote", "repair"],
   }
 
   // Check the settings first, since opening the data may upgrade it, and that can't be undone.

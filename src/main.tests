@@ -263,7 +263,7 @@ test "repairs are proposed with their evidence, and change nothing by themselves
     expect listed.text_at("repairs.1.kind") == "blanks_as_zero"
     expect sam.get(repair_path(farm, listed, 0)).json_at("days.0")
       == `{"date":"2025-06-28","before_mm":null,"after_mm":20.1,"nearby_mm":20.0}`
-    expect column(sam, farm, "uploaded_mm", "?from=2025-06-28&to=2025-06-30") == "null null 20.1"
+    expect column(sam, farm, "repaired_mm", that_weekend) == "null null 20.1"
 
     next = sam.get("/gauges/{farm}/repairs?limit=1").text_at("next")
     last_page = sam.get("/gauges/{farm}/repairs?limit=1&from={next}")
@@ -317,6 +317,96 @@ test "a preview shows the open quotes whose tank would change, and no others" {
   })
 }
 
+fn accept(client: TestClient, gauge: Str, listed: Reply, at: Int) -> Reply {
+  seen = json.object().put("preview", listed.text_at("repairs.{at}.preview")).finish()
+  client.post("{repair_path(gauge, listed, at)}/accept", seen)
+}
+
+fn reject(client: TestClient, gauge: Str, listed: Reply, at: Int) -> Reply {
+  client.post("{repair_path(gauge, listed, at)}/reject", "")
+}
+
+const that_weekend = "?from=2025-06-28&to=2025-06-30"
+
+test "an accepted repair does what its preview showed, and a rejected one does nothing" {
+  with_server(() => {
+    owner = log_in("olive")
+    sam = new_staff(owner, "sam")
+    farm = add_district(sam)
+    _ = restock(owner, "[3900,4000,4100,4200]")
+    quote = add_quote(sam, farm)
+    listed = owner.get("/gauges/{farm}/repairs")
+    expect accept(sam, farm, listed, 0).status() == 403
+      and reject(sam, farm, listed, 1).status() == 403
+
+    expect reject(owner, farm, listed, 1).text_at("verdict") == "rejected"
+    expect recommended(sam, quote) == "4000"
+    expect accept(owner, farm, listed, 0).json_at("changes") == listed.json_at("repairs.0.changes")
+    expect recommended(sam, quote) == "4200"
+    expect column(sam, farm, "repaired_mm", that_weekend) == "20.1 0.0 0.0"
+    expect column(sam, farm, "uploaded_mm", that_weekend) == "null null 20.1"
+
+    expect sam.get("/gauges/{farm}/repairs").int_at("repairs.size") == 0
+    expect accept(owner, farm, listed, 0).status() == 404
+      and accept(owner, farm, listed, 1).status() == 404
+    decided = sam.get("/gauges/{farm}/decisions")
+    expect decided.int_at("decisions.size") == 2 and decided.text_at("decisions.1.by") == "olive"
+  })
+}
+
+test "a repair whose effect has changed since its preview has to be looked at again" {
+  with_server(() => {
+    owner = log_in("olive")
+    farm = add_district(owner)
+    _ = restock(owner, "[4100,4200]")
+    quote = add_quote(owner, farm)
+    listed = owner.get("/gauges/{farm}/repairs")
+    expect listed.int_at("repairs.1.changes.size") == 0
+    expect accept(owner, farm, listed, 0).status() == 200
+
+    expect accept(owner, farm, listed, 1).text_at("error") == "stale_preview"
+    expect recommended(owner, quote) == "4200"
+    expect accept(owner, farm, owner.get("/gauges/{farm}/repairs"), 0).status() == 200
+    expect recommended(owner, quote) == "4100"
+  })
+}
+
+test "when a repair is accepted and rejected at once, only one of those happens" {
+  with_server(() => {
+    owner = log_in("olive")
+    farm = add_district(owner)
+    listed = owner.get("/gauges/{farm}/repairs")
+    statuses = simulate(only: [], () => tasks.map_index(2, at => {
+      if at == 0 {
+        accept(owner, farm, listed, 0).status()
+      } else {
+        reject(owner, farm, listed, 0).status()
+      }
+    }))
+
+    expect statuses.has(200) and statuses.has(404)
+    expect column(owner, farm, "repaired_mm", that_weekend)
+      == if statuses[0] == 200 { "20.1 0.0 0.0" } else { "null null 20.1" }
+  })
+}
+
+// This runs many times, with a crash, a power loss, a full disk or a failed sync at each step.
+test "whatever fails, an acknowledged decision is kept and a retry doesn't make it twice" {
+  with_server(() => {
+    owner = log_in("olive")
+    farm = add_district(owner)
+    listed = owner.get("/gauges/{farm}/repairs")
+    patient = owner.with_header("idempotency-key", "k")
+    reply = simulate(() => accept(patient, farm, listed, 0))
+    if reply.end is :status(200) {
+      expect column(owner, farm, "repaired_mm", that_weekend) == "20.1 0.0 0.0"
+    }
+
+    expect accept(patient, farm, listed, 0).status() == 200
+    expect owner.get("/gauges/{farm}/decisions").int_at("decisions.size") == 1
+  })
+}
+
 // The next two tests find each route by themselves. This gives them people, and something to work
 // on.
 fn set_up(name: Str) -> Customer {
@@ -324,11 +414,25 @@ fn set_up(name: Str) -> Customer {
   same_password =
     json.object().put("old_password", "{name} password").put("password", "{name} password").finish()
   staff = as_user(name).with_login(new_staff(owner, name).post("/password", same_password))
-  gauge = add_gauge(staff, "{name}'s farm")
-  _ = upload(staff, gauge, "2026-01-01,1")
   _ = restock(owner)
-  _ = add_quote(staff, gauge)
-  Customer { people: [owner, staff], refused: [(staff, "/staff/*"), (staff, "PUT /tanks")] }
+
+  // The last gauge has three false zeros. It's far from the other set-ups' gauges.
+  gauges = ["9", "9", "0"].map(rain => {
+    gauge =
+      add_gauge(staff, "{name}'s farm", -40.0 - F64(staff.get("/quotes").int_at("quotes.size")))
+    _ = upload(staff, gauge, [14, 16, 18].map(day => "2026-04-{day},{rain}").join("\n"))
+    gauge
+  })
+
+  farm = gauges[2]
+  _ = add_quote(staff, farm)
+  listed = owner.get("/gauges/{farm}/repairs")
+  _ = accept(owner, farm, listed, 0)
+  _ = reject(owner, farm, listed, 1)
+  Customer {
+    people: [owner, staff],
+    refused: [(staff, "/staff/*"), (staff, "PUT /tanks"), (staff, "POST /gauges/:gauge/repairs/*")],
+  }
 }
 
 // Everyone works for one installer, so they share all the data.

@@ -1,11 +1,11 @@
 // Works out which open quotes would get another recommendation if a gauge's record were repaired.
+import ./history { Change }
+import ./inspection
 import ./record { Record }
 import ./repair { Repair }
 import ./sizing { Rainfall, Recommendation, Stock }
 import ./state { State }
 import ./tank { Household }
-
-pub data Change { quote: Text, customer: Text, before: Recommendation, after: Recommendation }
 
 data OpenQuote { id: Text, customer: Text, home: Household, recommendation: Recommendation }
 
@@ -46,4 +46,11 @@ pub fn Baseline.changes_from(self, repairs: [Repair]) -> List<Change> {
       after: sizing.recommend(quote.home, rainfall, @stock),
     })
     .filter(change => change.after != change.before)
+}
+
+// Two previews have the same token if they change the same quotes in the same way.
+pub fn token_for(changes: [Change]) -> Text {
+  inspection.fingerprint(
+    changes.map(change => "{change.quote} {change.before} {change.after}").join(",")
+  )
 }

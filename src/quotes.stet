@@ -86,7 +86,7 @@ fn QuoteView.new(state: State, id: Str, quote: Quote) -> QuoteView {
 }
 
 fn current_advice(state: State, quote: Quote) -> Advice {
-  sizing.advise(quote.home, state.uploaded(quote.gauge), state.stock)
+  sizing.advise(quote.home, state.repaired(quote.gauge), state.stock)
 }
 
 data QuoteList { quotes: List<QuoteView>, next: Text? }

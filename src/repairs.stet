@@ -3,9 +3,10 @@ import json { Json }
 import time
 import server/http { Request, SignedIn }
 import server/verbs { Verbs }
+import ./history { Change }
 import ./inspection { Neighbour }
 import ./paging { ShortPageWanted }
-import ./preview { Baseline, Change }
+import ./preview { Baseline }
 import ./quotes { RecommendationView }
 import ./record { Millimeters }
 import ./repair { Kind, Repair }
@@ -16,14 +17,14 @@ pub fn add_routes(edit router: http.Router<Text>) {
   router.read("GET /gauges/:gauge/repairs/:repair", show)
 }
 
-data ChangeView is Json {
+pub data ChangeView is Json {
   quote: Text,
   customer: Text,
   before: RecommendationView,
   after: RecommendationView,
 }
 
-fn ChangeView.new(change: Change) -> ChangeView {
+pub fn ChangeView.new(change: Change) -> ChangeView {
   ChangeView {
     quote: change.quote,
     customer: change.customer,
@@ -38,6 +39,7 @@ data ProposalView is Json {
   from: time.Date,
   to: time.Date,
   changes: List<ChangeView>,
+  preview: Text,
 }
 
 fn ProposalView.new(proposal: Repair, baseline: Baseline) -> ProposalView {
@@ -48,6 +50,7 @@ fn ProposalView.new(proposal: Repair, baseline: Baseline) -> ProposalView {
     from: record.date_of(proposal.first),
     to: record.date_of(proposal.end() - 1),
     changes: changes.map(change => ChangeView(change)),
+    preview: preview.token_for(changes),
   }
 }
 

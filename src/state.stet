@@ -2,6 +2,7 @@
 // installer, so everyone who can sign in may read all of it.
 import server/saved_state { Tx }
 import server/store
+import ./history { Decision }
 import ./place { Place }
 import ./record { Record }
 import ./sizing { Advice, Stock }
@@ -37,11 +38,20 @@ pub type State {
   pub records: store.Table<Text, Record> = store.Table(),  // by gauge, as they were uploaded
   pub stock: Stock = Stock {},
   pub quotes: store.Table<Text, Quote, store.InMemory, QuoteIndexes> = store.Table(),
+  pub decisions: store.Table<(Text, Int), Decision> = store.Table(),  // by gauge, numbered from 0
 }
 
 pub State is store.Tables
 
 pub fn State.uploaded(self, gauge: Str) -> Record { @records.get(gauge) else Record {} }
+
+pub fn State.history(self, gauge: Str) -> List<Decision> { @decisions.all().under(gauge).values() }
+
+// The readings that quotes are worked out from.
+pub fn State.repaired(self, gauge: Str) -> Record {
+  history.replay(@uploaded(gauge), @history(gauge))
+    else panic("the rules keep accepted repairs fitting")
+}
 
 pub const database = saved_state.Database<State>.new()
 
@@ -50,7 +60,7 @@ pub State is saved_state.Stored {
 
   fn rules(before: State, after: State, edit tx: Tx) {
     // A new table won't compile until it's listed here.
-    State { gauges, records, stock, quotes } = after
+    State { gauges, records, stock, quotes, decisions } = after
     is_owner = tx.role >= owner_role
 
     gauges_stay = gauges.all_changes(before.gauges, (_, _, gauge) => gauge is not none)
@@ -84,6 +94,30 @@ pub State is saved_state.Stored {
       "a gauge has at most 100 open quotes",
       within_limit,
       message: "A gauge can have at most 100 open quotes.",
+    )
+
+    owner_decides =
+      decisions.all_changes(before.decisions, (_, earlier, _) => is_owner or earlier is not none)
+    tx.guard_rule("only the owner accepts or rejects a repair", owner_decides)
+    tx.guard_rule("a decision is final", decisions.all_old_rows(before.decisions, _ => false))
+
+    var touched = Set<Text>()
+    _ = records.all_changes(before.records, (gauge, _, _) => {
+      touched.add(gauge)
+      true
+    })
+
+    _ = decisions.all_changes(before.decisions, ((gauge, _), _, _) => {
+      touched.add(gauge)
+      true
+    })
+
+    repairs_fit =
+      touched.all(gauge => history.replay(after.uploaded(gauge), after.history(gauge)) is not none)
+    tx.guard_rule(
+      "accepted repairs fit their gauge's readings",
+      repairs_fit,
+      message: "That would alter readings that have been repaired.",
     )
   }
 }

@@ -1,5 +1,6 @@
 // These tests break each rule in `State.rules` on purpose. The routes never do, so nothing else
 // would notice if a rule were weakened or removed.
+import ./repair { Repair }
 
 const staff_role = 0
 
@@ -88,5 +89,52 @@ test "a gauge has at most 100 open quotes" {
     before,
     staff_role,
     state => for i in 0..101 { state.quotes.put("{i}", open_quote()) },
+  )
+}
+
+fn blank_on_day_one(verdict: history.Verdict) -> Decision {
+  Decision { repair: Repair.restore_blanks(1, [true]), verdict, by: "olive", at: Moment.epoch() }
+}
+
+fn one_dry_day() -> State {
+  var state = one_gauge()
+  state.records.put("g", Record { first: 1, days: [0] })
+  state
+}
+
+test "only the owner accepts or rejects a repair" {
+  decision = blank_on_day_one(each(history.Verdict.all))
+  expect is_allowed(one_dry_day(), owner_role, state => state.decisions.put(("g", 0), decision))
+  expect not is_allowed(one_dry_day(), staff_role, state => state.decisions.put(("g", 0), decision))
+}
+
+test "a decision is final" {
+  var before = one_dry_day()
+  before.decisions.put(("g", 0), blank_on_day_one(:rejected))
+  expect not is_allowed(before, owner_role, state => state.decisions.remove(("g", 0)))
+  expect not is_allowed(
+    before,
+    owner_role,
+    state => state.decisions.put(("g", 0), blank_on_day_one(:accepted)),
+  )
+}
+
+test "accepted repairs fit their gauge's readings" {
+  var before = one_dry_day()
+  before.decisions.put(("g", 0), blank_on_day_one(:accepted))
+  expect is_allowed(before, staff_role, state => state.records.put("g", Record {
+    first: 1,
+    days: [0, 5],
+  }))
+
+  expect not is_allowed(before, staff_role, state => state.records.put("g", Record {
+    first: 1,
+    days: [5],
+  }))
+
+  expect not is_allowed(
+    before,
+    owner_role,
+    state => state.decisions.put(("g", 1), blank_on_day_one(:accepted)),
   )
 }

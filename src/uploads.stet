@@ -69,7 +69,7 @@ fn differs(days: Int, first_day: Int) -> error.Error {
 
 data Period is http.Query { from: time.Date?, to: time.Date? }
 
-data DayView { date: time.Date, uploaded_mm: Millimeters? }
+data DayView { date: time.Date, uploaded_mm: Millimeters?, repaired_mm: Millimeters? }
 DayView is Json { writes_null = true }
 
 data Days is Json { days: List<DayView> }
@@ -77,15 +77,18 @@ data Days is Json { days: List<DayView> }
 fn show(_: SignedIn<Text>, request: Request, gauge: Str, period: Period) -> Days {
   database.read(request, state => {
     if not state.gauges.has(gauge) { fail error.not_found() }
-    uploaded = state.uploaded(gauge)
-    first = max(uploaded.first, period.from?.day_number() else uploaded.first)
-    end = min(uploaded.end(), period.to.map(date => date.day_number() + 1) else uploaded.end())
+
+    // A repaired record has room for every uploaded day.
+    (uploaded, repaired) = (state.uploaded(gauge), state.repaired(gauge))
+    first = max(repaired.first, period.from?.day_number() else repaired.first)
+    end = min(repaired.end(), period.to.map(date => date.day_number() + 1) else repaired.end())
 
     var days = List<DayView>()
     for day in first..end {
       days.push(DayView {
         date: record.date_of(day),
         uploaded_mm: record.millimeters(uploaded.on(day)),
+        repaired_mm: record.millimeters(repaired.on(day)),
       })
     }
 
