@@ -29,6 +29,7 @@ data DecisionView is Json {
   verdict: Verdict,
   by: Text,
   at: Moment,
+  is_withdrawn: Bool,
   changes: List<ChangeView>,
 }
 
@@ -41,6 +42,7 @@ fn DecisionView.new(decision: Decision) -> DecisionView {
     verdict: decision.verdict,
     by: decision.by,
     at: decision.at,
+    is_withdrawn: decision.is_withdrawn,
     changes: decision.changes.map(change => ChangeView(change)),
   }
 }

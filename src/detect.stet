@@ -19,7 +19,7 @@ pub fn propose(own: Record, nearby: Record, decided: [Repair]) -> List<Repair> {
     + weekend_totals(own, nearby)
     + blanks_as_zero(own, nearby)
   for candidate in candidates {
-    days = List.filled_by(candidate.before.size, at => candidate.first + at)
+    days = candidate.days()
     if days.all(day => settled.has((candidate.kind, day))) or days.any(day => taken.has(day)) {
       continue
     }

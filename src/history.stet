@@ -9,15 +9,17 @@ pub data Change { quote: Text, customer: Text, before: Recommendation, after: Re
 
 pub type Verdict = accepted | rejected
 
+// A decision is withdrawn when an upload changes the readings that it was about.
 pub data Decision {
   repair: Repair,
   verdict: Verdict,
   by: Text,
   at: Moment,
   changes: List<Change> = [],
+  is_withdrawn: Bool = false,
 }
 
-pub fn Decision.is_in_effect(self) -> Bool { @verdict is :accepted }
+pub fn Decision.is_in_effect(self) -> Bool { @verdict is :accepted and not @is_withdrawn }
 
 // Returns none if an accepted repair doesn't fit, which `State.rules` never lets be saved.
 pub fn replay(take uploaded: Record, decisions: [Decision]) -> Record? {
@@ -40,6 +42,25 @@ pub fn replay(take uploaded: Record, decisions: [Decision]) -> Record? {
 spec fn is_repaired(decisions: [Decision], day: Int) -> Bool {
   any decision in decisions {
     decision.verdict is :accepted
+      and not decision.is_withdrawn
       and decision.repair.first <= day < decision.repair.first + decision.repair.after.size
   }
+}
+
+// Returns the positions of the decisions that an upload takes the ground from: those about a day
+// that it changed, and accepted repairs that were made on top of one of those and no longer fit.
+pub fn to_withdraw(
+  decisions: [Decision],
+  take uploaded: Record,
+  changed_days: Set<Int>,
+) -> List<Int> {
+  var readings = uploaded, withdrawn = List<Int>()
+  for at, decision in decisions {
+    if decision.is_withdrawn { continue }
+    stands = not decision.repair.days().any(day => changed_days.has(day))
+      and (decision.verdict is :rejected or decision.repair.apply_to(edit readings))
+    if not stands { withdrawn.push(at) }
+  }
+
+  withdrawn
 }

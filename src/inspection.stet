@@ -31,8 +31,8 @@ pub fn inspect(state: State, gauge: Str) -> Inspection {
     readings.first - 1,
     readings.end() + 1,
   )
-  proposals =
-    detect.propose(readings, around, state.history(gauge).map(decision => decision.repair))
+  decided = state.history(gauge).filter(decision => not decision.is_withdrawn)
+  proposals = detect.propose(readings, around, decided.map(decision => decision.repair))
   Inspection { readings, neighbours, nearby: around, proposals }
 }
 

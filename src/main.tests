@@ -95,7 +95,7 @@ test "blank days and days that a file skips are missing" {
     gauge = add_gauge(sam, "Top paddock")
     expect column(sam, gauge, "uploaded_mm") == ""
     expect upload(sam, gauge, "2026-01-03,1.5\n2026-01-04,\n2026-01-06,0").body
-      == `{"rows":3,"blank_rows":1,"days_added":2,"days_replaced":0}`
+      == `{"rows":3,"blank_rows":1,"days_added":2,"days_replaced":0,"repairs_undone":0}`
     expect upload(sam, gauge, "2026-01-01,7").status() == 200
     expect column(sam, gauge, "uploaded_mm") == "7.0 null 1.5 null null 0.0"
     expect column(sam, gauge, "uploaded_mm", "?from=2026-01-02&to=2026-01-03") == "null 1.5"
@@ -387,6 +387,38 @@ test "when a repair is accepted and rejected at once, only one of those happens"
     expect statuses.has(200) and statuses.has(404)
     expect column(owner, farm, "repaired_mm", that_weekend)
       == if statuses[0] == 200 { "20.1 0.0 0.0" } else { "null null 20.1" }
+  })
+}
+
+test "sending the farmer's file again, with more days, keeps the owner's decisions" {
+  with_server(() => {
+    owner = log_in("olive")
+    farm = add_district(owner)
+    listed = owner.get("/gauges/{farm}/repairs")
+    _ = (accept(owner, farm, listed, 0), reject(owner, farm, listed, 1))
+    expect upload(owner, farm, "{year_of_rows(farm_winter)}\n2026-01-01,4").int_at("days_added")
+      == 1
+    expect column(owner, farm, "repaired_mm", that_weekend) == "20.1 0.0 0.0"
+    expect owner.get("/gauges/{farm}/repairs").int_at("repairs.size") == 0
+  })
+}
+
+test "a real reading for a repaired day undoes the whole repair, but only if that's allowed" {
+  with_server(() => {
+    owner = log_in("olive")
+    farm = add_district(owner)
+    _ = accept(owner, farm, owner.get("/gauges/{farm}/repairs"), 0)
+    expect upload(owner, farm, "2025-06-28,19").text_at("error") == "undoes_repairs"
+    expect column(owner, farm, "repaired_mm", that_weekend) == "20.1 0.0 0.0"
+
+    expect upload(owner, farm, "2025-06-28,19", "?replace=true").int_at("repairs_undone") == 1
+    expect column(owner, farm, "repaired_mm", that_weekend) == "19.0 null 20.1"
+    expect owner.get("/gauges/{farm}/decisions").json_at("decisions.0.is_withdrawn") == "true"
+
+    // With the first readings back, the repair is proposed again, and waits for the owner.
+    _ = upload(owner, farm, "2025-06-28,", "?replace=true")
+    expect column(owner, farm, "repaired_mm", that_weekend) == "null null 20.1"
+    expect owner.get("/gauges/{farm}/repairs").text_at("repairs.0.kind") == "weekend_total"
   })
 }
 

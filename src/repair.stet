@@ -21,6 +21,8 @@ pub Repair is store.Row, Equal
 // The day after the last.
 pub fn Repair.end(self) -> Int { @first + @before.size }
 
+pub fn Repair.days(self) -> List<Int> { List.filled_by(@before.size, at => @first + at) }
+
 // True of a missing day too, which makes it the test for "no rain would be lost", and not for
 // "dry".
 pub fn holds_no_rain(reading: Reading) -> Bool { reading is none or reading == some(0) }

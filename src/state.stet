@@ -99,7 +99,12 @@ pub State is saved_state.Stored {
     owner_decides =
       decisions.all_changes(before.decisions, (_, earlier, _) => is_owner or earlier is not none)
     tx.guard_rule("only the owner accepts or rejects a repair", owner_decides)
-    tx.guard_rule("a decision is final", decisions.all_old_rows(before.decisions, _ => false))
+
+    decisions_stay = decisions.all_changes(before.decisions, (_, earlier, later) => {
+      earlier is not some(decision) or later == Decision { ..decision, is_withdrawn: true }
+    })
+
+    tx.guard_rule("a decision can be withdrawn, but not altered or removed", decisions_stay)
 
     var touched = Set<Text>()
     _ = records.all_changes(before.records, (gauge, _, _) => {
@@ -114,10 +119,6 @@ pub State is saved_state.Stored {
 
     repairs_fit =
       touched.all(gauge => history.replay(after.uploaded(gauge), after.history(gauge)) is not none)
-    tx.guard_rule(
-      "accepted repairs fit their gauge's readings",
-      repairs_fit,
-      message: "That would alter readings that have been repaired.",
-    )
+    tx.guard_rule("accepted repairs fit their gauge's readings", repairs_fit)
   }
 }

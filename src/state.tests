@@ -108,9 +108,11 @@ test "only the owner accepts or rejects a repair" {
   expect not is_allowed(one_dry_day(), staff_role, state => state.decisions.put(("g", 0), decision))
 }
 
-test "a decision is final" {
+test "a decision can be withdrawn, but not altered or removed" {
   var before = one_dry_day()
   before.decisions.put(("g", 0), blank_on_day_one(:rejected))
+  withdrawn = Decision { ..blank_on_day_one(:rejected), is_withdrawn: true }
+  expect is_allowed(before, staff_role, state => state.decisions.put(("g", 0), withdrawn))
   expect not is_allowed(before, owner_role, state => state.decisions.remove(("g", 0)))
   expect not is_allowed(
     before,

@@ -4,9 +4,10 @@ import json { Json }
 import time
 import server/http { Request, Response, SignedIn }
 import server/verbs { Verbs }
+import ./history { Decision }
 import ./record { Millimeters, Reading, Record }
 import ./sheet { Entry }
-import ./state { database }
+import ./state { database, State }
 
 pub fn add_routes(edit router: http.Router<Text>) {
   // That's room for every day since 1850, with a column of notes.
@@ -19,17 +20,29 @@ pub fn add_routes(edit router: http.Router<Text>) {
 // The Chatham Islands are 13:45 ahead of UTC in summer, so no gauge's date is later than this.
 fn latest_date(now: Moment) -> time.Date { time.date(now + 14h) }
 
-// Returns the record with the file's rows written in. A date that the file leaves out isn't
-// touched.
+// Returns the record with the file's rows written in.
 fn merged(uploaded: Record, entries: [Entry]) -> Record {
-  var result = copy uploaded
-  for entry in entries { result.write(entry.day, [entry.reading]) }
-  result.trimmed()
+  // A date that the file leaves out isn't touched, so if it was missing, it still is.
+  claim every day: Int {
+    record.reading_on(result, day) == record.reading_on(uploaded, day) or any entry in entries {
+      entry.day == day and entry.reading == record.reading_on(result, day)
+    }
+  }
+
+  var readings = copy uploaded
+  for entry in entries { readings.write(entry.day, [entry.reading]) }
+  readings.trimmed()
 }
 
 data UploadOptions is http.Query { replace: Bool = false }
 
-data UploadReport is Json { rows: Int, blank_rows: Int, days_added: Int, days_replaced: Int }
+data UploadReport is Json {
+  rows: Int,
+  blank_rows: Int,
+  days_added: Int,
+  days_replaced: Int,
+  repairs_undone: Int,
+}
 
 fn upload(
   caller: SignedIn<Text>,
@@ -42,21 +55,40 @@ fn upload(
   entries = request.compute(() => sheet.read_entries(file.bytes.utf8_lossy(), today))
   database.write(request, caller, (state, _) => {
     if not state.gauges.has(gauge) { fail error.not_found() }
-    uploaded = state.uploaded(gauge)
-    changed = entries.filter(entry => entry.reading != uploaded.on(entry.day))
-    replaced = changed.filter(entry => uploaded.on(entry.day) is not none)
-    if replaced.first() is some(first) and not options.replace {
-      fail differs(replaced.size, first.day)
-    }
-
-    state.records.put(gauge, merged(uploaded, changed))
-    http.json_of(200, UploadReport {
-      rows: entries.size,
-      blank_rows: entries.count(entry => entry.reading is none),
-      days_added: changed.size - replaced.size,
-      days_replaced: replaced.size,
-    })
+    http.json_of(200, take_in(edit state, gauge, entries, options.replace))
   })
+}
+
+// The file is compared with what was uploaded, and not with the repaired readings, so that sending
+// a farmer's growing file again leaves its repairs in place.
+fn take_in(edit state: State, gauge: Str, entries: [Entry], may_replace: Bool) -> UploadReport {
+  earlier = state.uploaded(gauge)
+  changed = entries.filter(entry => entry.reading != earlier.on(entry.day))
+  replaced = changed.filter(entry => earlier.on(entry.day) is not none)
+  if replaced.first() is some(first) and not may_replace { fail differs(replaced.size, first.day) }
+
+  (uploaded, decisions) = (merged(earlier, changed), state.history(gauge))
+  withdrawn = history.to_withdraw(decisions, uploaded, Set.of(changed.map(entry => entry.day)))
+  repairs_undone = withdrawn.count(at => decisions[at].is_in_effect())
+  if repairs_undone > 0 and not may_replace {
+    fail error.conflict(
+      "the file would undo {repairs_undone} of the accepted repairs; add ?replace=true to allow that",
+      code: "undoes_repairs",
+    )
+  }
+
+  state.records.put(gauge, uploaded)
+  for at in withdrawn {
+    state.decisions.put((gauge, at), Decision { ..decisions[at], is_withdrawn: true })
+  }
+
+  UploadReport {
+    rows: entries.size,
+    blank_rows: entries.count(entry => entry.reading is none),
+    days_added: changed.size - replaced.size,
+    days_replaced: replaced.size,
+    repairs_undone,
+  }
 }
 
 fn differs(days: Int, first_day: Int) -> error.Error {
