@@ -317,6 +317,21 @@ test "a preview shows the open quotes whose tank would change, and no others" {
   })
 }
 
+test "the overview shows what each gauge's repairs would do together" {
+  with_server(() => {
+    owner = log_in("olive")
+    farm = add_district(owner)
+    _ = restock(owner, "[3900,4000,4100,4200]")
+    _ = add_quote(owner, farm)
+    overview = owner.get("/review")
+    expect overview.int_at("gauges.0.proposed_repairs") == 0
+    expect overview.text_at("gauges.2.id") == farm
+      and overview.int_at("gauges.2.proposed_repairs") == 2
+    expect overview.int_at("gauges.2.changes_if_all_accepted.0.before.tank_litres") == 4000
+    expect overview.int_at("gauges.2.changes_if_all_accepted.0.after.tank_litres") == 4100
+  })
+}
+
 fn accept(client: TestClient, gauge: Str, listed: Reply, at: Int) -> Reply {
   seen = json.object().put("preview", listed.text_at("repairs.{at}.preview")).finish()
   client.post("{repair_path(gauge, listed, at)}/accept", seen)

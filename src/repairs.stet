@@ -13,6 +13,7 @@ import ./repair { Kind, Repair }
 import ./state { database }
 
 pub fn add_routes(edit router: http.Router<Text>) {
+  router.read("GET /review", overview)
   router.read("GET /gauges/:gauge/repairs", list)
   router.read("GET /gauges/:gauge/repairs/:repair", show)
 }
@@ -108,5 +109,35 @@ fn show(_: SignedIn<Text>, request: Request, gauge: Str, repair: Str) -> Proposa
     })
 
     ProposalDetail { repair: ProposalView(proposal, Baseline(state, gauge, found.readings)), days }
+  })
+}
+
+data GaugeSummary is Json {
+  id: Text,
+  name: Text,
+  proposed_repairs: Int,
+  unchecked_days: Int,
+  changes_if_all_accepted: List<ChangeView>,
+}
+
+data Overview { gauges: List<GaugeSummary>, next: Text? }
+Overview is Json { writes_null = true }
+
+// Repairs that change nothing one at a time can change a tank together, which only this shows.
+fn overview(_: SignedIn<Text>, request: Request, wanted: ShortPageWanted) -> Overview {
+  database.read(request, state => {
+    page = state.gauges.all().page(wanted.from, wanted.limit, (id, gauge) => {
+      found = inspection.inspect(state, id)
+      changes = Baseline(state, id, found.readings).changes_from(found.proposals)
+      GaugeSummary {
+        id,
+        name: gauge.name,
+        proposed_repairs: found.proposals.size,
+        unchecked_days: found.unchecked_days(),
+        changes_if_all_accepted: changes.map(change => ChangeView(change)),
+      }
+    })
+
+    Overview { gauges: page.items, next: page.next }
   })
 }
