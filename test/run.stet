@@ -1,15 +1,18 @@
-// Tries the built server on real sockets and files. It's run in an empty folder, with the program's
+// Tries the built server on its largest inputs. It's run in an empty folder, with the program's
 // path in PROGRAM, a free port in PORT, and its address in URL.
 import exec
 import json { Json }
+import random
 import settings
+import time
 import unix
 import web
 
 data Login is Json { name: Text, password: Text }
 data LoggedIn is Json { token: Text }
 data Made is Json { id: Text }
-data Gauges is Json { gauges: List<Made> }
+data Proposal is Json { id: Text, preview: Text }
+data Proposals is Json { repairs: List<Proposal> }
 
 const owner = Login { name: "olive", password: "a long password" }
 
@@ -31,18 +34,78 @@ fn start() -> exec.Child {
   server
 }
 
+// Every day from 1850, with the same weather at each gauge.
+fn longest_file(reads_at_weekends: Bool) -> Text {
+  var file = "date,rain_mm,notes\n", rng = random.new(1), in_gauge = 0
+  for date in time.Date { year: 1850, month: 1, day: 1 }.through(time.Date {
+    year: 2025,
+    month: 12,
+    day: 31,
+  }) {
+    if rng.chance(0.35) { in_gauge += rng.below(200) }
+    if reads_at_weekends or date.weekday() <= 5 {
+      file.add(
+        "{date},{in_gauge / 10}.{in_gauge % 10},read at nine by the gate of the top paddock\n"
+      )
+      in_gauge = 0
+    } else {
+      file.add("{date},,away\n")
+    }
+  }
+
+  file
+}
+
+fn add_gauge(api: web.Client, file: Str) -> Text {
+  gauge =
+    api.post_json<Made>("/gauges", `{"name":"Top paddock","latitude":-39.5,"longitude":176.8}`).id
+  _ = timed("upload", () => api.post("/gauges/{gauge}/readings", :bytes("text/csv", file)))
+  gauge
+}
+
+fn timed<T: Owned, E>(what: Str, call: fn() -> T fails E) -> T fails E {
+  began = Clock.monotonic()
+  answer = call()
+  Console.print("{what}: {Clock.monotonic() - began}")
+  answer
+}
+
 fn main() {
   url = settings.url("URL") else panic("URL isn't set")
-  var api = web.Client { site: web.site(url) }, server = start()
+  var api = web.Client { site: web.site(url), timeout: 60s }, server = start()
   token = api.post_json<LoggedIn>("/login", json.encode(owner)).token
   api.auth = web.bearer_from_secret(copy token, url)
-  gauge =
-    api.post_json<Made>("/gauges", `{"name":"Top paddock","latitude":-39.5,"longitude":176.8}`)
 
-  // The gauge is really on the disk.
+  // The longest records, and the most neighbours, sizes and open quotes that a gauge can have.
+  farm = add_gauge(api, longest_file(false))
+  daily = longest_file(true)
+  for _ in 0..8 { _ = add_gauge(api, daily) }
+  sizes = json.object().put("litres", List.filled_by(100, at => 500 * (at + 1))).finish()
+  _ = api.request("/tanks", web.Request { method: "PUT", body: :json(sizes) })
+  for at in 0..100 {
+    quote = json.object()
+      .put("customer", "Hemi")
+      .put("gauge", farm)
+      .put("roof_m2", 150 + at)
+      .put("daily_litres", 400)
+      .put("max_empty_days", at % 10)
+    _ = api.post_json<Made>("/quotes", quote.finish())
+  }
+
+  _ = timed("quotes", () => api.get("/quotes?limit=200"))
+  _ = timed("review", () => api.get("/review"))
+  _ = timed("readings", () => api.get("/gauges/{farm}/readings"))
+  proposed = timed("repairs", () => api.get_json<Proposals>("/gauges/{farm}/repairs")).repairs
+  if proposed.size != 20 { panic("the weekend totals weren't found") }
+  seen = json.object().put("preview", proposed[0].preview).finish()
+  _ = timed("accept", () => api.post("/gauges/{farm}/repairs/{proposed[0].id}/accept", :json(seen)))
+
+  // The readings and the decision are really on the disk.
   _ = exec.stop(server, :kill, 0s)
   server = start()
-  if api.get_json<Gauges>("/gauges").gauges != [gauge] { panic("the gauge is lost") }
+  if api.get_json<Proposals>("/gauges/{farm}/repairs?limit=1").repairs[0].id != proposed[1].id {
+    panic("the decision is lost")
+  }
 
   // On Windows, :term is a kill.
   stopped = exec.stop(server, :term, 10s)
