@@ -37,15 +37,39 @@ pub fn Baseline.changes_from(self, repairs: [Repair]) -> List<Change> {
     }
   }
 
-  rainfall = Rainfall.of(readings)
-  @quotes
-    .map(quote => Change {
-      quote: quote.id,
-      customer: quote.customer,
-      before: quote.recommendation,
-      after: sizing.recommend(quote.home, rainfall, @stock),
-    })
-    .filter(change => change.after != change.before)
+  @changes_under(Rainfall.of(readings))
+}
+
+fn Baseline.changes_under(self, rainfall: Rainfall) -> List<Change> {
+  // No quote is left out unless its recommendation is still right.
+  claim every quote in @quotes { is_accounted_for(quote, result, rainfall, @stock) }
+  claim every change in result { change.after != change.before }
+
+  var changes = List<Change>()
+  for quote in @quotes {
+    after = sizing.recommend(quote.home, rainfall, @stock, likely: quote.recommendation)
+    if after != quote.recommendation {
+      changes.push(Change {
+        quote: quote.id,
+        customer: quote.customer,
+        before: quote.recommendation,
+        after,
+      })
+    }
+  }
+
+  changes
+}
+
+spec fn is_accounted_for(
+  quote: OpenQuote,
+  changes: [Change],
+  rainfall: Rainfall,
+  stock: Stock,
+) -> Bool {
+  sizing.is_right(quote.recommendation, quote.home, rainfall, stock) or any change in changes {
+    change.quote == quote.id and sizing.is_right(change.after, quote.home, rainfall, stock)
+  }
 }
 
 // Two previews have the same token if they change the same quotes in the same way.

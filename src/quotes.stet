@@ -10,7 +10,7 @@ import ./state { database, Name, Quote, State }
 import ./tank { DaysInAYear, Household, Litres, RoofArea }
 
 pub fn add_routes(edit router: http.Router<Text>) {
-  router.read("GET /quotes", list)
+  router.with(paging.long_read, group => group.read("GET /quotes", list))
   router.read("GET /quotes/:quote", show)
   router.write("POST /quotes", create)
   router.write("PUT /quotes/:quote", revise)

@@ -13,9 +13,11 @@ import ./repair { Kind, Repair }
 import ./state { database }
 
 pub fn add_routes(edit router: http.Router<Text>) {
-  router.read("GET /review", overview)
-  router.read("GET /gauges/:gauge/repairs", list)
-  router.read("GET /gauges/:gauge/repairs/:repair", show)
+  router.with(paging.long_read, group => {
+    group.read("GET /review", overview)
+    group.read("GET /gauges/:gauge/repairs", list)
+    group.read("GET /gauges/:gauge/repairs/:repair", show)
+  })
 }
 
 pub data ChangeView is Json {

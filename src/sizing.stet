@@ -38,31 +38,55 @@ fn covers_every_month(readings: Record) -> Bool {
 
 pub type Recommendation = tank(Litres) | no_size_is_enough | record_too_short
 
-pub fn recommend(home: Household, rainfall: Rainfall, stock: Stock) -> Recommendation {
-  claim (result is :record_too_short) == not rainfall.covers_every_month
-  claim if result is :tank(chosen) {
-    stock.sizes.has(chosen) and tank.meets_limit(home, chosen, rainfall.rain)
+// The rule that the customer relies on.
+pub spec fn is_right(
+  answer: Recommendation,
+  home: Household,
+  rainfall: Rainfall,
+  stock: Stock,
+) -> Bool {
+  match answer {
+    :record_too_short => not rainfall.covers_every_month
+    :no_size_is_enough => rainfall.covers_every_month
+      and every size in stock.sizes { not tank.meets_limit(home, size, rainfall.rain) }
+    :tank(chosen) => rainfall.covers_every_month
+      and stock.sizes.has(chosen)
+      and tank.meets_limit(home, chosen, rainfall.rain)
+      and every size in stock.sizes {
+        size >= chosen or not tank.meets_limit(home, size, rainfall.rain)
+      }
   }
+}
 
-  claim if result is :tank(chosen) {
-    every size in stock.sizes {
-      size >= chosen or not tank.meets_limit(home, size, rainfall.rain)
-    }
-  }
-
-  claim if result is :no_size_is_enough {
-    every size in stock.sizes { not tank.meets_limit(home, size, rainfall.rain) }
-  }
+// `likely` only makes the search faster: if it's the answer, two runs confirm that.
+pub fn recommend(
+  home: Household,
+  rainfall: Rainfall,
+  stock: Stock,
+  likely: Recommendation? = none,
+) -> Recommendation {
+  claim is_right(result, home, rainfall, stock)
 
   if not rainfall.covers_every_month { return :record_too_short }
   (sizes, rain) = (stock.sizes[..], rainfall.rain[..])
+  guess = match likely {
+    some(:tank(litres)) => sizes.find(litres)
+    some(:no_size_is_enough) => some(sizes.size)
+    some(:record_too_short) | none => none
+  }
+
   var low = 0, high = sizes.size
   while low < high {
     invariant 0 <= low <= high <= sizes.size
     invariant every at in 0..low { not tank.meets_limit(home, sizes[at], rain) }
     invariant high == sizes.size or tank.meets_limit(home, sizes[high], rain)
 
-    middle = (low + high) / 2
+    middle = if guess is some(near) and low <= near <= high {
+      min(near, high - 1)
+    } else {
+      (low + high) / 2
+    }
+
     if tank.worst_year(home, sizes[middle], rain) <= home.max_empty_days {
       high = middle
     } else {
@@ -90,7 +114,7 @@ pub data Advice {
 }
 
 pub fn advise(home: Household, readings: Record, stock: Stock) -> Advice {
-  claim result.recommendation == recommend(home, Rainfall.of(readings), stock)
+  claim is_right(result.recommendation, home, Rainfall.of(readings), stock)
   claim result.missing_days == readings.days.count(reading => reading is none)
 
   rainfall = Rainfall.of(readings)

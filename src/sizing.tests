@@ -23,6 +23,19 @@ test "the smallest size that lasts the drought is chosen" {
   ) == :tank(1_000)
 }
 
+test "a likely answer, right or wrong, doesn't alter the choice" {
+  likely: Recommendation = each(
+    :tank(500),
+    :tank(700),
+    :tank(1_000),
+    :tank(2_000),
+    :tank(5_000),
+    :no_size_is_enough,
+    :record_too_short,
+  )
+  expect recommend(cottage, Rainfall.of(wet_year_with(10, 0)), stock, likely) == :tank(2_000)
+}
+
 test "the largest size isn't recommended if it isn't enough" {
   expect recommend(cottage, Rainfall.of(wet_year_with(50, 0)), stock) == :no_size_is_enough
   expect recommend(cottage, Rainfall.of(wet_year_with(0, 0)), Stock {}) == :no_size_is_enough
