@@ -5,7 +5,7 @@
 2. **Over what time does a quote's limit on empty days apply?** To the worst 365 recorded days in a row. An average would let one bad drought hide among good years.
 3. **How full is the tank when the record begins?** As full as one earlier run through the same record leaves it, starting from empty. Starting full would credit a large tank with water that never fell.
 4. **Does all the rain on the roof reach the tank?** The spec gives no losses, so yes. To allow for gutters and a first-flush diverter, enter a smaller roof area.
-5. **How short may a record be?** Each of the twelve calendar months needs 20 readings, from any years. Otherwise no tank is recommended, since a winter's readings would pass almost any size.
+5. **How few readings are too few?** Each of the twelve calendar months needs 20 readings within one year, though not all the same year. Otherwise no tank is recommended, since a winter's readings, or a record of wet days only, would pass almost any size.
 
 ## Rules that must always hold
 1. Spreading a multi-day total keeps it to the tenth of a millimeter. No repair adds or loses rain.

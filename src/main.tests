@@ -196,7 +196,7 @@ test "an open quote follows the readings and the stock, and a closed one doesn't
     owner = log_in("olive")
     gauge = add_gauge(owner, "Top paddock")
     (open, closed) = (add_quote(owner, gauge), add_quote(owner, gauge))
-    expect owner.get("/quotes/{open}").text_at("recommendation.why_none") == "record_too_short"
+    expect owner.get("/quotes/{open}").text_at("recommendation.why_none") == "too_few_readings"
     _ = upload(owner, gauge, year_of_rows())
     _ = restock(owner, "[6199]")
     expect owner.get("/quotes/{open}").text_at("recommendation.why_none") == "no_size_is_enough"

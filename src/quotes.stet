@@ -39,7 +39,7 @@ fn QuoteForm.quote(self, state: State) -> Quote {
   Quote { customer: @customer, gauge: @gauge, home }
 }
 
-type WhyNone = no_size_is_enough | record_too_short
+type WhyNone = no_size_is_enough | too_few_readings
 
 pub data RecommendationView { tank_litres: Litres?, why_none: WhyNone? }
 pub RecommendationView is Json { writes_null = true }
@@ -50,7 +50,7 @@ pub fn RecommendationView.new(recommendation: Recommendation) -> RecommendationV
   match recommendation {
     :tank(litres) => RecommendationView { tank_litres: litres, why_none: none }
     :no_size_is_enough => RecommendationView { tank_litres: none, why_none: :no_size_is_enough }
-    :record_too_short => RecommendationView { tank_litres: none, why_none: :record_too_short }
+    :too_few_readings => RecommendationView { tank_litres: none, why_none: :too_few_readings }
   }
 }
 

@@ -27,16 +27,21 @@ pub fn Rainfall.if_missing_were_dry(readings: Record) -> Rainfall {
   }
 }
 
+// A month's readings have to come from one year. Otherwise a farmer who leaves dry days blank would
+// pass, given enough years, with a record in which it rains every day.
 fn covers_every_month(readings: Record) -> Bool {
-  var counts = [0; 12]
+  var is_covered = [false; 12], in_month = 0
   for at, reading in readings.days {
-    if reading is not none { counts[record.date_of(readings.first + at).month - 1] += 1 }
+    date = record.date_of(readings.first + at)
+    if date.day == 1 { in_month = 0 }
+    if reading is not none { in_month += 1 }
+    if in_month >= readings_needed_each_month { is_covered[date.month - 1] = true }
   }
 
-  counts.all(count => count >= readings_needed_each_month)
+  not is_covered.has(false)
 }
 
-pub type Recommendation = tank(Litres) | no_size_is_enough | record_too_short
+pub type Recommendation = tank(Litres) | no_size_is_enough | too_few_readings
 
 // The rule that the customer relies on.
 pub spec fn is_right(
@@ -46,7 +51,7 @@ pub spec fn is_right(
   stock: Stock,
 ) -> Bool {
   match answer {
-    :record_too_short => not rainfall.covers_every_month
+    :too_few_readings => not rainfall.covers_every_month
     :no_size_is_enough => rainfall.covers_every_month
       and every size in stock.sizes { not tank.meets_limit(home, size, rainfall.rain) }
     :tank(chosen) => rainfall.covers_every_month
@@ -67,12 +72,12 @@ pub fn recommend(
 ) -> Recommendation {
   claim is_right(result, home, rainfall, stock)
 
-  if not rainfall.covers_every_month { return :record_too_short }
+  if not rainfall.covers_every_month { return :too_few_readings }
   (sizes, rain) = (stock.sizes[..], rainfall.rain[..])
   guess = match likely {
     some(:tank(litres)) => sizes.find(litres)
     some(:no_size_is_enough) => some(sizes.size)
-    some(:record_too_short) | none => none
+    some(:too_few_readings) | none => none
   }
 
   var low = 0, high = sizes.size

@@ -31,7 +31,7 @@ test "a likely answer, right or wrong, doesn't alter the choice" {
     :tank(2_000),
     :tank(5_000),
     :no_size_is_enough,
-    :record_too_short,
+    :too_few_readings,
   )
   expect recommend(cottage, Rainfall.of(wet_year_with(10, 0)), stock, likely) == :tank(2_000)
 }
@@ -48,8 +48,14 @@ test "missing days aren't a drought, except in the figure that says so" {
 }
 
 test "a month with 19 readings is too few" {
-  expect recommend(cottage, Rainfall.of(wet_year_with(12, none)), stock) == :record_too_short
-  expect recommend(cottage, Rainfall.of(Record {}), stock) == :record_too_short
+  expect recommend(cottage, Rainfall.of(wet_year_with(12, none)), stock) == :too_few_readings
+  expect recommend(cottage, Rainfall.of(Record {}), stock) == :too_few_readings
+}
+
+test "years of wet days, with the dry ones left blank, get no recommendation" {
+  days = List.filled_by<Reading>(3_650, at => if at % 3 == 0 { 100 } else { none })
+  expect recommend(cottage, Rainfall.of(Record { first: new_year - 3_650, days }), stock)
+    == :too_few_readings
 }
 
 // A plain version, written from NOTES.md, that tries every size. It counts in tenths of a litre.
