@@ -15,3 +15,26 @@
 5. Accepting a repair changes exactly the recommendations that the owner was shown.
 6. A closed quote never changes.
 7. Only the owner and their staff can see or change anything.
+
+## Other rules
+**Uploads**
+- Dates are `2026-03-31` or, day first, `31/3/2026`, from 1850 up to today in New Zealand. Rain is from 0 to 998.9 mm, to the tenth, since 999 is a common code for "no reading". Other columns are ignored.
+- One bad or repeated row refuses the whole file, and the error gives its line.
+- A date that a file leaves out isn't touched. A record runs from its first reading to its last, and `missing_days` counts the gaps in that, and a day that a shift has left empty.
+- A file is compared with the earlier uploads and not with the repairs, so it can be sent again as it grows.
+- Changing a day that a decision was about withdraws the whole decision, and any accepted repair on top of it that no longer fits. If that would undo an accepted repair, it needs `?replace=true`, which staff may use. There's no other way to take a decision back.
+- Uploaded readings count toward quotes at once, before any repair is decided.
+
+**Proposals**
+- A gauge's neighbours are the nearest eight within 25 km whose records overlap its own, with their accepted repairs. A day is checked only if two of them have a reading, and `unchecked_days` counts the rest. What they had is the most that over half of them reached.
+- A shift needs four days of 2 mm or more that clearly fit the neighbours better one day over, and has to halve the stretch's mismatch. The day that it leaves behind becomes missing.
+- A weekend total is a Monday after a Sunday, or a Saturday and Sunday, that are blank or zero. It has to be within a factor of three of the neighbours' total, and is shared out as their rain was. So a blank weekend can be proposed as dry, if they were dry and Monday agrees. Totals on other days, as after a holiday Monday, aren't spread.
+- A zero is proposed as a blank if the neighbours had 5 mm or more, unless that rain shows up in the next wet reading or on the day before. It becomes missing, and isn't estimated.
+- Proposals never share a day. A shift comes before a weekend total, and that before a blank, so deciding one can bring up another.
+- A repair isn't proposed if decisions of the same kind already cover all of its days.
+
+**Quotes**
+- Each day the rain comes in, the overflow spills, and then the day's water is drawn. A day is empty if the tank can't supply all of it.
+- A quote uses one gauge, which staff choose.
+
+**Limits:** 1,000 gauges, 100 open quotes on each, 100 stocked sizes and 4 MiB in a file. A roof is at most 100,000 m², and a tank or a day's use at most 10,000,000 L.
