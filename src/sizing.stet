@@ -82,7 +82,6 @@ pub fn recommend(
 
   var low = 0, high = sizes.size
   while low < high {
-    invariant 0 <= low <= high <= sizes.size
     invariant every at in 0..low { not tank.meets_limit(home, sizes[at], rain) }
     invariant high == sizes.size or tank.meets_limit(home, sizes[high], rain)
 

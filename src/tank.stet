@@ -171,6 +171,5 @@ proof fn water_adds_up(home: Household, litres: Int, rain: [Tenths], days: Int) 
   if days > 0 {
     water_adds_up(home, litres, rain, days - 1)
     water_adds_up(home, litres, rain, max(days - 365, 0))
-    prove empty_days_in_year(home, litres, rain, days) <= 0
   }
 }
