@@ -37,14 +37,15 @@ pub fn Baseline.changes_from(self, repairs: [Repair]) -> List<Change> {
     }
   }
 
-  @changes_under(Rainfall.of(readings))
+  @changes_under(readings)
 }
 
-fn Baseline.changes_under(self, rainfall: Rainfall) -> List<Change> {
+fn Baseline.changes_under(self, readings: Record) -> List<Change> {
   // No quote is left out unless its recommendation is still right.
-  claim every quote in @quotes { is_accounted_for(quote, result, rainfall, @stock) }
+  claim every quote in @quotes { is_accounted_for(quote, result, readings, @stock) }
   claim every change in result { change.after != change.before }
 
+  rainfall = Rainfall.of(readings)
   var changes = List<Change>()
   for quote in @quotes {
     after = sizing.recommend(quote.home, rainfall, @stock, likely: quote.recommendation)
@@ -64,11 +65,11 @@ fn Baseline.changes_under(self, rainfall: Rainfall) -> List<Change> {
 spec fn is_accounted_for(
   quote: OpenQuote,
   changes: [Change],
-  rainfall: Rainfall,
+  readings: Record,
   stock: Stock,
 ) -> Bool {
-  sizing.is_right(quote.recommendation, quote.home, rainfall, stock) or any change in changes {
-    change.quote == quote.id and sizing.is_right(change.after, quote.home, rainfall, stock)
+  sizing.is_right(quote.recommendation, quote.home, readings, stock) or any change in changes {
+    change.quote == quote.id and sizing.is_right(change.after, quote.home, readings, stock)
   }
 }
 

@@ -1,9 +1,7 @@
 // Chooses a tank for a household.
+import ./coverage
 import ./record { Record, Tenths }
 import ./tank { Household, Litres }
-
-// With fewer, a season may be left out, and a winter's readings would pass almost any tank.
-const readings_needed_each_month = 20
 
 // The sizes that the installer sells, from the smallest up.
 pub data Stock { sizes: List<Litres> = [] } where sizes.is_sorted()
@@ -13,9 +11,10 @@ pub type Rainfall { pub readonly rain: List<Tenths>, pub readonly covers_every_m
 
 // A missing day is left out, so it neither fills the tank nor drains it.
 pub fn Rainfall.of(readings: Record) -> Rainfall {
-  claim result.rain == readings.days.filter_map(reading => reading)
+  claim result.rain == recorded_rain(readings)
+  claim result.covers_every_month == coverage.is_enough(readings)
 
-  Rainfall { rain: readings.recorded(), covers_every_month: covers_every_month(readings) }
+  Rainfall { rain: readings.recorded(), covers_every_month: coverage.covers_every_month(readings) }
 }
 
 // The worst that the missing days could have been. This is only shown beside a recommendation,
@@ -23,43 +22,41 @@ pub fn Rainfall.of(readings: Record) -> Rainfall {
 pub fn Rainfall.if_missing_were_dry(readings: Record) -> Rainfall {
   Rainfall {
     rain: readings.days.map(reading => reading else 0),
-    covers_every_month: covers_every_month(readings),
+    covers_every_month: coverage.covers_every_month(readings),
   }
-}
-
-// A month's readings have to come from one year. Otherwise a farmer who leaves dry days blank would
-// pass, given enough years, with a record in which it rains every day.
-fn covers_every_month(readings: Record) -> Bool {
-  var is_covered = [false; 12], in_month = 0
-  for at, reading in readings.days {
-    date = record.date_of(readings.first + at)
-    if date.day == 1 { in_month = 0 }
-    if reading is not none { in_month += 1 }
-    if in_month >= readings_needed_each_month { is_covered[date.month - 1] = true }
-  }
-
-  not is_covered.has(false)
 }
 
 pub type Recommendation = tank(Litres) | no_size_is_enough | too_few_readings
 
-// The rule that the customer relies on.
+// The rule that the customer relies on. It's said of the record itself, with none of the code.
 pub spec fn is_right(
   answer: Recommendation,
   home: Household,
-  rainfall: Rainfall,
+  readings: Record,
+  stock: Stock,
+) -> Bool {
+  is_choice(answer, home, recorded_rain(readings), coverage.is_enough(readings), stock)
+}
+
+pub spec fn recorded_rain(readings: Record) -> [Tenths] {
+  readings.days.filter_map(reading => reading)
+}
+
+pub spec fn is_choice(
+  answer: Recommendation,
+  home: Household,
+  rain: [Tenths],
+  has_enough_readings: Bool,
   stock: Stock,
 ) -> Bool {
   match answer {
-    :too_few_readings => not rainfall.covers_every_month
-    :no_size_is_enough => rainfall.covers_every_month
-      and every size in stock.sizes { not tank.meets_limit(home, size, rainfall.rain) }
-    :tank(chosen) => rainfall.covers_every_month
+    :too_few_readings => not has_enough_readings
+    :no_size_is_enough => has_enough_readings
+      and every size in stock.sizes { not tank.meets_limit(home, size, rain) }
+    :tank(chosen) => has_enough_readings
       and stock.sizes.has(chosen)
-      and tank.meets_limit(home, chosen, rainfall.rain)
-      and every size in stock.sizes {
-        size >= chosen or not tank.meets_limit(home, size, rainfall.rain)
-      }
+      and tank.meets_limit(home, chosen, rain)
+      and every size in stock.sizes { size >= chosen or not tank.meets_limit(home, size, rain) }
   }
 }
 
@@ -70,7 +67,7 @@ pub fn recommend(
   stock: Stock,
   likely: Recommendation? = none,
 ) -> Recommendation {
-  claim is_right(result, home, rainfall, stock)
+  claim is_choice(result, home, rainfall.rain, rainfall.covers_every_month, stock)
 
   if not rainfall.covers_every_month { return :too_few_readings }
   (sizes, rain) = (stock.sizes[..], rainfall.rain[..])
@@ -118,7 +115,7 @@ pub data Advice {
 }
 
 pub fn advise(home: Household, readings: Record, stock: Stock) -> Advice {
-  claim is_right(result.recommendation, home, Rainfall.of(readings), stock)
+  claim is_right(result.recommendation, home, readings, stock)
   claim result.missing_days == readings.days.count(reading => reading is none)
 
   rainfall = Rainfall.of(readings)
