@@ -45,12 +45,21 @@ pub data RecommendationView { tank_litres: Litres?, why_none: WhyNone? }
 pub RecommendationView is Json { writes_null = true }
 
 pub fn RecommendationView.new(recommendation: Recommendation) -> RecommendationView {
-  claim result.tank_litres == recommendation.litres()
+  claim result.shows(recommendation)
 
   match recommendation {
     :tank(litres) => RecommendationView { tank_litres: litres, why_none: none }
     :no_size_is_enough => RecommendationView { tank_litres: none, why_none: :no_size_is_enough }
     :too_few_readings => RecommendationView { tank_litres: none, why_none: :too_few_readings }
+  }
+}
+
+pub spec fn RecommendationView.shows(self, recommendation: Recommendation) -> Bool {
+  match (@tank_litres, @why_none) {
+    (some(litres), none) => recommendation == :tank(litres)
+    (none, some(:no_size_is_enough)) => recommendation is :no_size_is_enough
+    (none, some(:too_few_readings)) => recommendation is :too_few_readings
+    else => false
   }
 }
 
@@ -69,7 +78,10 @@ data QuoteView is Json {
 }
 
 fn QuoteView.new(state: State, id: Str, quote: Quote) -> QuoteView {
-  advice = quote.closed_with else current_advice(state, quote)
+  claim result.shows(state.advice_for(quote))
+  claim result.id == id and result.is_open == (quote.closed_with is none)
+
+  advice = state.advice_for(quote)
   QuoteView {
     id,
     customer: quote.customer,
@@ -85,8 +97,11 @@ fn QuoteView.new(state: State, id: Str, quote: Quote) -> QuoteView {
   }
 }
 
-fn current_advice(state: State, quote: Quote) -> Advice {
-  sizing.advise(quote.home, state.repaired(quote.gauge), state.stock)
+spec fn QuoteView.shows(self, advice: Advice) -> Bool {
+  @recommendation.shows(advice.recommendation)
+    and @recorded_days == advice.recorded_days
+    and @missing_days == advice.missing_days
+    and @if_missing_days_were_dry.shows(advice.if_missing_were_dry)
 }
 
 data QuoteList { quotes: List<QuoteView>, next: Text? }
@@ -124,7 +139,7 @@ fn revise(caller: SignedIn<Text>, request: Request, quote: Str, form: QuoteForm)
 fn close(caller: SignedIn<Text>, request: Request, quote: Str) -> Response {
   database.write(request, caller, (state, _) => {
     open = open_quote(state, quote)
-    closed = Quote { ..open, closed_with: current_advice(state, open) }
+    closed = Quote { ..open, closed_with: state.advice_for(open) }
     state.quotes.put(quote, closed)
     http.json_of(200, QuoteView(state, quote, closed))
   })

@@ -20,6 +20,9 @@ pub fn Rainfall.of(readings: Record) -> Rainfall {
 // The worst that the missing days could have been. This is only shown beside a recommendation,
 // under its own name, so that a reader can see how much the gaps matter.
 pub fn Rainfall.if_missing_were_dry(readings: Record) -> Rainfall {
+  claim result.rain == rain_if_dry(readings)
+  claim result.covers_every_month == coverage.is_enough(readings)
+
   Rainfall {
     rain: readings.days.map(reading => reading else 0),
     covers_every_month: coverage.covers_every_month(readings),
@@ -40,6 +43,10 @@ pub spec fn is_right(
 
 pub spec fn recorded_rain(readings: Record) -> [Tenths] {
   readings.days.filter_map(reading => reading)
+}
+
+pub spec fn rain_if_dry(readings: Record) -> [Tenths] {
+  readings.days.map(reading => reading else 0)
 }
 
 pub spec fn is_choice(
@@ -114,9 +121,21 @@ pub data Advice {
   if_missing_were_dry: Recommendation,
 }
 
+pub spec fn is_sound(advice: Advice, home: Household, readings: Record, stock: Stock) -> Bool {
+  is_right(advice.recommendation, home, readings, stock)
+    and advice.recorded_days == readings.days.count(reading => reading is not none)
+    and advice.missing_days == readings.days.count(reading => reading is none)
+    and is_choice(
+      advice.if_missing_were_dry,
+      home,
+      rain_if_dry(readings),
+      coverage.is_enough(readings),
+      stock,
+    )
+}
+
 pub fn advise(home: Household, readings: Record, stock: Stock) -> Advice {
-  claim is_right(result.recommendation, home, readings, stock)
-  claim result.missing_days == readings.days.count(reading => reading is none)
+  claim is_sound(result, home, readings, stock)
 
   rainfall = Rainfall.of(readings)
   Advice {
@@ -124,5 +143,23 @@ pub fn advise(home: Household, readings: Record, stock: Stock) -> Advice {
     recorded_days: rainfall.rain.size,
     missing_days: readings.missing_days(),
     if_missing_were_dry: recommend(home, Rainfall.if_missing_were_dry(readings), stock),
+  }
+}
+
+// Whatever really fell on the missing days, a household with the size that's shown for dry ones
+// would have stayed within its limit.
+pub proof fn size_if_dry_is_safe(
+  advice: Advice,
+  home: Household,
+  readings: Record,
+  stock: Stock,
+  truth: [Tenths],
+) {
+  require is_sound(advice, home, readings, stock), truth.size == readings.days.size
+  require every at, reading in readings.days { reading is none or reading == some(truth[at]) }
+  claim if advice.if_missing_were_dry is :tank(litres) { tank.meets_limit(home, litres, truth) }
+
+  if advice.if_missing_were_dry is :tank(litres) {
+    tank.wetter_meets_limit(home, litres, rain_if_dry(readings), truth)
   }
 }

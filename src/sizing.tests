@@ -47,6 +47,20 @@ test "missing days aren't a drought, except in the figure that says so" {
   expect recommend(cottage, Rainfall.if_missing_were_dry(gappy), stock) == :tank(2_000)
 }
 
+// The limit is on 365 recorded days, so a gap brings the droughts on each side of it closer.
+test "the size if missing days were dry can be the smaller, when a gap joins two droughts" {
+  var readings = Record { first: new_year, days: List.filled<Reading>(730, 500) }
+  readings.write(new_year + 59, List.filled<Reading>(10, 0))
+  readings.write(new_year + 429, List.filled<Reading>(10, 0))
+  for gap in 0..15 { readings.write(new_year + 100 + 10 * gap, [none]) }
+  expect advise(Household { ..cottage, max_empty_days: 1 }, readings, stock) == Advice {
+    recommendation: :tank(2_000),
+    recorded_days: 715,
+    missing_days: 15,
+    if_missing_were_dry: :tank(1_000),
+  }
+}
+
 test "a month with 19 readings is too few" {
   expect recommend(cottage, Rainfall.of(wet_year_with(12, none)), stock) == :too_few_readings
   expect recommend(cottage, Rainfall.of(Record {}), stock) == :too_few_readings

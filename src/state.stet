@@ -53,6 +53,16 @@ pub fn State.repaired(self, gauge: Str) -> Record {
     else panic("the rules keep accepted repairs fitting")
 }
 
+// What a quote says. A closed one ignores later readings and stock.
+pub fn State.advice_for(self, quote: Quote) -> Advice {
+  claim match quote.closed_with {
+    some(fixed) => result == fixed
+    none => sizing.is_sound(result, quote.home, @repaired(quote.gauge), @stock)
+  }
+
+  quote.closed_with else sizing.advise(quote.home, @repaired(quote.gauge), @stock)
+}
+
 pub const database = saved_state.Database<State>.new()
 
 pub State is saved_state.Stored {

@@ -138,6 +138,59 @@ proof fn fuller_stays_fuller(
   }
 }
 
+// More rain is never worse.
+pub proof fn wetter_meets_limit(home: Household, litres: Int, drier: [Tenths], wetter: [Tenths]) {
+  require drier.size == wetter.size, every day, tenths in drier { tenths <= wetter[day] }
+  claim if meets_limit(home, litres, drier) { meets_limit(home, litres, wetter) }
+
+  prove every end in 0..drier.size + 1 {
+    empty_days_in_year(home, litres, wetter, end) <= empty_days_in_year(home, litres, drier, end)
+  } by {
+    wetter_is_empty_less(home, litres, drier, wetter, max(end - 365, 0), end)
+  }
+}
+
+proof fn wetter_is_empty_less(
+  home: Household,
+  litres: Int,
+  drier: [Tenths],
+  wetter: [Tenths],
+  first: Int,
+  end: Int,
+) {
+  require drier.size == wetter.size, every day, tenths in drier { tenths <= wetter[day] }
+  require 0 <= first <= end <= drier.size
+  claim empty_days(home, litres, wetter, end) - empty_days(home, litres, wetter, first)
+    <= empty_days(home, litres, drier, end) - empty_days(home, litres, drier, first)
+
+  if first < end {
+    wetter_is_empty_less(home, litres, drier, wetter, first, end - 1)
+    wetter_stays_fuller(home, litres, 0, 0, drier, wetter, drier.size)
+    (low, high) = (starting_level(home, litres, drier), starting_level(home, litres, wetter))
+    wetter_stays_fuller(home, litres, low, high, drier, wetter, end - 1)
+    prove home.roof_m2.units * drier[end - 1] <= home.roof_m2.units * wetter[end - 1]
+  }
+}
+
+proof fn wetter_stays_fuller(
+  home: Household,
+  litres: Int,
+  low: Int,
+  high: Int,
+  drier: [Tenths],
+  wetter: [Tenths],
+  days: Int,
+) {
+  require drier.size == wetter.size, every day, tenths in drier { tenths <= wetter[day] }
+  require low <= high
+  claim level_after(home, litres, low, drier, days) <= level_after(home, litres, high, wetter, days)
+
+  if 0 < days <= drier.size {
+    wetter_stays_fuller(home, litres, low, high, drier, wetter, days - 1)
+    prove home.roof_m2.units * drier[days - 1] <= home.roof_m2.units * wetter[days - 1]
+  }
+}
+
 // However large the tank, it can't go without an empty day unless the roof caught all that was
 // used.
 pub proof fn no_water_from_nowhere(home: Household, litres: Litres, rain: [Tenths]) {
