@@ -1,6 +1,6 @@
 // The owner's decisions about one gauge. A repaired record isn't stored. It's the uploaded one with
 // the accepted repairs made in turn, so there's no other way for a repair to take effect.
-import ./record { Record }
+import ./record { Reading, Record }
 import ./repair { Repair }
 import ./sizing { Recommendation }
 
@@ -23,6 +23,9 @@ pub fn Decision.is_in_effect(self) -> Bool { @verdict is :accepted and not @is_w
 
 // Returns none if an accepted repair doesn't fit, which `State.rules` never lets be saved.
 pub fn replay(take uploaded: Record, decisions: [Decision]) -> Record? {
+  claim (result is not none) == all_fit(old uploaded, decisions)
+  claim if result is some(repaired) { is_replay(repaired, old uploaded, decisions) }
+
   // A day that no accepted repair covers is as it was uploaded, so a missing one is still missing.
   claim if result is some(repaired) {
     every day: Int {
@@ -31,12 +34,64 @@ pub fn replay(take uploaded: Record, decisions: [Decision]) -> Record? {
     }
   }
 
+  // However the repairs overlap, the record has as much rain as was uploaded.
+  claim if result is some(repaired) {
+    record.total_rain(repaired) == record.total_rain(old uploaded)
+  }
+
   var readings = uploaded
-  for decision in decisions {
+  for at, decision in decisions {
+    invariant all_fit(old uploaded, decisions[..at])
+    invariant is_replay(readings, old uploaded, decisions[..at])
+    invariant record.total_rain(readings) == record.total_rain(old uploaded)
+
     if decision.is_in_effect() and not decision.repair.apply_to(edit readings) { return none }
   }
 
   readings
+}
+
+pub spec fn is_replay(repaired: Record, uploaded: Record, decisions: [Decision]) -> Bool {
+  repaired.first == span_after(uploaded, decisions).first
+    and repaired.first + repaired.days.size == span_after(uploaded, decisions).end
+    and every at, reading in repaired.days {
+      reading == reading_after(uploaded, decisions, repaired.first + at)
+    }
+    and every day: Int {
+      record.reading_on(repaired, day) == reading_after(uploaded, decisions, day)
+    }
+}
+
+// A day has the reading from the last accepted repair that covers it, or else the uploaded one.
+pub spec fn reading_after(uploaded: Record, decisions: [Decision], day: Int) -> Reading {
+  last = decisions.last() else return record.reading_on(uploaded, day)
+  if counts(last) and last.repair.first <= day < last.repair.first + last.repair.after.size {
+    last.repair.after[day - last.repair.first]
+  } else {
+    reading_after(uploaded, decisions[..decisions.size - 1], day)
+  }
+}
+
+// A shift can make the record longer, and nothing makes it shorter.
+spec fn span_after(uploaded: Record, decisions: [Decision]) -> record.Span {
+  last = decisions.last() else return record.span_of(uploaded)
+  earlier = span_after(uploaded, decisions[..decisions.size - 1])
+  if counts(last) { earlier.widened(last.repair.first, last.repair.after.size) } else { earlier }
+}
+
+// Each accepted repair finds the readings that it was made for, once those before it are made.
+pub spec fn all_fit(uploaded: Record, decisions: [Decision]) -> Bool {
+  every at, decision in decisions {
+    not counts(decision) or fits_after(decision.repair, uploaded, decisions[..at])
+  }
+}
+
+pub spec fn fits_after(made: Repair, uploaded: Record, earlier: [Decision]) -> Bool {
+  every at, reading in made.before { reading_after(uploaded, earlier, made.first + at) == reading }
+}
+
+pub spec fn counts(decision: Decision) -> Bool {
+  decision.verdict is :accepted and not decision.is_withdrawn
 }
 
 spec fn is_repaired(decisions: [Decision], day: Int) -> Bool {

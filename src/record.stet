@@ -56,6 +56,8 @@ pub fn Record.write(edit self, first: Int, readings: [Reading]) {
       }
   }
 
+  claim span_of(self) == span_of(old self).widened(first, readings.size)
+
   if @days.is_empty() { @first = first }
   if first < @first {
     @days = List.filled<Reading>(@first - first, none) + @days
@@ -77,6 +79,20 @@ pub spec fn reading_on(record: Record, day: Int) -> Reading {
     none
   }
 }
+
+// The days that a record has room for.
+pub spec data Span { first: Int, end: Int }
+
+pub spec fn span_of(record: Record) -> Span {
+  Span { first: record.first, end: record.first + record.days.size }
+}
+
+pub spec fn Span.widened(self, first: Int, days: Int) -> Span {
+  if @first == @end { return Span { first, end: first + days } }
+  Span { first: min(@first, first), end: max(@end, first + days) }
+}
+
+pub spec fn total_rain(record: Record) -> Int { record.days.sum(reading => Int(reading else 0)) }
 
 // The same record, from its first reading to its last.
 pub fn Record.trimmed(self) -> Record {

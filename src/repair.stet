@@ -100,6 +100,14 @@ pub fn Repair.apply_to(self, edit readings: Record) -> Bool {
       }
   }
 
+  claim if result {
+    record.span_of(readings) == record.span_of(old readings).widened(@first, @after.size)
+  } else {
+    readings == old readings
+  }
+
+  claim record.total_rain(readings) == record.total_rain(old readings)
+
   if not @fits(readings) { return false }
   readings.write(@first, @after)
   true
