@@ -109,13 +109,62 @@ pub fn to_withdraw(
   take uploaded: Record,
   changed_days: Set<Int>,
 ) -> List<Int> {
+  claim every at in result { 0 <= at < decisions.size }
+  claim every at, decision in decisions {
+    result.has(at)
+      == loses_ground(decision, old uploaded, withdrawing(decisions[..at], result), changed_days)
+  }
+
+  // What's left can be replayed, so an upload never leaves a gauge without a record.
+  claim all_fit(old uploaded, withdrawing(decisions, result))
+
   var readings = uploaded, withdrawn = List<Int>()
   for at, decision in decisions {
+    spec earlier = withdrawing(decisions[..at], withdrawn)
+
+    invariant every each in withdrawn { 0 <= each < at }
+    invariant every each in 0..at {
+      withdrawn.has(each)
+        == loses_ground(decisions[each], old uploaded, earlier[..each], changed_days)
+    }
+
+    invariant all_fit(old uploaded, earlier)
+    invariant every day: Int {
+      record.reading_on(readings, day) == reading_after(old uploaded, earlier, day)
+    }
+
     if decision.is_withdrawn { continue }
     stands = not decision.repair.days().any(day => changed_days.has(day))
       and (decision.verdict is :rejected or decision.repair.apply_to(edit readings))
+    prove stands == not loses_ground(decision, old uploaded, earlier, changed_days)
     if not stands { withdrawn.push(at) }
+    prove withdrawing(decisions[..at], withdrawn) == earlier
   }
 
   withdrawn
+}
+
+pub spec fn loses_ground(
+  decision: Decision,
+  uploaded: Record,
+  earlier: [Decision],
+  changed_days: Set<Int>,
+) -> Bool {
+  made = decision.repair
+  is_changed = any day in made.first..made.first + made.before.size { changed_days.has(day) }
+  not decision.is_withdrawn
+    and (is_changed or counts(decision) and not fits_after(made, uploaded, earlier))
+}
+
+// The decisions, once those at these positions are withdrawn.
+pub spec fn withdrawing(decisions: [Decision], positions: [Int]) -> [Decision] {
+  claim result.size == decisions.size
+  claim every at, decision in decisions {
+    result[at] == Decision { ..decision, is_withdrawn: decision.is_withdrawn or positions.has(at) }
+  }
+
+  last = decisions.last() else return []
+  at = decisions.size - 1
+  withdrawing(decisions[..at], positions)
+    + [Decision { ..last, is_withdrawn: last.is_withdrawn or positions.has(at) }]
 }

@@ -21,7 +21,12 @@ pub Repair is store.Row, Equal
 // The day after the last.
 pub fn Repair.end(self) -> Int { @first + @before.size }
 
-pub fn Repair.days(self) -> List<Int> { List.filled_by(@before.size, at => @first + at) }
+pub fn Repair.days(self) -> List<Int> {
+  claim result.size == @before.size
+  claim every day in @first..@first + @before.size { result[day - @first] == day }
+
+  List.filled_by(@before.size, at => @first + at)
+}
 
 // True of a missing day too, which makes it the test for "no rain would be lost", and not for
 // "dry".
