@@ -97,10 +97,16 @@ pub spec fn total_rain(record: Record) -> Int { record.days.sum(reading => Int(r
 // The same record, from its first reading to its last.
 pub fn Record.trimmed(self) -> Record {
   claim every day: Int { reading_on(result, day) == reading_on(self, day) }
+  claim is_trimmed(result)
 
   start = @days.find_where(reading => reading is not none) else return Record {}
   last = @days.find_last_where(reading => reading is not none) else return Record {}
   Record { first: @first + start, days: copy @days[start..last + 1] }
+}
+
+pub spec fn is_trimmed(record: Record) -> Bool {
+  record.days.size == 0
+    or record.days[0] is not none and record.days[record.days.size - 1] is not none
 }
 
 // The readings in order, without the days that are missing.

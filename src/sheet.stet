@@ -10,8 +10,16 @@ const earliest_year = 1850
 // A row of the file.
 pub data Entry { day: Int, reading: Reading }
 
+pub spec fn has_no_repeats(entries: [Entry]) -> Bool {
+  every at, entry in entries {
+    every earlier in 0..at { entries[earlier].day != entry.day }
+  }
+}
+
 // Returns the rows in the order of their dates. If any row is wrong, the whole file is refused.
 pub fn read_entries(text: Str, today: time.Date) -> List<Entry> {
+  claim if succeeds { has_no_repeats(result) }
+
   var entries = read_rows(text, today) catch csv.ParseError(e) {
     fail refusal(e.line, "isn't valid CSV")
   }
@@ -25,12 +33,16 @@ pub fn read_entries(text: Str, today: time.Date) -> List<Entry> {
 }
 
 fn read_rows(text: Str, today: time.Date) -> List<Entry> {
+  claim if succeeds { has_no_repeats(result) }
+
   var rows = csv.named_reader(text, ',', max_cells: 1_000)
   rows.rename_columns(name => name.trim().lower_ascii())
   (date_column, rain_column) = (column(rows, "date"), column(rows, "rain_mm"))
 
   var entries = List<Entry>(), seen = Set<Int>()
   while rows.next() {
+    invariant has_no_repeats(entries) and every entry in entries { seen.has(entry.day) }
+
     // A spreadsheet saves an empty row as commas.
     if rows.row.all(cell => cell.is_blank()) { continue }
     date = read_date(rows.row[date_column].trim())

@@ -29,6 +29,13 @@ fn merged(uploaded: Record, entries: [Entry]) -> Record {
     }
   }
 
+  // No row is dropped.
+  claim if sheet.has_no_repeats(entries) {
+    every entry in entries { record.reading_on(result, entry.day) == entry.reading }
+  }
+
+  claim record.is_trimmed(result)
+
   var readings = copy uploaded
   for entry in entries { readings.write(entry.day, [entry.reading]) }
   readings.trimmed()
