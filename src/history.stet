@@ -7,6 +7,12 @@ import ./sizing { Recommendation }
 // How a repair alters one open quote's recommendation.
 pub data Change { quote: Text, customer: Text, before: Recommendation, after: Recommendation }
 
+pub spec fn lists_each_quote_once(changes: [Change]) -> Bool {
+  every at, change in changes {
+    every earlier in 0..at { changes[earlier].quote != change.quote }
+  }
+}
+
 pub type Verdict = accepted | rejected
 
 // A decision is withdrawn when an upload changes the readings that it was about.

@@ -1,5 +1,5 @@
 // Works out which open quotes would get another recommendation if a gauge's record were repaired.
-import ./history { Change }
+import ./history { Change, Decision }
 import ./inspection
 import ./record { Record }
 import ./repair { Repair }
@@ -11,8 +11,16 @@ data OpenQuote { id: Text, customer: Text, home: Household, recommendation: Reco
 
 // What a gauge's open quotes recommend now, so that many repairs can be tried against it.
 pub type Baseline { readings: Record, stock: Stock, quotes: List<OpenQuote> }
+  claim every quote in @quotes {
+    sizing.is_right(quote.recommendation, quote.home, @readings, @stock)
+  }
+  claim every at, quote in @quotes {
+    every earlier in 0..at { @quotes[earlier].id != quote.id }
+  }
 
 pub fn Baseline.new(state: State, gauge: Str, readings: Record) -> Baseline {
+  claim result.is_of(state, gauge, readings)
+
   rainfall = Rainfall.of(readings)
   quotes = state.quotes
     .all_with_key(it => it.open_by_gauge, gauge)
@@ -27,11 +35,37 @@ pub fn Baseline.new(state: State, gauge: Str, readings: Record) -> Baseline {
   Baseline { readings, stock: state.stock, quotes }
 }
 
+// It has all of the gauge's open quotes, and no others.
+spec fn Baseline.is_of(self, state: State, gauge: Str, readings: Record) -> Bool {
+  @readings == readings
+    and @stock == state.stock
+    and every listed in @quotes {
+      state.quotes.row(listed.id) is some(quote)
+        and quote.closed_with is none
+        and quote.gauge == gauge
+        and listed.customer == quote.customer
+        and listed.home == quote.home
+    }
+    and every id: Text {
+      if state.quotes.row(id) is some(quote)
+          and quote.closed_with is none
+          and quote.gauge == gauge {
+        any listed in @quotes { listed.id == id }
+      }
+    }
+}
+
 // The repairs have to be proposals for the baseline's readings.
 pub fn Baseline.changes_from(self, repairs: [Repair]) -> List<Change> {
+  claim every repaired: Record {
+    if history.is_replay(repaired, @readings, accepting(repairs)) { @differs_by(result, repaired) }
+  }
+
   if @quotes.is_empty() { return [] }
   var readings = copy @readings
-  for each_repair in repairs {
+  for at, each_repair in repairs {
+    invariant history.is_replay(readings, @readings, accepting(repairs[..at]))
+
     if not each_repair.apply_to(edit readings) {
       panic("a proposal fits the readings that it was made from")
     }
@@ -40,14 +74,23 @@ pub fn Baseline.changes_from(self, repairs: [Repair]) -> List<Change> {
   @changes_under(readings)
 }
 
+spec fn accepting(repairs: [Repair]) -> [Decision] {
+  repairs.map(each => Decision { repair: each, verdict: :accepted, by: "", at: Moment.epoch() })
+}
+
 fn Baseline.changes_under(self, readings: Record) -> List<Change> {
-  // No quote is left out unless its recommendation is still right.
-  claim every quote in @quotes { is_accounted_for(quote, result, readings, @stock) }
-  claim every change in result { change.after != change.before }
+  claim @differs_by(result, readings)
 
   rainfall = Rainfall.of(readings)
   var changes = List<Change>()
-  for quote in @quotes {
+  for at, quote in @quotes {
+    invariant every change in changes {
+      any done in @quotes[..at] { is_change_to(done, change, readings, @stock) }
+    }
+
+    invariant every done in @quotes[..at] { is_accounted_for(done, changes, readings, @stock) }
+    invariant history.lists_each_quote_once(changes)
+
     after = sizing.recommend(quote.home, rainfall, @stock, likely: quote.recommendation)
     if after != quote.recommendation {
       changes.push(Change {
@@ -60,6 +103,23 @@ fn Baseline.changes_under(self, readings: Record) -> List<Change> {
   }
 
   changes
+}
+
+// Every change is real, and no quote is left out unless its recommendation is still right.
+spec fn Baseline.differs_by(self, changes: [Change], readings: Record) -> Bool {
+  every change in changes {
+    any quote in @quotes { is_change_to(quote, change, readings, @stock) }
+  }
+    and every quote in @quotes { is_accounted_for(quote, changes, readings, @stock) }
+    and history.lists_each_quote_once(changes)
+}
+
+spec fn is_change_to(quote: OpenQuote, change: Change, readings: Record, stock: Stock) -> Bool {
+  change.quote == quote.id
+    and change.customer == quote.customer
+    and change.before == quote.recommendation
+    and change.after != change.before
+    and sizing.is_right(change.after, quote.home, readings, stock)
 }
 
 spec fn is_accounted_for(

@@ -28,6 +28,9 @@ pub data ChangeView is Json {
 }
 
 pub fn ChangeView.new(change: Change) -> ChangeView {
+  claim result.quote == change.quote and result.customer == change.customer
+  claim result.before.shows(change.before) and result.after.shows(change.after)
+
   ChangeView {
     quote: change.quote,
     customer: change.customer,
