@@ -43,12 +43,28 @@ pub type State {
 
 pub State is store.Tables
 
-pub fn State.uploaded(self, gauge: Str) -> Record { @records.get(gauge) else Record {} }
+pub fn State.uploaded(self, gauge: Str) -> Record {
+  claim result == @upload_of(gauge)
 
-pub fn State.history(self, gauge: Str) -> List<Decision> { @decisions.all().under(gauge).values() }
+  @records.get(gauge) else Record {}
+}
+
+// A decision's position in this list is its number in the table.
+pub fn State.history(self, gauge: Str) -> List<Decision> {
+  claim result == @decisions_on(gauge)
+  claim result.size == @decisions.count_in(:under(gauge))
+  claim every number, decision in result { @decisions.row((gauge, number)) == decision }
+
+  List.filled_by(@decisions.count_under(gauge), number => {
+    @decisions.get((gauge, number)) else panic("the rules keep a gauge's decisions numbered from 0")
+  })
+}
 
 // The readings that quotes are worked out from.
 pub fn State.repaired(self, gauge: Str) -> Record {
+  claim @is_repaired_as(gauge, result)
+  claim history.all_fit(@upload_of(gauge), @decisions_on(gauge))
+
   history.replay(@uploaded(gauge), @history(gauge))
     else panic("the rules keep accepted repairs fitting")
 }
@@ -57,10 +73,41 @@ pub fn State.repaired(self, gauge: Str) -> Record {
 pub fn State.advice_for(self, quote: Quote) -> Advice {
   claim match quote.closed_with {
     some(fixed) => result == fixed
-    none => sizing.is_sound(result, quote.home, @repaired(quote.gauge), @stock)
+    none => any readings: Record {
+      @is_repaired_as(quote.gauge, readings)
+        and sizing.is_sound(result, quote.home, readings, @stock)
+    }
   }
 
   quote.closed_with else sizing.advise(quote.home, @repaired(quote.gauge), @stock)
+}
+
+// What follows reads the tables for claims, and is never run.
+
+pub spec fn State.upload_of(self, gauge: Str) -> Record { @records.row(gauge) else Record {} }
+
+pub spec fn State.decisions_on(self, gauge: Str) -> [Decision] {
+  @first_decisions(gauge, @decisions.count_in(:under(gauge)))
+}
+
+pub spec fn State.first_decisions(self, gauge: Str, count: Int) -> [Decision] {
+  claim if @has_decisions(gauge, count) {
+    result.size == max(count, 0)
+      and every number, decision in result { @decisions.row((gauge, number)) == decision }
+  }
+
+  if count <= 0 or count > 1 << 50 { return [] }
+  earlier = @first_decisions(gauge, count - 1)
+  last = @decisions.row((gauge, count - 1)) else return earlier
+  earlier + [last]
+}
+
+pub spec fn State.has_decisions(self, gauge: Str, count: Int) -> Bool {
+  count <= 1 << 50 and every number in 0..count { @decisions.row((gauge, number)) is not none }
+}
+
+pub spec fn State.is_repaired_as(self, gauge: Str, readings: Record) -> Bool {
+  history.is_replay(readings, @upload_of(gauge), @decisions_on(gauge))
 }
 
 pub const database = saved_state.Database<State>.new()
@@ -115,6 +162,15 @@ pub State is saved_state.Stored {
     })
 
     tx.guard_rule("a decision can be withdrawn, but not altered or removed", decisions_stay)
+
+    are_numbered = decisions.all_changes(before.decisions, ((gauge, number), earlier, _) => {
+      earlier is not none or 0 <= number < decisions.count_under(gauge)
+    })
+
+    tx.guard_rule("a gauge's decisions are numbered from 0", are_numbered)
+
+    // A history with a gap in it can't be read, and the change is refused already.
+    if not (decisions_stay and are_numbered) { return }
 
     var touched = Set<Text>()
     _ = records.all_changes(before.records, (gauge, _, _) => {

@@ -121,6 +121,15 @@ test "a decision can be withdrawn, but not altered or removed" {
   )
 }
 
+test "a gauge's decisions are numbered from 0" {
+  number = each(-1, 0, 1)
+  expect is_allowed(
+    one_dry_day(),
+    owner_role,
+    state => state.decisions.put(("g", number), blank_on_day_one(:rejected)),
+  ) == (number == 0)
+}
+
 test "accepted repairs fit their gauge's readings" {
   var before = one_dry_day()
   before.decisions.put(("g", 0), blank_on_day_one(:accepted))

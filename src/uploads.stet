@@ -69,6 +69,44 @@ fn upload(
 // The file is compared with what was uploaded, and not with the repaired readings, so that sending
 // a farmer's growing file again leaves its repairs in place.
 fn take_in(edit state: State, gauge: Str, entries: [Entry], may_replace: Bool) -> UploadReport {
+  claim if fails { identical(state, old state) }
+  claim if may_replace { succeeds }
+
+  // The file's rows are saved, and no other day or gauge is touched.
+  claim if succeeds and sheet.has_no_repeats(entries) {
+    every entry in entries {
+      record.reading_on(state.upload_of(gauge), entry.day) == entry.reading
+    }
+  }
+
+  claim every day: Int {
+    record.reading_on(state.upload_of(gauge), day)
+        == record.reading_on((old state).upload_of(gauge), day)
+      or any entry in entries { entry.day == day }
+  }
+
+  claim state.records.differs_only_at((old state).records, gauge)
+
+  // Unless that's asked for, no reading is overwritten and no accepted repair is undone.
+  claim if not may_replace {
+    every day: Int {
+      record.reading_on((old state).upload_of(gauge), day) is not some(rain)
+        or record.reading_on(state.upload_of(gauge), day) == rain
+    }
+  }
+
+  claim if not may_replace {
+    every number: Int {
+      (old state).decisions.row((gauge, number)) is not some(decision)
+        or not history.counts(decision)
+        or state.decisions.row((gauge, number)) == decision
+    }
+  }
+
+  claim if succeeds {
+    history.all_fit(state.upload_of(gauge), state.decisions_on(gauge))
+  }
+
   earlier = state.uploaded(gauge)
   changed = entries.filter(entry => entry.reading != earlier.on(entry.day))
   replaced = changed.filter(entry => earlier.on(entry.day) is not none)
@@ -85,10 +123,16 @@ fn take_in(edit state: State, gauge: Str, entries: [Entry], may_replace: Bool) -
   }
 
   state.records.put(gauge, uploaded)
-  for at in withdrawn {
+  for done, at in withdrawn {
+    invariant state.decisions.count_in(:under(gauge)) == decisions.size
+    invariant every number, decision in history.withdrawing(decisions, withdrawn[..done]) {
+      state.decisions.row((gauge, number)) == decision
+    }
+
     state.decisions.put((gauge, at), Decision { ..decisions[at], is_withdrawn: true })
   }
 
+  prove state.decisions_on(gauge) == history.withdrawing(decisions, withdrawn)
   UploadReport {
     rows: entries.size,
     blank_rows: entries.count(entry => entry.reading is none),
