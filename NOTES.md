@@ -11,7 +11,7 @@
 1. Spreading a multi-day total keeps it to the tenth of a millimeter. No repair adds or loses rain.
 2. A missing day is never silently treated as dry.
 3. The recommended tank is the smallest stocked size that meets the quote's limit on empty days, or none is recommended.
-4. No repair is made until the owner accepts it, and the readings as they were uploaded are kept.
+4. No repair is made until the owner accepts it, and the readings as they were uploaded are kept. Deciding on a repair never changes them.
 5. Accepting a repair changes exactly the recommendations that the owner was shown.
 6. A closed quote never changes.
 7. Only the owner and their staff can see or change anything.

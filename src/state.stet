@@ -131,6 +131,9 @@ pub State is saved_state.Stored {
     records_have_gauges = records.all_changes(before.records, (gauge, _, _) => gauges.has(gauge))
     tx.guard_rule("a record belongs to a gauge", records_have_gauges)
 
+    records_stay = records.all_changes(before.records, (_, _, readings) => readings is not none)
+    tx.guard_rule("a record is never removed", records_stay)
+
     tx.guard_rule("only the owner changes the stock", is_owner or stock == before.stock)
 
     tx.guard_rule(
@@ -168,6 +171,20 @@ pub State is saved_state.Stored {
     })
 
     tx.guard_rule("a gauge's decisions are numbered from 0", are_numbered)
+
+    // Only an upload changes the readings, and it decides nothing.
+    readings_stay = records.all_changes(before.records, (_, _, _) => false)
+      or decisions.all_changes(before.decisions, (_, earlier, _) => earlier is not none)
+    tx.guard_rule("deciding on a repair leaves the uploaded readings as they were", readings_stay)
+
+    withdrawn_by_uploads = decisions.all_changes(before.decisions, ((gauge, _), earlier, _) => {
+      earlier is none or records.get(gauge) != before.records.get(gauge)
+    })
+
+    tx.guard_rule(
+      "a decision is only withdrawn when its gauge's readings change",
+      withdrawn_by_uploads,
+    )
 
     // A history with a gap in it can't be read, and the change is refused already.
     if not (decisions_stay and are_numbered) { return }

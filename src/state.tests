@@ -108,17 +108,52 @@ test "only the owner accepts or rejects a repair" {
   expect not is_allowed(one_dry_day(), staff_role, state => state.decisions.put(("g", 0), decision))
 }
 
-test "a decision can be withdrawn, but not altered or removed" {
+fn upload_rain(edit state: State, gauge: Str = "g") {
+  state.records.put(gauge, Record { first: 1, days: [0, 5] })
+}
+
+test "a record is never removed" {
+  expect not is_allowed(one_dry_day(), owner_role, state => state.records.remove("g"))
+}
+
+test "deciding on a repair leaves the uploaded readings as they were" {
+  (verdict, gauge) = (each(history.Verdict.all), each("g", "other"))
   var before = one_dry_day()
+  add_gauge(edit before, "other")
+  expect is_allowed(before, owner_role, state => upload_rain(edit state, gauge))
+  expect not is_allowed(before, owner_role, state => {
+    state.decisions.put(("g", 0), blank_on_day_one(verdict))
+    upload_rain(edit state, gauge)
+  })
+}
+
+// Returns whether an upload to this gauge may also replace the first decision on "g", or remove it.
+fn may_upload_and_put(role: Int, gauge: Str, decision: Decision?) -> Bool {
+  var before = one_dry_day()
+  add_gauge(edit before, "other")
   before.decisions.put(("g", 0), blank_on_day_one(:rejected))
-  withdrawn = Decision { ..blank_on_day_one(:rejected), is_withdrawn: true }
-  expect is_allowed(before, staff_role, state => state.decisions.put(("g", 0), withdrawn))
-  expect not is_allowed(before, owner_role, state => state.decisions.remove(("g", 0)))
-  expect not is_allowed(
-    before,
-    owner_role,
-    state => state.decisions.put(("g", 0), blank_on_day_one(:accepted)),
-  )
+  is_allowed(before, role, state => {
+    upload_rain(edit state, gauge)
+    if decision is some(new) {
+      state.decisions.put(("g", 0), new)
+    } else {
+      state.decisions.remove(("g", 0))
+    }
+  })
+}
+
+fn withdrawn() -> Decision {
+  Decision { ..blank_on_day_one(:rejected), is_withdrawn: true }
+}
+
+test "a decision can be withdrawn, but not altered or removed" {
+  expect may_upload_and_put(staff_role, "g", withdrawn())
+  expect not may_upload_and_put(owner_role, "g", none)
+  expect not may_upload_and_put(owner_role, "g", blank_on_day_one(:accepted))
+}
+
+test "a decision is only withdrawn when its gauge's readings change" {
+  expect not may_upload_and_put(owner_role, "other", withdrawn())
 }
 
 test "a gauge's decisions are numbered from 0" {
