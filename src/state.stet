@@ -121,7 +121,8 @@ pub State is saved_state.Stored {
     is_owner = tx.role >= owner_role
 
     gauges_stay = gauges.all_changes(before.gauges, (_, _, gauge) => gauge is not none)
-    tx.guard_rule("a gauge is never removed", gauges_stay)
+    kept_gauges_stay = tx.keeps_rule("a gauge is never removed", gauges_stay)
+    proved require kept_gauges_stay
     tx.guard_rule(
       "there are at most 1,000 gauges",
       gauges.size() <= max_gauges,
@@ -129,21 +130,25 @@ pub State is saved_state.Stored {
     )
 
     records_have_gauges = records.all_changes(before.records, (gauge, _, _) => gauges.has(gauge))
-    tx.guard_rule("a record belongs to a gauge", records_have_gauges)
+    kept_records_have_gauges = tx.keeps_rule("a record belongs to a gauge", records_have_gauges)
+    proved require kept_records_have_gauges
 
     records_stay = records.all_changes(before.records, (_, _, readings) => readings is not none)
-    tx.guard_rule("a record is never removed", records_stay)
+    kept_records_stay = tx.keeps_rule("a record is never removed", records_stay)
+    proved require kept_records_stay
 
-    tx.guard_rule("only the owner changes the stock", is_owner or stock == before.stock)
+    owner_stocks = is_owner or stock == before.stock
+    kept_owner_stocks = tx.keeps_rule("only the owner changes the stock", owner_stocks)
+    proved require kept_owner_stocks
 
-    tx.guard_rule(
-      "a closed quote never changes",
-      quotes.all_old_rows(before.quotes, quote => quote.is_open()),
-    )
+    closed_quotes_stay = quotes.all_old_rows(before.quotes, quote => quote.is_open())
+    kept_closed_quotes_stay = tx.keeps_rule("a closed quote never changes", closed_quotes_stay)
+    proved require kept_closed_quotes_stay
 
     quotes_have_gauges =
       quotes.all_new_values(before.quotes, quote => quote.gauge, gauge => gauges.has(gauge))
-    tx.guard_rule("a quote uses a gauge", quotes_have_gauges)
+    kept_quotes_have_gauges = tx.keeps_rule("a quote uses a gauge", quotes_have_gauges)
+    proved require kept_quotes_have_gauges
 
     within_limit = quotes.all_new_values(
       before.quotes,
@@ -158,24 +163,30 @@ pub State is saved_state.Stored {
 
     owner_decides =
       decisions.all_changes(before.decisions, (_, earlier, _) => is_owner or earlier is not none)
-    tx.guard_rule("only the owner accepts or rejects a repair", owner_decides)
+    kept_owner_decides = tx.keeps_rule("only the owner accepts or rejects a repair", owner_decides)
+    proved require kept_owner_decides
 
     decisions_stay = decisions.all_changes(before.decisions, (_, earlier, later) => {
       earlier is not some(decision) or later == Decision { ..decision, is_withdrawn: true }
     })
 
-    tx.guard_rule("a decision can be withdrawn, but not altered or removed", decisions_stay)
+    kept_decisions_stay =
+      tx.keeps_rule("a decision can be withdrawn, but not altered or removed", decisions_stay)
+    proved require kept_decisions_stay
 
     are_numbered = decisions.all_changes(before.decisions, ((gauge, number), earlier, _) => {
       earlier is not none or 0 <= number < decisions.count_under(gauge)
     })
 
-    tx.guard_rule("a gauge's decisions are numbered from 0", are_numbered)
+    kept_are_numbered = tx.keeps_rule("a gauge's decisions are numbered from 0", are_numbered)
+    proved require kept_are_numbered
 
     // Only an upload changes the readings, and it decides nothing.
     readings_stay = records.all_changes(before.records, (_, _, _) => false)
       or decisions.all_changes(before.decisions, (_, earlier, _) => earlier is not none)
-    tx.guard_rule("deciding on a repair leaves the uploaded readings as they were", readings_stay)
+    kept_readings_stay =
+      tx.keeps_rule("deciding on a repair leaves the uploaded readings as they were", readings_stay)
+    proved require kept_readings_stay
 
     withdrawn_by_uploads = decisions.all_changes(before.decisions, ((gauge, _), earlier, _) => {
       earlier is none or records.get(gauge) != before.records.get(gauge)
