@@ -53,25 +53,53 @@ data Acceptance is Json { preview: Text }
 // looked at it, so they say which preview they saw.
 fn accept(owner: Owner, request: Request, gauge: Str, repair: Str, seen: Acceptance) -> Response {
   database.write(request, owner, (state, tx) => {
-    found = inspection.inspect(state, gauge)
-    proposal = found.proposal(repair)
-    changes = Baseline(state, gauge, found.readings).changes_from([proposal])
-    if preview.token_for(changes) != seen.preview {
-      fail error.conflict(
-        "this would now change other recommendations than that preview showed; look at it again",
-        code: "stale_preview",
-      )
-    }
-
-    decide(edit state, tx, gauge, proposal, :accepted, changes)
+    http.json_of(200, DecisionView(accept_as_seen(edit state, tx, gauge, repair, seen.preview)))
   })
+}
+
+fn accept_as_seen(edit state: State, tx: Tx, gauge: Str, repair: Str, token: Str) -> Decision {
+  claim if succeeds {
+    preview.adds_decision(old state, state, gauge, result) and history.counts(result)
+  }
+
+  claim if succeeds { preview.token_for(result.changes) == token }
+  claim if succeeds { preview.comes_true(result.changes, old state, state) }
+
+  found = inspection.inspect(state, gauge)
+  proposal = found.proposal(repair)
+  baseline = Baseline(state, gauge, found.readings)
+  changes = baseline.changes_from([proposal])
+  if preview.token_for(changes) != token {
+    fail error.conflict(
+      "this would now change other recommendations than that preview showed; look at it again",
+      code: "stale_preview",
+    )
+  }
+
+  decision = decide(edit state, tx, gauge, proposal, :accepted, changes)
+  proof preview.acceptance_comes_true(old state, state, gauge, decision, baseline, found.readings)
+  decision
 }
 
 fn reject(owner: Owner, request: Request, gauge: Str, repair: Str) -> Response {
   database.write(request, owner, (state, tx) => {
-    proposal = inspection.inspect(state, gauge).proposal(repair)
-    decide(edit state, tx, gauge, proposal, :rejected, [])
+    http.json_of(200, DecisionView(turn_down(edit state, tx, gauge, repair)))
   })
+}
+
+fn turn_down(edit state: State, tx: Tx, gauge: Str, repair: Str) -> Decision {
+  claim if succeeds {
+    preview.adds_decision(old state, state, gauge, result) and result.verdict is :rejected
+  }
+
+  claim if succeeds {
+    result.changes == [] and preview.comes_true([], old state, state)
+  }
+
+  proposal = inspection.inspect(state, gauge).proposal(repair)
+  decision = decide(edit state, tx, gauge, proposal, :rejected, [])
+  proof preview.rejection_changes_nothing(old state, state, gauge, decision)
+  decision
 }
 
 fn decide(
@@ -81,11 +109,19 @@ fn decide(
   proposal: Repair,
   verdict: Verdict,
   changes: [Change],
-) -> Response {
+) -> Decision {
+  proved require state.can_replay(gauge)
+  claim preview.adds_decision(old state, state, gauge, result)
+  claim result.repair == proposal
+    and result.verdict == verdict
+    and result.changes == changes
+    and not result.is_withdrawn
+
   owner = tx.members.get(tx.user_id) else panic("whoever is signed in is a member")
   decision = Decision { repair: proposal, verdict, by: owner.name, at: tx.now, changes }
   state.decisions.insert((gauge, state.decisions.count_under(gauge)), decision)
-  http.json_of(200, DecisionView(decision))
+  proof preview.next_row_adds_decision(old state, state, gauge, decision)
+  decision
 }
 
 data DecisionList { decisions: List<DecisionView>, next: Text? }

@@ -68,6 +68,12 @@ pub spec fn is_replay(repaired: Record, uploaded: Record, decisions: [Decision])
     }
 }
 
+// Only one record meets that.
+pub proof fn one_replay(a: Record, b: Record, uploaded: Record, decisions: [Decision]) {
+  about is_replay(a, uploaded, decisions), is_replay(b, uploaded, decisions)
+  claim if is_replay(a, uploaded, decisions) and is_replay(b, uploaded, decisions) { a == b }
+}
+
 // A day has the reading from the last accepted repair that covers it, or else the uploaded one.
 pub spec fn reading_after(uploaded: Record, decisions: [Decision], day: Int) -> Reading {
   last = decisions.last() else return record.reading_on(uploaded, day)

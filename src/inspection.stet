@@ -22,6 +22,10 @@ pub data Inspection {
 }
 
 pub fn inspect(state: State, gauge: Str) -> Inspection {
+  claim if succeeds {
+    state.can_replay(gauge) and state.is_repaired_as(gauge, result.readings)
+  }
+
   readings = state.repaired(gauge)
   neighbours = neighbours_of(state, gauge, readings)
 

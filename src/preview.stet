@@ -1,4 +1,6 @@
 // Works out which open quotes would get another recommendation if a gauge's record were repaired.
+part proofs/preview
+
 import ./history { Change, Decision }
 import ./inspection
 import ./record { Record }
@@ -36,7 +38,7 @@ pub fn Baseline.new(state: State, gauge: Str, readings: Record) -> Baseline {
 }
 
 // It has all of the gauge's open quotes, and no others.
-spec fn Baseline.is_of(self, state: State, gauge: Str, readings: Record) -> Bool {
+pub spec fn Baseline.is_of(self, state: State, gauge: Str, readings: Record) -> Bool {
   @readings == readings
     and @stock == state.stock
     and every listed in @quotes {
@@ -57,9 +59,7 @@ spec fn Baseline.is_of(self, state: State, gauge: Str, readings: Record) -> Bool
 
 // The repairs have to be proposals for the baseline's readings.
 pub fn Baseline.changes_from(self, repairs: [Repair]) -> List<Change> {
-  claim every repaired: Record {
-    if history.is_replay(repaired, @readings, accepting(repairs)) { @differs_by(result, repaired) }
-  }
+  claim @foresees(result, repairs)
 
   if @quotes.is_empty() { return [] }
   var readings = copy @readings
@@ -72,6 +72,20 @@ pub fn Baseline.changes_from(self, repairs: [Repair]) -> List<Change> {
   }
 
   @changes_under(readings)
+}
+
+pub spec fn Baseline.foresees(self, changes: [Change], repairs: [Repair]) -> Bool {
+  history.lists_each_quote_once(changes)
+    and every change in changes {
+      any quote in @quotes {
+        change.quote == quote.id and change.customer == quote.customer
+      }
+    }
+    and every repaired: Record {
+      if history.is_replay(repaired, @readings, accepting(repairs)) {
+        @differs_by(changes, repaired)
+      }
+    }
 }
 
 spec fn accepting(repairs: [Repair]) -> [Decision] {
@@ -131,6 +145,41 @@ spec fn is_accounted_for(
   sizing.is_right(quote.recommendation, quote.home, readings, stock) or any change in changes {
     change.quote == quote.id and sizing.is_right(change.after, quote.home, readings, stock)
   }
+}
+
+// Between the two states, each quote that's listed goes from its `before` to its `after`, and every
+// other quote, on any gauge, recommends what it did.
+pub spec fn comes_true(changes: [Change], before: State, after: State) -> Bool {
+  history.lists_each_quote_once(changes)
+    and every change in changes { before.quotes.row(change.quote)?.customer == change.customer }
+    and identical(before.quotes, after.quotes)
+    and every id: Text { is_reported(changes, id, before, after) }
+}
+
+spec fn is_reported(changes: [Change], id: Str, before: State, after: State) -> Bool {
+  quote = before.quotes.row(id) else return true
+  every was: Recommendation {
+    every now: Recommendation {
+      if before.recommends(quote, was) and after.recommends(quote, now) {
+        reports(changes, id, was, now)
+      }
+    }
+  }
+}
+
+spec fn reports(changes: [Change], id: Str, was: Recommendation, now: Recommendation) -> Bool {
+  (was != now) == any change in changes { change.quote == id } and every change in changes {
+    change.quote != id or change.before == was and change.after == now
+  }
+}
+
+// The only difference is one more decision on this gauge.
+pub spec fn adds_decision(before: State, after: State, gauge: Str, decision: Decision) -> Bool {
+  identical(after, State { ..before, decisions: after.decisions })
+    and after.decisions_on(gauge) == before.decisions_on(gauge) + [decision]
+    and every other: Text {
+      other == gauge or after.decisions_on(other) == before.decisions_on(other)
+    }
 }
 
 // Two previews have the same token if they change the same quotes in the same way.

@@ -41,6 +41,18 @@ pub spec fn is_right(
   is_choice(answer, home, recorded_rain(readings), coverage.is_enough(readings), stock)
 }
 
+// The rule leaves no choice.
+pub proof fn one_answer(
+  a: Recommendation,
+  b: Recommendation,
+  home: Household,
+  readings: Record,
+  stock: Stock,
+) {
+  about is_right(a, home, readings, stock), is_right(b, home, readings, stock)
+  claim if is_right(a, home, readings, stock) and is_right(b, home, readings, stock) { a == b }
+}
+
 pub spec fn recorded_rain(readings: Record) -> [Tenths] {
   readings.days.filter_map(reading => reading)
 }

@@ -5,7 +5,7 @@ import server/store
 import ./history { Decision }
 import ./place { Place }
 import ./record { Record }
-import ./sizing { Advice, Stock }
+import ./sizing { Advice, Recommendation, Stock }
 import ./tank { Household }
 
 // Staff have role 0.
@@ -63,7 +63,7 @@ pub fn State.history(self, gauge: Str) -> List<Decision> {
 // The readings that quotes are worked out from.
 pub fn State.repaired(self, gauge: Str) -> Record {
   claim @is_repaired_as(gauge, result)
-  claim history.all_fit(@upload_of(gauge), @decisions_on(gauge))
+  claim @can_replay(gauge)
 
   history.replay(@uploaded(gauge), @history(gauge))
     else panic("the rules keep accepted repairs fitting")
@@ -78,6 +78,8 @@ pub fn State.advice_for(self, quote: Quote) -> Advice {
         and sizing.is_sound(result, quote.home, readings, @stock)
     }
   }
+
+  claim @recommends(quote, result.recommendation)
 
   quote.closed_with else sizing.advise(quote.home, @repaired(quote.gauge), @stock)
 }
@@ -96,18 +98,44 @@ pub spec fn State.first_decisions(self, gauge: Str, count: Int) -> [Decision] {
       and every number, decision in result { @decisions.row((gauge, number)) == decision }
   }
 
-  if count <= 0 or count > 1 << 50 { return [] }
+  if count <= 0 or count > Int.max_value() { return [] }
   earlier = @first_decisions(gauge, count - 1)
   last = @decisions.row((gauge, count - 1)) else return earlier
   earlier + [last]
 }
 
+pub proof fn same_rows_same_decisions(a: State, b: State, gauge: Str, count: Int) {
+  require every number: Int {
+    number >= count or a.decisions.row((gauge, number)) == b.decisions.row((gauge, number))
+  }
+
+  claim a.first_decisions(gauge, count) == b.first_decisions(gauge, count)
+
+  if count > 0 { same_rows_same_decisions(a, b, gauge, count - 1) }
+}
+
 pub spec fn State.has_decisions(self, gauge: Str, count: Int) -> Bool {
-  count <= 1 << 50 and every number in 0..count { @decisions.row((gauge, number)) is not none }
+  count <= Int.max_value()
+    and every number in 0..count { @decisions.row((gauge, number)) is not none }
+}
+
+pub spec fn State.can_replay(self, gauge: Str) -> Bool {
+  @has_decisions(gauge, @decisions.count_in(:under(gauge)))
+    and history.all_fit(@upload_of(gauge), @decisions_on(gauge))
 }
 
 pub spec fn State.is_repaired_as(self, gauge: Str, readings: Record) -> Bool {
   history.is_replay(readings, @upload_of(gauge), @decisions_on(gauge))
+}
+
+pub spec fn State.recommends(self, quote: Quote, answer: Recommendation) -> Bool {
+  match quote.closed_with {
+    some(fixed) => answer == fixed.recommendation
+    none => any readings: Record {
+      @is_repaired_as(quote.gauge, readings)
+        and sizing.is_right(answer, quote.home, readings, @stock)
+    }
+  }
 }
 
 pub const database = saved_state.Database<State>.new()

@@ -1,0 +1,99 @@
+// Why a preview comes true once its repair is accepted.
+part of preview
+
+pub proof fn acceptance_comes_true(
+  before: State,
+  after: State,
+  gauge: Str,
+  decision: Decision,
+  baseline: Baseline,
+  readings: Record,
+) {
+  require adds_decision(before, after, gauge, decision), history.counts(decision)
+  require before.is_repaired_as(gauge, readings), baseline.is_of(before, gauge, readings)
+  require baseline.foresees(decision.changes, [decision.repair])
+  claim comes_true(decision.changes, before, after)
+
+  prove every id: Text { is_reported(decision.changes, id, before, after) } by {
+    quote_comes_true(before, after, gauge, decision, baseline, readings, id)
+  }
+}
+
+proof fn quote_comes_true(
+  before: State,
+  after: State,
+  gauge: Str,
+  decision: Decision,
+  baseline: Baseline,
+  readings: Record,
+  id: Str,
+) {
+  require adds_decision(before, after, gauge, decision), history.counts(decision)
+  require before.is_repaired_as(gauge, readings), baseline.is_of(before, gauge, readings)
+  require baseline.foresees(decision.changes, [decision.repair])
+  claim is_reported(decision.changes, id, before, after)
+
+  if before.quotes.row(id) is some(quote) {
+    if quote.closed_with is none and quote.gauge == gauge {
+      prove every later: Record {
+        if after.is_repaired_as(gauge, later) { baseline.differs_by(decision.changes, later) }
+      } by {
+        replay_goes_on(
+          readings,
+          later,
+          before.upload_of(gauge),
+          before.decisions_on(gauge),
+          decision,
+        )
+      }
+    } else {
+      prove every change in decision.changes { change.quote != id }
+    }
+  }
+}
+
+pub proof fn rejection_changes_nothing(
+  before: State,
+  after: State,
+  gauge: Str,
+  decision: Decision,
+) {
+  require adds_decision(before, after, gauge, decision), decision.verdict is :rejected
+  claim comes_true([], before, after)
+}
+
+// Replaying a history with one more acceptance is making that repair on the record so far.
+proof fn replay_goes_on(
+  earlier: Record,
+  later: Record,
+  uploaded: Record,
+  decisions: [Decision],
+  last: Decision,
+) {
+  require history.is_replay(earlier, uploaded, decisions), history.counts(last)
+  claim if history.is_replay(later, uploaded, decisions + [last]) {
+    history.is_replay(later, earlier, accepting([last.repair]))
+  }
+}
+
+pub proof fn next_row_adds_decision(before: State, after: State, gauge: Str, decision: Decision) {
+  spec count = before.decisions.count_in(:under(gauge))
+
+  require count <= 1 << 50
+  require before.can_replay(gauge), identical(after, State { ..before, decisions: after.decisions })
+  require after.decisions.differs_only_at(before.decisions, (gauge, count))
+  require before.decisions.row((gauge, count)) is none,
+    after.decisions.row((gauge, count)) == decision
+
+  claim adds_decision(before, after, gauge, decision)
+
+  prove after.decisions.count_in(:under(gauge)) == count + 1
+  state.same_rows_same_decisions(before, after, gauge, count)
+  prove every other: Text {
+    other == gauge or after.decisions_on(other) == before.decisions_on(other)
+  } by {
+    if other != gauge {
+      state.same_rows_same_decisions(before, after, other, before.decisions.count_in(:under(other)))
+    }
+  }
+}
