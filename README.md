@@ -53,13 +53,32 @@ All but `POST /login` and `GET /healthz` need the token. An error is `{"error": 
 A list that has `next` comes in pages: pass that as `?from=`, and a page's size as `?limit=`. A recommendation is `{"tank_litres": 10000, "why_none": null}`, or has no tank and the reason `no_size_is_enough` or `too_few_readings`.
 
 ## How it's checked
-**Proved**
-- Spreading a total keeps it to the tenth of a millimeter, and no repair of any kind adds or loses rain over its days.
-- A blank cell is read as missing. A missing day stays missing unless an uploaded row gives it a reading or an accepted repair covers it, and the run that a recommendation comes from leaves missing days out.
-- The size that's chosen is stocked, meets the limit on empty days, and is the smallest that does. `no_size_is_enough` means that none does. Whether a record has too few readings is only tested.
+The proofs cover calls that return, and take the store's word for how its tables work.
+
+**Proved of the readings**
+- Spreading a total keeps it to the tenth of a millimeter. No repair of any kind adds or loses rain, and a repaired record has exactly as much as was uploaded.
+- A blank cell is read as missing, and nothing else is. The rest of reading a CSV file is only tested.
+- An upload saves every row that was read from the file, and touches no other day or gauge's readings. A refused one changes nothing. Without `?replace=true`, no reading is overwritten and no accepted repair is undone. With it, the rows that were read are never refused. That a file of new days gets in without it is only tested.
+- Each day of a repaired record has the reading from the last accepted repair that covers it, or else the uploaded one. So a missing day stays missing unless an upload or an accepted repair fills it.
+- Given the days that an upload changed, the decisions to withdraw are exactly those about one of those days, and the accepted repairs that no longer fit. Those that are left still fit. That the upload passes on the right days is only tested.
+
+**Proved of a quote**
+- An open quote is worked out from its gauge's repaired record and today's stock, with missing days left out of the run. A closed one gives the advice that it was closed with.
+- The size that's chosen is stocked, meets the limit on empty days, and is the smallest that does. `no_size_is_enough` means that none does. `too_few_readings` is given exactly when some calendar month has no year with 20 readings.
+- `recorded_days`, `missing_days` and `why_none` are right. `if_missing_days_were_dry` is the same choice with those days as dry, and a tank that it names meets the limit whatever really fell on them.
 - A tank that's found never to be empty had at least as much rain on the roof as the household used.
-- Given a gauge's open quotes and its repaired record, a preview lists the right new recommendation for every quote whose old one would no longer be right. Finding those quotes, and making the repair on a trial copy, are only tested.
 
-**Checked at every change to the data:** only the owner decides on a repair or changes the stock, a decision can be withdrawn but not rewritten, accepted repairs fit the readings under them, and a closed quote never changes. Each acceptance also checks its preview.
+**Proved of a decision**
+- Once a repair is accepted, each quote in its list of changes goes from its `before` to another recommendation, its `after`, and no other quote's recommendation changes, on any gauge. A rejection changes none. This is about `recommendation`: a repair can also alter a quote's counts of days and its size if they were dry, which a preview doesn't show.
+- An acceptance goes through only if that list has the token that the owner sent. The token is a 64-bit hash. That other changes get another token, and that the routes send the owner the list that goes with a token, are only tested.
 
-**Only tested:** which repairs are proposed (on made-up weather, and not yet on real records), the rest of reading a CSV file, that the routes pass the right records to the proved functions, who may call each route, and simultaneous requests, crashes and disk faults. test/run.stet runs the built server on 176 years of readings with 100 sizes and 100 open quotes, where a page of previews takes about a second.
+**Proved for every route, and also checked at each change**
+- Only the owner decides on a repair or changes the stock.
+- Deciding on a repair leaves the uploaded readings as they were.
+- A decision can be withdrawn, but not altered or removed, and a gauge's decisions are numbered without gaps.
+- A closed quote never changes.
+- No gauge or record is removed, and each record and quote has a gauge.
+
+**Only checked at each change:** accepted repairs fit the readings under them, a decision is only withdrawn when its gauge's readings change, and the limits on gauges and open quotes.
+
+**Only tested:** which repairs are proposed (on made-up weather, and not yet on real records), that each route passes its request to the proved functions and writes their answer as JSON, that valid requests are accepted, who may call each route, and simultaneous requests, crashes and disk faults. test/run.stet runs the built server on 176 years of readings with 100 sizes and 100 open quotes, where a page of previews takes about a second.
