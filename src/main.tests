@@ -405,6 +405,42 @@ test "when a repair is accepted and rejected at once, only one of those happens"
   })
 }
 
+test "a quote that's added during an acceptance is never changed unseen" {
+  with_server(() => {
+    owner = log_in("olive")
+    farm = add_district(owner)
+    _ = restock(owner, "[4000,4200]")
+    listed = owner.get("/gauges/{farm}/repairs")
+    replies = simulate(only: [], () => tasks.map_index(2, at => {
+      if at == 0 { accept(owner, farm, listed, 0) } else { owner.post("/quotes", quote_form(farm)) }
+    }))
+
+    // The owner was shown no changes, so the quote has to keep the size that it was first given.
+    first_given = replies[1].json_at("recommendation.tank_litres")
+    expect recommended(owner, replies[1].text_at("id")) == first_given
+    expect (replies[0].status(), first_given) is (200, "4200") | (409, "4000")
+  })
+}
+
+test "when a repair is accepted as a real reading for it arrives, only one of those is saved" {
+  with_server(() => {
+    owner = log_in("olive")
+    farm = add_district(owner)
+    listed = owner.get("/gauges/{farm}/repairs")
+    statuses = simulate(only: [], () => tasks.map_index(2, at => {
+      if at == 0 {
+        accept(owner, farm, listed, 0).status()
+      } else {
+        upload(owner, farm, "2025-06-28,19").status()
+      }
+    }))
+
+    expect statuses == [200, 409] or statuses == [404, 200]
+    expect column(owner, farm, "repaired_mm", that_weekend)
+      == if statuses[0] == 200 { "20.1 0.0 0.0" } else { "19.0 null 20.1" }
+  })
+}
+
 test "sending the farmer's file again, with more days, keeps the owner's decisions" {
   with_server(() => {
     owner = log_in("olive")
