@@ -35,6 +35,7 @@
 
 **Quotes**
 - Each day the rain comes in, the overflow spills, and then the day's water is drawn. A day is empty if the tank can't supply all of it.
+- A preview is about `recommendation` alone. A repair can also alter `missing_days` and `if_missing_days_were_dry` without being listed as a change.
 - A quote uses one gauge, which staff choose.
 
 **Limits:** 1,000 gauges, 100 open quotes on each, 100 stocked sizes and 4 MiB in a file. A roof is at most 100,000 m², and a tank or a day's use at most 10,000,000 L.

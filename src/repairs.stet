@@ -28,8 +28,7 @@ pub data ChangeView is Json {
 }
 
 pub fn ChangeView.new(change: Change) -> ChangeView {
-  claim result.quote == change.quote and result.customer == change.customer
-  claim result.before.shows(change.before) and result.after.shows(change.after)
+  claim result.shows(change)
 
   ChangeView {
     quote: change.quote,
@@ -37,6 +36,13 @@ pub fn ChangeView.new(change: Change) -> ChangeView {
     before: RecommendationView(change.before),
     after: RecommendationView(change.after),
   }
+}
+
+spec fn ChangeView.shows(self, change: Change) -> Bool {
+  @quote == change.quote
+    and @customer == change.customer
+    and @before.shows(change.before)
+    and @after.shows(change.after)
 }
 
 data ProposalView is Json {
@@ -49,6 +55,14 @@ data ProposalView is Json {
 }
 
 fn ProposalView.new(proposal: Repair, baseline: Baseline) -> ProposalView {
+  // The token stands for the changes that are shown beside it.
+  claim any changes: List<Change> {
+    baseline.foresees(changes, [proposal])
+      and result.preview == preview.token_for(changes)
+      and result.changes.size == changes.size
+      and every at, change in changes { result.changes[at].shows(change) }
+  }
+
   changes = baseline.changes_from([proposal])
   ProposalView {
     id: inspection.id_of(proposal),

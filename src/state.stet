@@ -4,6 +4,7 @@ import server/saved_state { Tx }
 import server/store
 import ./history { Decision }
 import ./place { Place }
+import ./preview
 import ./record { Record }
 import ./sizing { Advice, Recommendation, Stock }
 import ./tank { Household }
@@ -224,6 +225,15 @@ pub State is saved_state.Stored {
       "a decision is only withdrawn when its gauge's readings change",
       withdrawn_by_uploads,
     )
+
+    // This isn't checked as the server runs, since that would rerun every quote a second time.
+    if not tx.skips_proof {
+      proved require every key: (Text, Int) {
+        if before.decisions.row(key) is none and decisions.row(key) is some(made) {
+          preview.comes_true(made.changes, before, after)
+        }
+      }
+    }
 
     // A history with a gap in it can't be read, and the change is refused already.
     if not (decisions_stay and are_numbered) { return }
