@@ -22,7 +22,6 @@ pub fn covers_every_month(readings: Record) -> Bool {
     date = record.date_of(readings.first + at)
     if date.day == 1 { in_month = 0 }
     proof count_goes_on(readings, at)
-    prove in_month == readings_in(readings, date.year, date.month, at)
     if reading is not none { in_month += 1 }
     prove in_month == readings_in(readings, date.year, date.month, at + 1)
     if in_month >= readings_needed_each_month { is_covered[date.month - 1] = true }
@@ -59,22 +58,7 @@ proof fn count_goes_on(readings: Record, at: Int) {
   claim readings_in(readings, date.year, date.month, at)
     == if date.day == 1 { 0 } else { readings_in(readings, last.year, last.month, at) }
 
-  time.date_round_trip_from_day(readings.first + at)
-  if date.day == 1 {
-    none_before_the_first(readings, date, at)
-  } else {
+  if date.day > 1 {
     time.epoch_day_round_trip(time.Date { ..date, day: date.day - 1 })
-  }
-}
-
-proof fn none_before_the_first(readings: Record, date: time.Date, days: Int) {
-  require date.day == 1, is_a_date(readings.first), readings.first + days <= time.epoch_day(date)
-  claim readings_in(readings, date.year, date.month, days) == 0
-
-  if days > 0 {
-    none_before_the_first(readings, date, days - 1)
-    time.epoch_day_round_trip(date)
-    time.date_round_trip_from_day(readings.first + days - 1)
-    time.epoch_day_is_monotonic(time.date_of_epoch_day(readings.first + days - 1), date)
   }
 }

@@ -49,6 +49,8 @@ pub fn replay(take uploaded: Record, decisions: [Decision]) -> Record? {
   for at, decision in decisions {
     invariant all_fit(old uploaded, decisions[..at])
     invariant is_replay(readings, old uploaded, decisions[..at])
+
+    // Each repair keeps the total, so all of them do.
     invariant record.total_rain(readings) == record.total_rain(old uploaded)
 
     if decision.is_in_effect() and not decision.repair.apply_to(edit readings) { return none }

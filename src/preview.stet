@@ -97,14 +97,7 @@ fn Baseline.changes_under(self, readings: Record) -> List<Change> {
 
   rainfall = Rainfall.of(readings)
   var changes = List<Change>()
-  for at, quote in @quotes {
-    invariant every change in changes {
-      any done in @quotes[..at] { is_change_to(done, change, readings, @stock) }
-    }
-
-    invariant every done in @quotes[..at] { is_accounted_for(done, changes, readings, @stock) }
-    invariant history.lists_each_quote_once(changes)
-
+  for quote in @quotes {
     after = sizing.recommend(quote.home, rainfall, @stock, likely: quote.recommendation)
     if after != quote.recommendation {
       changes.push(Change {

@@ -168,7 +168,6 @@ proof fn wetter_is_empty_less(
     wetter_stays_fuller(home, litres, 0, 0, drier, wetter, drier.size)
     (low, high) = (starting_level(home, litres, drier), starting_level(home, litres, wetter))
     wetter_stays_fuller(home, litres, low, high, drier, wetter, end - 1)
-    prove home.roof_m2.units * drier[end - 1] <= home.roof_m2.units * wetter[end - 1]
   }
 }
 
@@ -187,7 +186,6 @@ proof fn wetter_stays_fuller(
 
   if 0 < days <= drier.size {
     wetter_stays_fuller(home, litres, low, high, drier, wetter, days - 1)
-    prove home.roof_m2.units * drier[days - 1] <= home.roof_m2.units * wetter[days - 1]
   }
 }
 

@@ -46,8 +46,6 @@ proof fn quote_comes_true(
           decision,
         )
       }
-    } else {
-      prove every change in decision.changes { change.quote != id }
     }
   }
 }
@@ -88,7 +86,6 @@ pub proof fn next_row_adds_decision(before: State, after: State, gauge: Str, dec
   claim adds_decision(before, after, gauge, decision)
 
   prove after.decisions.count_in(:under(gauge)) == count + 1
-  state.same_rows_same_decisions(before, after, gauge, count)
   prove every other: Text {
     other == gauge or after.decisions_on(other) == before.decisions_on(other)
   } by {
