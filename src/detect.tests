@@ -97,6 +97,12 @@ test "three wet days aren't enough to show a shift" {
   expect kinds("0 0 8 0 9 0 7 0", "0 8 0 9 0 7 0 0") == []
 }
 
+// In each, the wet spell is a day out, but it can't move, since the day beside it has rain too.
+test "wet days that stay where they are aren't evidence for moving others" {
+  expect kinds("4 4 4 30 3 25 2 40 0 0.5 0 0", "4 4 30 3 25 2 40 0 0.5 0 0 0") == []
+  expect kinds("0 0 0 0 0 40 2 25 3 30 3 3", "0 4 0 0 0 0 40 2 25 3 30 3") == []
+}
+
 test "wet Sundays that are read on Monday aren't a shift" {
   expect kinds("0 {"0 0 0 0 0 0 10 ".repeat(5)}", "0 {"0 0 0 0 0 10 0 ".repeat(5)}")
     == List.filled(5, Kind.weekend_total)
