@@ -172,6 +172,38 @@ test "two months of shifted dates are found in noisy weather" {
   expect found[0].first >= 90 and found[0].end() <= 170 and found[0].before.size >= 35
 }
 
+// Each shift is judged as the owner sees it, by its own days. Short stretches often begin or end in
+// a wet spell.
+test "every shift is borne out by the readings that it moves" {
+  gauges = district(each(0..20), 730)
+  (step, kind) = each((-1, Kind.dated_a_day_late), (1, Kind.dated_a_day_early))
+  var own = copy gauges[0]
+  for first in 30..700 by 60 {
+    own.write(first, gauges[0].between(first + step, first + step + 25))
+  }
+
+  around = nearby.consensus(gauges[1..], own.first - 1, own.end() + 1)
+  found = propose(own, around, []).filter(fix => fix.kind == kind)
+  expect found.size >= 4
+  for fix in found {
+    moved = fix.days().filter(day => fix.first <= day + step < fix.end())
+    as_dated = moved.map(day => mismatch(own.on(day), around.on(day)))
+    if_moved = moved.map(day => mismatch(own.on(day), around.on(day + step)))
+    expect if_moved.sum() * 2 <= as_dated.sum()
+
+    is_clear = List.filled_by(moved.size, at => {
+      own.on(moved[at]) is some(rain) and rain >= 20 and if_moved[at] * 2 < as_dated[at]
+    })
+
+    expect is_clear.count(it => it) >= 4
+  }
+}
+
+fn mismatch(own: Reading, around: Reading) -> Int {
+  (some(a), some(b)) = (own, around) else panic("a district has no missing days")
+  ((Int(a) * 10).isqrt() - (Int(b) * 10).isqrt()).abs()
+}
+
 test "a farmer who never reads the gauge at weekends gets most of that rain back on its day" {
   gauges = district(each(0..5), 7 * 150 + 1)
   var own = copy gauges[0]
