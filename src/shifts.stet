@@ -11,20 +11,30 @@ table Direction | step: Int {
 // Rain on every second day fits a move either way, so the stretches that gain the most come first.
 pub fn shifted_stretches(own: Record, nearby: Record) -> List<Repair> {
   var found = List<(Int, Repair)>()
+  gains_each_way = Direction.all.map(direction => gains_from(own, nearby, direction))
   for direction in Direction.all {
-    gains = List.filled_by(own.days.size, at => {
-      errors = errors_on(own, nearby, own.first + at, direction) else return 0
-      errors.as_dated - errors.if_moved
-    })
+    gains = gains_each_way[Int(direction)]
+    for (run_start, run_end) in gaining_runs(gains) {
+      (start, end) = movable_part(own, run_start, run_end, direction) else continue
+      gain = gains[start..end].sum()
 
-    for (start, end) in gaining_runs(gains) {
+      // If the better move is blocked, that doesn't make this one right.
+      if gains_each_way.any(other => other[start..end].sum() > gain) { continue }
       shift = shift_of(own, nearby, own.first + start, own.first + end, direction) else continue
-      found.push((gains[start..end].sum(), shift))
+      found.push((gain, shift))
     }
   }
 
   found.sort_by_int(((gain, _)) => -gain)
   found.map(((_, shift)) => shift)
+}
+
+// For each of the gauge's days, how much better its reading would fit if it were moved.
+fn gains_from(own: Record, nearby: Record, direction: Direction) -> List<Int> {
+  List.filled_by(own.days.size, at => {
+    errors = errors_on(own, nearby, own.first + at, direction) else return 0
+    errors.as_dated - errors.if_moved
+  })
 }
 
 // How far a reading is from the neighbours' on its own day, and on the day that it would move to.
@@ -71,8 +81,20 @@ fn gaining_runs(gains: [Int]) -> List<(Int, Int)> {
   runs
 }
 
+// A run's readings move into a day beside it. If that has rain of its own, the run is cut back
+// until the day beside it doesn't.
+fn movable_part(own: Record, start: Int, end: Int, direction: Direction) -> (Int, Int)? {
+  targets = own.between(own.first + start + direction.step, own.first + end + direction.step)
+  is_free = targets.map(reading => repair.holds_no_rain(reading))
+  match direction {
+    :earlier => (start + try is_free.find(true), end)
+    :later => (start, start + 1 + try is_free.find_last_where(free => free))
+  }
+}
+
 const clear_days_needed = 4
 
+// Moves the readings from `first` up to `end`, if they're evidence enough by themselves.
 fn shift_of(own: Record, nearby: Record, first: Int, end: Int, direction: Direction) -> Repair? {
   var as_dated = 0, if_moved = 0, clear_days = 0
   for day in first..end {
@@ -88,18 +110,8 @@ fn shift_of(own: Record, nearby: Record, first: Int, end: Int, direction: Direct
 
   if clear_days < clear_days_needed or if_moved * 2 > as_dated { return none }
 
-  // The readings move into a day beside the stretch. If that has rain of its own, the stretch is
-  // cut back to the first day that doesn't.
   match direction {
-    :earlier => {
-      readings = own.between(first - 1, end)
-      start = try readings[..readings.size - 1].find_where(reading => repair.holds_no_rain(reading))
-      Repair.move_earlier(first - 1 + start, readings[start..])
-    }
-    :later => {
-      readings = own.between(first, end + 1)
-      last = 1 + try readings[1..].find_last_where(reading => repair.holds_no_rain(reading))
-      Repair.move_later(first, readings[..=last])
-    }
+    :earlier => Repair.move_earlier(first - 1, own.between(first - 1, end))
+    :later => Repair.move_later(first, own.between(first, end + 1))
   }
 }
