@@ -38,6 +38,10 @@ test "a zero isn't a blank if its rain was written on the next day" {
   expect kinds("0 0 12 0", "0 12 0 0") == []
 }
 
+test "a zero isn't a blank if its rain was written after a missing day" {
+  expect kinds("1 0 _ 12 0", "1 12 0 0 0") == []
+}
+
 test "a large reading some days earlier doesn't explain a zero" {
   expect kinds("30 0 0 0 0", "5 0 0 12 0") == [:blanks_as_zero]
 }
