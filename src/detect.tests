@@ -42,6 +42,34 @@ test "a zero isn't a blank if its rain was written after a missing day" {
   expect kinds("1 0 _ 12 0", "1 12 0 0 0") == []
 }
 
+// The gauge isn't read for five days from a Tuesday. Each of those is written as a zero or left
+// blank, and the neighbours had the same weather.
+test "zeros are proposed as blanks when their rain was lost, and not when it was read late" (
+  unread: [(u8, Bool); 5],
+  on_sunday: u8,
+) {
+  weather: List<Tenths> = unread.map(((rain, _)) => Tenths(rain))
+  written = unread.map<Reading>(((_, is_zero)) => if is_zero { 0 } else { none })
+  around = Record {
+    first: monday + 1,
+    days: (weather + [Tenths(on_sunday) + 1]).map<Reading>(rain => rain),
+  }
+
+  for is_lost in [false, true] {
+    read_late = if is_lost { 0 } else { weather.sum(rain => Int(rain)) }
+    own = Record {
+      first: monday + 1,
+      days: written + [some(Tenths(read_late + Int(on_sunday) + 1))],
+    }
+
+    var readings = copy own
+    for fix in propose(own, around, []) { expect fix.apply_to(edit readings) }
+    for at, rain in weather {
+      expect readings.days[at] == if is_lost and rain >= 50 { none } else { written[at] }
+    }
+  }
+}
+
 test "a large reading some days earlier doesn't explain a zero" {
   expect kinds("30 0 0 0 0", "5 0 0 12 0") == [:blanks_as_zero]
 }
