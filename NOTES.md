@@ -30,7 +30,7 @@
 - Of the readings that a shift moves, four have to be 2 mm or more and clearly fit the neighbours better one day over. It has to halve their mismatch, and fit at least as well as a move the other way. The day that it leaves behind becomes missing.
 - A shift never writes over rain, so one that begins or ends in a wet spell is cut back, and those days stay as they were dated.
 - A weekend total is a Monday after a Sunday, or a Saturday and Sunday, that are blank or zero. It has to be within a factor of three of the neighbours' total, and is shared out as their rain was. So a blank weekend can be proposed as dry, if they were dry and Monday agrees. Totals on other days, as after a holiday Monday, aren't spread.
-- A zero is proposed as a blank if the neighbours had 5 mm or more, unless that rain shows up in the next wet reading or on the day before. It becomes missing, and isn't estimated.
+- A zero is proposed as a blank if the neighbours had 5 mm or more, unless that rain shows up in the next wet reading or on the day before, as more than they're known to have had. It becomes missing, and isn't estimated.
 - Proposals never share a day. A shift comes before a weekend total, and that before a blank, so deciding one can bring up another.
 - A repair isn't proposed if decisions of the same kind already cover all of its days.
 

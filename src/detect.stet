@@ -101,9 +101,9 @@ fn blanks_as_zero(own: Record, nearby: Record) -> List<Repair> {
     first_wet = was_wet.find(true) else continue
     last_wet = was_wet.find_last_where(is_wet => is_wet) else continue
 
-    // The rain wasn't lost if it turns up in the next reading, or was written one day early.
+    // The rain wasn't lost if it turns up in the next wet reading, or was written one day early.
     unseen = around.filter_map(reading => reading).sum(rain => Int(rain))
-    elsewhere = max(surplus(own, nearby, end), surplus(own, nearby, first + first_wet - 1))
+    elsewhere = max(later_surplus(own, nearby, end), surplus(own, nearby, first + first_wet - 1))
     if elsewhere * 2 >= unseen { continue }
     found.push(Repair.restore_blanks(first + first_wet, was_wet[first_wet..=last_wet]))
   }
@@ -118,4 +118,19 @@ fn surplus(own: Record, nearby: Record, day: Int) -> Int {
   } else {
     0
   }
+}
+
+// The same for its next wet reading from this day on, which may also hold the rain of the days
+// before it.
+fn later_surplus(own: Record, nearby: Record, first: Int) -> Int {
+  var expected = 0
+  for day in first..own.end() {
+    expected += Int(nearby.on(day) else break)
+    if own.on(day) is some(rain) and rain > 0 { return Int(rain) - expected }
+
+    // No reading could hold more, so there's no need to search the rest of a long record.
+    if Tenths.of(expected) is none { break }
+  }
+
+  0
 }

@@ -42,6 +42,11 @@ test "a zero isn't a blank if its rain was written after a missing day" {
   expect kinds("1 0 _ 12 0", "1 12 0 0 0") == []
 }
 
+test "a missing day's own rain doesn't explain the zero before it" {
+  expect kinds("1 0 _ 20 0", "1 12 20 0 0") == [:blanks_as_zero]
+  expect kinds("1 0 _ 20 0", "1 12 _ 0 0") == [:blanks_as_zero]
+}
+
 // The gauge isn't read for five days from a Tuesday. Each of those is written as a zero or left
 // blank, and the neighbours had the same weather.
 test "zeros are proposed as blanks when their rain was lost, and not when it was read late" (
