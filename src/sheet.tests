@@ -20,6 +20,10 @@ test "a spreadsheet's export is read" {
   ) == [("2026-01-02", 45), ("2026-01-03", none)]
 }
 
+test "other columns can share a name" {
+  expect readings("date,flag,rain_mm,flag\n2026-01-02,a,4.5,b") == [("2026-01-02", 45)]
+}
+
 test "an amount is never rounded or guessed" {
   for cell in ["1.25", "trace", "-", "NaN", "99999999999999999999"] {
     expect problem("date,rain_mm\n2026-01-01,{cell}")
