@@ -24,6 +24,26 @@ test "other columns can share a name" {
   expect readings("date,flag,rain_mm,flag\n2026-01-02,a,4.5,b") == [("2026-01-02", 45)]
 }
 
+// Each is a column's name and its cell. The `repeated` ones come both before and after the rain.
+test "whatever the other columns hold, the readings are the same" (
+  others: [(Text, Text); 2],
+  repeated: List<(Text, Text)>,
+) {
+  extra = repeated.first_items(3)
+  columns = extra + [others[0], ("rain_mm", "4.5"), others[1], ("date", "2026-01-02")] + extra
+  is_ambiguous = columns.count(((name, _)) => name.trim().lower_ascii() is "date" | "rain_mm") > 2
+  file = csv_line(columns.map(column => column.0)) + csv_line(columns.map(column => column.1))
+  if is_ambiguous {
+    expect problem(file).starts_with("line 1 ")
+  } else {
+    expect readings(file) == [("2026-01-02", 45)]
+  }
+}
+
+fn csv_line(cells: [Text]) -> Text {
+  cells.map(cell => `"` + cell.replace(`"`, `""`) + `"`).join(",") + "\n"
+}
+
 test "an amount is never rounded or guessed" {
   for cell in ["1.25", "trace", "-", "NaN", "99999999999999999999"] {
     expect problem("date,rain_mm\n2026-01-01,{cell}")
