@@ -35,13 +35,18 @@ pub fn read_entries(text: Str, today: time.Date) -> List<Entry> {
 fn read_rows(text: Str, today: time.Date) -> List<Entry> {
   claim if succeeds { has_no_repeats(result) }
 
-  var rows = csv.named_reader(text, ',', max_cells: 1_000)
-  rows.rename_columns(name => name.trim().lower_ascii())
-  (date_column, rain_column) = (column(rows, "date"), column(rows, "rain_mm"))
+  // A named reader would refuse a file whose other columns share a name.
+  var rows = csv.reader(text, ',')
+  rows.max_cells = 1_000
+  names: List<Text> = if rows.next() { rows.row.map(name => name.trim().lower_ascii()) } else { [] }
+  (date_column, rain_column) = (column(names, "date"), column(names, "rain_mm"))
 
   var entries = List<Entry>(), seen = Set<Int>()
   while rows.next() {
     invariant has_no_repeats(entries) and every entry in entries { seen.has(entry.day) }
+
+    // An extra cell may be half of an amount, as in 1,5.
+    if rows.row.size != names.size { fail refusal(rows.line, "isn't valid CSV") }
 
     // A spreadsheet saves an empty row as commas.
     if rows.row.all(cell => cell.is_blank()) { continue }
@@ -59,8 +64,12 @@ fn read_rows(text: Str, today: time.Date) -> List<Entry> {
   entries
 }
 
-fn column(rows: csv.Reader, name: Str) -> Int {
-  rows.names.find(name) else fail refusal(1, "has to name the columns date and rain_mm")
+fn column(names: [Text], name: Str) -> Int {
+  if names.count(each_name => each_name == name) > 1 {
+    fail refusal(1, "can only have one date column and one rain_mm column")
+  }
+
+  names.find(name) else fail refusal(1, "has to name the columns date and rain_mm")
 }
 
 // With slashes the day comes first, as it does in New Zealand.

@@ -71,6 +71,10 @@ expect problem("day,mm\n2026-01-01,1") == "line 1 has to name the columns date a
 expect problem("") == "line 1 has to name the columns date and rain_mm"
 expect problem("date,rain_mm\n") == "the file has no rows"
 expect problem("date,rain_mm\n2026-01-01") == "line 2 isn't valid CSV"
+expect problem("date,rain_mm\n2026-01-01,1,5") == "line 2 isn't valid CSV"
+
+expect problem("date,rain_mm,Rain_mm\n2026-01-01,1,2")
+  == "line 1 can only have one date column and one rain_mm column"
 
 test "every amount reads back exactly" (rain: Tenths) {
   expect readings("date,rain_mm\n2026-01-01,{rain / 10}.{rain % 10}")
