@@ -2,16 +2,23 @@
 
 ## Open questions about the spec
 1. **What should a missing day count as, if not dry?** It's left out of the tank's run, so it adds no rain and uses no water. That flatters a record whose gaps fall in a drought, so each recommendation also gives the number of missing days, and the size that would be needed if they had all been dry. Gaps aren't filled with estimates.
+   - **This can recommend far too small a tank for a gauge that isn't read at weekends.** Monday's reading holds three days' rain, but only one day's water is drawn. Ten years of made-up weather that need 51,000 L get 21,000 L until the weekend totals are spread, and without two neighbours they can't be. The size if the missing days were dry was right. Should that be the recommendation, or should there be none while the two differ?
 2. **Over what time does a quote's limit on empty days apply?** To the worst 365 recorded days in a row. An average would let one bad drought hide among good years. Missing days don't count toward the 365, so a gap can put two droughts that were over a year apart in one window. That errs toward a larger tank, and the recommendation can then be larger than the size if the missing days were dry.
 3. **How full is the tank when the record begins?** As full as one earlier run through the same record leaves it, starting from empty. Starting full would credit a large tank with water that never fell.
+   - **This can recommend far too large a tank when a record begins and ends in summer,** since its last drought runs straight into its first. With every January and February dry, three calendar years need 25,000 L, and the same record up to the next 28 February gets 48,000 L. Should the earlier run stop at the time of year when the record begins?
 4. **Does all the rain on the roof reach the tank?** The spec gives no losses, so yes. To allow for gutters and a first-flush diverter, enter a smaller roof area.
-5. **How few readings are too few?** Each of the twelve calendar months needs 20 readings within one year, though not all the same year. Otherwise no tank is recommended, since a winter's readings, or a record of wet days only, would pass almost any size.
+5. **How few readings are too few?** Each of the twelve calendar months needs 20 readings within one year, though not all the same year. Otherwise no tank is recommended, since a winter's readings, or a record of wet days only, would pass almost any size. So 240 readings can be enough, and a year's limit on empty days then applies to just those.
+6. **Should staff be able to use `?replace=true`?** They can. It changes recommendations with no preview, can undo the owner's repairs, and doesn't keep the readings that it overwrites.
+7. **Should an accepted shift carry on as a file grows?** It doesn't. If it moved the last reading to the day after the record, the next file needs `?replace=true`, and the quotes go back to the unshifted dates until the owner accepts it again.
+8. **Should a note be allowed to run over several lines?** It is, as in any CSV file. So in one that's typed by hand, two ditto marks (`"`) make the rows between them one note. Those days are then missing, and only the upload's count of `rows` shows it.
+9. **Should neighbours be chosen day by day?** They're chosen once for the whole record, so nearer gauges that overlap it by a day can crowd out those that could check it. That shows in `unchecked_days`.
+10. **How is an owner replaced?** Starting with a new `OWNER_NAME` adds a second owner, and neither can remove the other.
 
 ## Rules that must always hold
 1. Spreading a multi-day total keeps it to the tenth of a millimeter. No repair adds or loses rain.
 2. A missing day is never silently treated as dry.
 3. The recommended tank is the smallest stocked size that meets the quote's limit on empty days, or none is recommended.
-4. No repair is made until the owner accepts it, and the readings as they were uploaded are kept. Deciding on a repair never changes them.
+4. No repair is made until the owner accepts it, and the readings as they were uploaded are kept until an upload replaces them. Deciding on a repair never changes them.
 5. Accepting a repair changes exactly the recommendations that the owner was shown.
 6. A closed quote never changes.
 7. Only the owner and their staff can see or change anything.
@@ -21,15 +28,15 @@
 - Dates are `2026-03-31` or, day first, `31/3/2026`, from 1850 up to today in New Zealand. Rain is from 0 to 998.9 mm, to the tenth, since 999 is a common code for "no reading". Other columns are ignored.
 - One bad or repeated row refuses the whole file, and the error gives its line.
 - A date that a file leaves out isn't touched. A record runs from its first reading to its last, and `missing_days` counts the gaps in that, and a day that a shift has left empty.
-- A file is compared with the earlier uploads and not with the repairs, so it can be sent again as it grows.
+- A file is compared with the earlier uploads and not with the repairs, so it can be sent again as it grows, except as in question 7.
 - Changing a day that a decision was about withdraws the whole decision, and any accepted repair on top of it that no longer fits. If that would undo an accepted repair, it needs `?replace=true`, which staff may use. There's no other way to take a decision back.
 - Uploaded readings count toward quotes at once, before any repair is decided.
 
 **Proposals**
-- A gauge's neighbours are the nearest eight within 25 km whose records overlap its own, with their accepted repairs. A day is checked only if two of them have a reading, and `unchecked_days` counts the rest. What they had is the most that over half of them reached.
+- A gauge's neighbours are the nearest eight within 25 km whose records overlap its own, with their accepted repairs. A day is checked only if two of them have a reading, and `unchecked_days` counts the rest. A neighbour's Monday doesn't count if its Sunday is missing. What they had is the most that over half of them reached.
 - Of the readings that a shift moves, four have to be 2 mm or more and clearly fit the neighbours better one day over. It has to halve their mismatch, and fit at least as well as a move the other way. The day that it leaves behind becomes missing.
 - A shift never writes over rain, so one that begins or ends in a wet spell is cut back, and those days stay as they were dated.
-- A weekend total is a Monday after a Sunday, or a Saturday and Sunday, that are blank or zero. It has to be within a factor of three of the neighbours' total, and is shared out as their rain was. So a blank weekend can be proposed as dry, if they were dry and Monday agrees. Totals on other days, as after a holiday Monday, aren't spread.
+- A weekend total is a Monday after a Sunday, or a Saturday and Sunday, that are all blank or all zero and follow a day with a reading. It has to be within a factor of three of the neighbours' total, and is shared out as their rain was. So a blank weekend can be proposed as dry, if they were dry and Monday agrees. Totals on other days, as after a holiday Monday, aren't spread.
 - A zero is proposed as a blank if the neighbours had 5 mm or more, unless that rain shows up in the next wet reading or on the day before, as more than they're known to have had. It becomes missing, and isn't estimated.
 - Proposals never share a day. A shift comes before a weekend total, and that before a blank, so deciding one can bring up another.
 - A repair isn't proposed if decisions of the same kind already cover all of its days.
