@@ -64,21 +64,21 @@ The proofs cover calls that return, and take the store's word for how its tables
 
 **Proved of a quote**
 - An open quote is worked out from its gauge's repaired record and today's stock, with missing days left out of the run. A closed one gives the advice that it was closed with.
-- The size that's chosen is stocked, meets the limit on empty days, and is the smallest that does. `no_size_is_enough` means that none does. `too_few_readings` is given exactly when some calendar month has no year with 20 readings.
-- `recorded_days`, `missing_days` and `why_none` are right. `if_missing_days_were_dry` is the same choice with those days as dry, though they don't count toward a month's 20 readings. A tank that it names meets the limit whatever really fell on them.
+- The size that's chosen is stocked, meets the limit on empty days, and is the smallest that does. `no_size_is_enough` means that none does. That's of the run as NOTES.md defines it, whose questions 1 and 3 show how gaps and a record's ends can put it far from a household's real need. `too_few_readings` is given exactly when some calendar month has no year with 20 readings.
+- `recorded_days`, `missing_days` and `why_none` are right. `if_missing_days_were_dry` is the same choice with those days as dry, though they don't count toward a month's 20 readings. A tank that it names meets the limit whatever really fell on them, if the other days' readings are right.
 - A tank that's found never to be empty had at least as much rain on the roof as the household used.
 
 **Proved of a decision**
 - Whichever route saves an acceptance, each quote in its list of changes goes from its `before` to another recommendation, its `after`, and no other quote's recommendation changes, on any gauge. A rejection changes none. This is about `recommendation`: a repair can also alter a quote's counts of days and its size if they were dry, which a preview doesn't show.
 - Given a gauge's open quotes and repaired record, a preview lists each recommendation that the repair would change, once, and no others, with the token for that list. That the routes which show previews pass in the right gauge is only tested.
-- An acceptance goes through only if its list has the token that the owner sent. The token is a 64-bit hash, and that other changes get another token is only tested.
+- The accept route goes through only if its list has the token that the owner sent. Nothing would make a new route ask for one. The token is a 64-bit hash, and that other changes get another token is only tested.
 
 **Proved for every route, and also checked at each change**
-- Only the owner decides on a repair or changes the stock.
+- Only the owner decides on a repair or changes the stock. Staff can still withdraw a decision, by an upload.
 - Deciding on a repair leaves the uploaded readings as they were.
 - A decision can be withdrawn, but not altered or removed, and a gauge's decisions are numbered without gaps.
 - A closed quote never changes.
-- No gauge or record is removed, and each record and quote has a gauge.
+- No gauge or record is removed, though `?replace=true` can overwrite or blank any of its readings. Each record and quote has a gauge.
 
 **Only checked at each change:** accepted repairs fit the readings under them, a decision is only withdrawn when its gauge's readings change, and the limits on gauges and open quotes.
 
