@@ -228,6 +228,84 @@ test "a quote says how many days are missing, and what they would mean if they w
   })
 }
 
+// In the usual weather, January and February are dry, and every other day has 5 mm.
+fn usual_mm(date: time.Date) -> Int {
+  if date.month <= 2 { 0 } else { 5 }
+}
+
+// Rows from the start of 2019, each with the cell that the farmer wrote for its date.
+fn rows_until(last: Str, cell: fn(time.Date) -> Text) -> Text {
+  time.Date { year: 2019, month: 1, day: 1 }.through(
+    time.Date.parse(last) else panic("that's not a date")
+  )
+    .map(date => "{date},{cell(date)}")
+    .join("\n")
+}
+
+fn usual_rows_without(is_blank: fn(time.Date) -> Bool) -> Text {
+  rows_until("2021-12-31", date => if is_blank(date) { "" } else { "{usual_mm(date)}" })
+}
+
+// Quotes for a 200 m² roof and 400 L a day, on a new gauge that has these rows.
+fn quote_on(owner: TestClient, rows: Str, max_empty_days: Int = 0) -> Reply {
+  _ = restock(owner, "[10000,15000,20000,25000,30000,50000]")
+  gauge = add_gauge(owner, "Top paddock")
+  expect upload(owner, gauge, rows).status() == 200
+  form = json.object()
+    .put("customer", "Hemi")
+    .put("gauge", gauge)
+    .put("roof_m2", 200)
+    .put("daily_litres", 400)
+    .put("max_empty_days", max_empty_days)
+  owner.post("/quotes", form.finish())
+}
+
+// A quote's recommendation, its size if the missing days are left out, and its size if they're dry.
+fn answers(quote: Reply) -> Text {
+  ["recommendation", "if_missing_days_were_left_out", "if_missing_days_were_dry"]
+    .map(field => {
+      litres = quote.json_at("{field}.tank_litres")
+      if litres == "null" { quote.text_at("{field}.why_none") } else { litres }
+    })
+    .join(" ")
+}
+
+test "a gauge that isn't read at weekends doesn't get too small a tank" {
+  with_server(() => {
+    owner = log_in("olive")
+    quote = quote_on(owner, rows_until("2021-12-31", date => match date.weekday() {
+      6 | 7 => ""
+      1 => "{[0, 1, 2].sum(ago => usual_mm(time.Date.from_day_number(date.day_number() - ago)))}"
+      else => "{usual_mm(date)}"
+    }))
+
+    expect quote.int_at("missing_days") == 312
+    expect quote.json_at("recommendation")
+      == `{"tank_litres":null,"why_none":"too_many_missing_days"}`
+    expect answers(quote) == "too_many_missing_days 20000 25000"
+    expect answers(quote_on(owner, usual_rows_without(_ => false))) == "25000 25000 25000"
+  })
+}
+
+test "ten blank days in winter don't get too large a tank" {
+  with_server(() => {
+    owner = log_in("olive")
+    rows = usual_rows_without(date => date.year == 2020 and date.month == 7 and date.day <= 10)
+    quote = quote_on(owner, rows, 11)
+    expect quote.int_at("recommendation.tank_litres") == 20_000
+    expect answers(quote) == "20000 25000 20000"
+    expect answers(quote_on(owner, rows)) == "25000 25000 25000"
+  })
+}
+
+test "no tank is recommended if a blank year could have emptied them all" {
+  with_server(() => {
+    quote = quote_on(log_in("olive"), usual_rows_without(date => date.year == 2020))
+    expect quote.json_at("recommendation.tank_litres") == "null"
+    expect answers(quote) == "too_many_missing_days 25000 no_size_is_enough"
+  })
+}
+
 // Two neighbours had 20 mm on Saturday 28 June, and 10 mm on Wednesday 16 July.
 const neighbours_winter: [(Str, Str)] = [("06-28", "20"), ("07-16", "10")]
 
