@@ -158,6 +158,40 @@ pub fn advise(home: Household, readings: Record, stock: Stock) -> Advice {
   }
 }
 
+// This weather agrees with every reading, and has any rain at all on the missing days.
+pub spec fn could_have_fallen(rain: [Tenths], readings: Record) -> Bool {
+  rain.size == readings.days.size
+    and every at, reading in readings.days { reading is none or reading == some(rain[at]) }
+}
+
+// A recommended tank meets the limit whatever really fell on the missing days.
+pub proof fn recommended_tank_is_safe(
+  litres: Litres,
+  home: Household,
+  readings: Record,
+  stock: Stock,
+  truth: [Tenths],
+) {
+  require is_right(:tank(litres), home, readings, stock), could_have_fallen(truth, readings)
+  claim tank.meets_limit(home, litres, truth)
+
+  tank.wetter_meets_limit(home, litres, rain_if_dry(readings), truth)
+}
+
+// Each smaller size misses the limit in some weather that could have fallen.
+pub proof fn no_smaller_tank_is_sure(
+  litres: Litres,
+  home: Household,
+  readings: Record,
+  stock: Stock,
+) {
+  require is_right(:tank(litres), home, readings, stock)
+  claim could_have_fallen(rain_if_dry(readings), readings)
+  claim every size in stock.sizes {
+    size >= litres or not tank.meets_limit(home, size, rain_if_dry(readings))
+  }
+}
+
 // Whatever really fell on the missing days, a household with the size that's shown for dry ones
 // would have stayed within its limit.
 pub proof fn size_if_dry_is_safe(
@@ -167,8 +201,7 @@ pub proof fn size_if_dry_is_safe(
   stock: Stock,
   truth: [Tenths],
 ) {
-  require is_sound(advice, home, readings, stock), truth.size == readings.days.size
-  require every at, reading in readings.days { reading is none or reading == some(truth[at]) }
+  require is_sound(advice, home, readings, stock), could_have_fallen(truth, readings)
   claim if advice.if_missing_were_dry is :tank(litres) { tank.meets_limit(home, litres, truth) }
 
   if advice.if_missing_were_dry is :tank(litres) {
