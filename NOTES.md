@@ -1,9 +1,6 @@
 # Notes
 
 ## Open questions about the spec
-1. **What should a missing day count as, if not dry?** It's left out of the tank's run, so it adds no rain and uses no water. That flatters a record whose gaps fall in a drought, so each recommendation also gives the number of missing days, and the size that would be needed if they had all been dry. Gaps aren't filled with estimates.
-   - **This can recommend far too small a tank for a gauge that isn't read at weekends.** Monday's reading holds three days' rain, but only one day's water is drawn. Ten years of made-up weather that need 51,000 L get 21,000 L until the weekend totals are spread, and without two neighbours they can't be. The size if the missing days were dry was right. Should that be the recommendation, or should there be none while the two differ?
-2. **Over what time does a quote's limit on empty days apply?** To the worst 365 recorded days in a row. An average would let one bad drought hide among good years. Missing days don't count toward the 365, so a gap can put two droughts that were over a year apart in one window. That errs toward a larger tank, and the recommendation can then be larger than the size if the missing days were dry.
 3. **How full is the tank when the record begins?** As full as one earlier run through the same record leaves it, starting from empty. Starting full would credit a large tank with water that never fell.
    - **This can recommend far too large a tank when a record begins and ends in summer,** since its last drought runs straight into its first. With every January and February dry, three calendar years need 25,000 L, and the same record up to the next 28 February gets 48,000 L. Should the earlier run stop at the time of year when the record begins?
 4. **Does all the rain on the roof reach the tank?** The spec gives no losses, so yes. To allow for gutters and a first-flush diverter, enter a smaller roof area.
@@ -17,7 +14,7 @@
 ## Rules that must always hold
 1. Spreading a multi-day total keeps it to the tenth of a millimeter. No repair adds or loses rain.
 2. A missing day is never silently treated as dry.
-3. The recommended tank is the smallest stocked size that meets the quote's limit on empty days, or none is recommended.
+3. A recommended tank meets the quote's limit on empty days whatever fell on the missing days, and no smaller stocked size is sure to.
 4. No repair is made until the owner accepts it, and the readings as they were uploaded are kept until an upload replaces them. Deciding on a repair never changes them.
 5. Accepting a repair changes exactly the recommendations that the owner was shown.
 6. A closed quote never changes.
@@ -43,7 +40,10 @@
 
 **Quotes**
 - Each day the rain comes in, the overflow spills, and then the day's water is drawn. A day is empty if the tank can't supply all of it.
-- A preview is about `recommendation` alone. A repair can also alter `missing_days` and `if_missing_days_were_dry` without being listed as a change.
+- The limit on empty days applies to the worst 365 days in a row. An average would let one bad drought hide among good years.
+- Two sizes are worked out: with the missing days left out, so that they add no rain, use no water and don't count toward the 365, and with them dry. `no_size_is_enough` counts as larger than any tank. If the size if dry is the larger, no tank is recommended, with `too_many_missing_days`. Otherwise the recommendation is the size if dry. `too_few_readings` comes before all that. Gaps aren't filled with estimates.
+- A quote that was closed before there were two sizes keeps its advice, and its `if_missing_days_were_left_out` repeats its recommendation.
+- A preview is about `recommendation` alone, and a change of reason is a change. A repair can also alter `missing_days` and the two sizes without being listed as a change.
 - A quote uses one gauge, which staff choose.
 
 **Limits:** 1,000 gauges, 100 open quotes on each, 100 stocked sizes and 4 MiB in a file. A roof is at most 100,000 m², and a tank or a day's use at most 10,000,000 L.

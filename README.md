@@ -40,7 +40,7 @@ All but `POST /login` and `GET /healthz` need the token. An error is `{"error": 
 | `POST /gauges/:id/readings` | | A CSV file with the columns `date` and `rain_mm`. A blank is a missing day. Add `?replace=true` to overwrite earlier readings |
 | `GET /gauges/:id/readings` | | Each day as uploaded and as repaired, with null if it's missing. It takes the dates `?from=` and `?to=` |
 | `GET /tanks`, `PUT /tanks` | Owner, to change it | The stocked sizes, as `{litres: […]}` |
-| `GET /quotes`, `GET /quotes/:id` | | Each has its `recommendation`, its `missing_days`, and the size `if_missing_days_were_dry` |
+| `GET /quotes`, `GET /quotes/:id` | | Each has its `recommendation`, its `missing_days`, and the sizes `if_missing_days_were_left_out` and `if_missing_days_were_dry` |
 | `POST /quotes`, `PUT /quotes/:id` | | `{customer, gauge, roof_m2, daily_litres, max_empty_days}` |
 | `POST /quotes/:id/close` | | Fixes the quote and its recommendation for good |
 | `GET /review` | | For each gauge, how many repairs are proposed, and what would change if all were accepted |
@@ -50,7 +50,7 @@ All but `POST /login` and `GET /healthz` need the token. An error is `{"error": 
 | `POST /gauges/:id/repairs/:repair/reject` | Owner | |
 | `GET /gauges/:id/decisions` | | Who decided what, and which recommendations it changed |
 
-A list that has `next` comes in pages: pass that as `?from=`, and a page's size as `?limit=`. A recommendation is `{"tank_litres": 10000, "why_none": null}`, or has no tank and the reason `no_size_is_enough` or `too_few_readings`.
+A list that has `next` comes in pages: pass that as `?from=`, and a page's size as `?limit=`. A recommendation is `{"tank_litres": 10000, "why_none": null}`, or has no tank and the reason `no_size_is_enough`, `too_few_readings` or `too_many_missing_days`. The last means that the tank would have to be larger if the missing days were dry than if they're left out.
 
 ## How it's checked
 The proofs cover calls that return, and take the store's word for how its tables work.
@@ -63,13 +63,14 @@ The proofs cover calls that return, and take the store's word for how its tables
 - Given the days that an upload changed, the decisions to withdraw are exactly those about one of those days, and the accepted repairs that no longer fit. Those that are left still fit. That the upload passes on the right days is only tested.
 
 **Proved of a quote**
-- An open quote is worked out from its gauge's repaired record and today's stock, with missing days left out of the run. A closed one gives the advice that it was closed with.
-- The size that's chosen is stocked, meets the limit on empty days, and is the smallest that does. `no_size_is_enough` means that none does. That's of the run as NOTES.md defines it, whose questions 1 and 3 show how gaps and a record's ends can put it far from a household's real need. `too_few_readings` is given exactly when some calendar month has no year with 20 readings.
-- `recorded_days`, `missing_days` and `why_none` are right. `if_missing_days_were_dry` is the same choice with those days as dry, though they don't count toward a month's 20 readings. A tank that it names meets the limit whatever really fell on them, if the other days' readings are right.
+- An open quote is worked out from its gauge's repaired record and today's stock. A closed one gives the advice that it was closed with. Reading one that an older version closed is only tested.
+- A recommended tank is stocked, and meets the limit on empty days whatever really fell on the missing days, if the other days' readings are right. Each smaller stocked size misses the limit if they were dry.
+- Each of the two sizes is the smallest stocked one that meets the limit, with the missing days left out or dry, and `no_size_is_enough` means that none does. The recommendation is the size if dry, or `too_many_missing_days` exactly when that's the larger. `too_few_readings` is given exactly when some calendar month has no year with 20 readings.
+- `recorded_days`, `missing_days` and `why_none` are right.
 - A tank that's found never to be empty had at least as much rain on the roof as the household used.
 
 **Proved of a decision**
-- Whichever route saves an acceptance, each quote in its list of changes goes from its `before` to another recommendation, its `after`, and no other quote's recommendation changes, on any gauge. A rejection changes none. This is about `recommendation`: a repair can also alter a quote's counts of days and its size if they were dry, which a preview doesn't show.
+- Whichever route saves an acceptance, each quote in its list of changes goes from its `before` to another recommendation, its `after`, and no other quote's recommendation changes, on any gauge. A rejection changes none. This is about `recommendation`: a repair can also alter a quote's counts of days and its two sizes, which a preview doesn't show.
 - Given a gauge's open quotes and repaired record, a preview lists each recommendation that the repair would change, once, and no others, with the token for that list. That the routes which show previews pass in the right gauge is only tested.
 - The accept route goes through only if its list has the token that the owner sent. Nothing would make a new route ask for one. The token is a 64-bit hash, and that other changes get another token is only tested.
 

@@ -172,8 +172,14 @@ fn add_quote(client: TestClient, gauge: Str, max_empty_days: Int = 0) -> Text {
   client.post("/quotes", quote_form(gauge, max_empty_days)).text_at("id")
 }
 
+// The litres of the recommendation at this path, or the reason why it has none.
+fn answer_at(reply: Reply, path: Str) -> Text {
+  litres = reply.json_at("{path}.tank_litres")
+  if litres == "null" { reply.text_at("{path}.why_none") } else { litres }
+}
+
 fn recommended(client: TestClient, quote: Str) -> Text {
-  client.get("/quotes/{quote}").json_at("recommendation.tank_litres")
+  answer_at(client.get("/quotes/{quote}"), "recommendation")
 }
 
 fn restock(owner: TestClient, litres: Str = "[3000,5000,6200,9000]") -> Reply {
@@ -222,9 +228,15 @@ test "a quote says how many days are missing, and what they would mean if they w
     _ = restock(owner, "[6000,6200]")
     _ = upload(owner, gauge, year_of_rows([("06-10", ""), ("06-11", "")]))
     quote = owner.post("/quotes", quote_form(gauge))
-    expect quote.int_at("recommendation.tank_litres") == 6000
     expect quote.int_at("recorded_days") == 363 and quote.int_at("missing_days") == 2
-    expect quote.int_at("if_missing_days_were_dry.tank_litres") == 6200
+    expect answers(quote) == "too_many_missing_days 6000 6200"
+
+    // A closed quote keeps all three.
+    _ = owner.post("/quotes/{quote.text_at("id")}/close", "")
+    _ = restock(owner, "[9000]")
+    kill()
+    start([])
+    expect answers(owner.get("/quotes/{quote.text_at("id")}")) == "too_many_missing_days 6000 6200"
   })
 }
 
@@ -263,10 +275,7 @@ fn quote_on(owner: TestClient, rows: Str, max_empty_days: Int = 0) -> Reply {
 // A quote's recommendation, its size if the missing days are left out, and its size if they're dry.
 fn answers(quote: Reply) -> Text {
   ["recommendation", "if_missing_days_were_left_out", "if_missing_days_were_dry"]
-    .map(field => {
-      litres = quote.json_at("{field}.tank_litres")
-      if litres == "null" { quote.text_at("{field}.why_none") } else { litres }
-    })
+    .map(field => answer_at(quote, field))
     .join(" ")
 }
 
@@ -370,7 +379,8 @@ test "a gauge is checked once two gauges within 25 km have readings for the same
 }
 
 // The farm's dry spell is 59 readings, with 20.1 mm after the first 27. That takes 3,990 L. With
-// the weekend's two days back it takes 4,190 L, and without the false zero, 100 L less.
+// the weekend's two days back it takes 4,190 L, and without the false zero, 100 L less. With the
+// missing days dry, it always takes 4,190 L.
 test "a preview shows the open quotes whose tank would change, and no others" {
   with_server(() => {
     owner = log_in("olive")
@@ -383,15 +393,38 @@ test "a preview shows the open quotes whose tank would change, and no others" {
     listed = owner.get("/gauges/{farm}/repairs")
     expect listed.int_at("repairs.0.changes.size") == 1
     expect listed.text_at("repairs.0.changes.0.quote") == affected
-    expect listed.int_at("repairs.0.changes.0.before.tank_litres") == 4000
-    expect listed.int_at("repairs.0.changes.0.after.tank_litres") == 4200
-    expect listed.int_at("repairs.1.changes.0.after.tank_litres") == 3900
-    expect recommended(owner, affected) == "4000"
+    expect answer_at(listed, "repairs.0.changes.0.before") == "too_many_missing_days"
+    expect answer_at(listed, "repairs.0.changes.0.after") == "4200"
+    expect listed.int_at("repairs.1.changes.size") == 0
+    expect recommended(owner, affected) == "too_many_missing_days"
 
+    // A change of reason is a change.
     _ = restock(owner, "[4000]")
     listed_again = owner.get("/gauges/{farm}/repairs")
+    expect listed_again.text_at("repairs.0.changes.0.before.why_none") == "too_many_missing_days"
     expect listed_again.text_at("repairs.0.changes.0.after.why_none") == "no_size_is_enough"
     expect listed_again.int_at("repairs.1.changes.size") == 0
+
+    _ = restock(owner, "[3900,4200]")
+    listed_last = owner.get("/gauges/{farm}/repairs")
+    expect listed_last.int_at("repairs.0.changes.size") == 0
+    expect answer_at(listed_last, "repairs.1.changes.0.before") == "4200"
+    expect answer_at(listed_last, "repairs.1.changes.0.after") == "too_many_missing_days"
+  })
+}
+
+// The last rain before the dry spell fell on Saturday 31 May, and was written on Monday.
+test "a repair can take a quote from one tank to another" {
+  with_server(() => {
+    owner = log_in("olive")
+    for latitude in [-39.4, -39.7] { _ = gauge_with(owner, "Neighbour", latitude, []) }
+    farm = gauge_with(owner, "Farm", -39.5, [("05-31", "0"), ("06-02", "20")])
+    _ = restock(owner, "[6000,6200]")
+    quote = add_quote(owner, farm)
+    listed = owner.get("/gauges/{farm}/repairs")
+    expect answer_at(listed, "repairs.0.changes.0.before") == "6000"
+    expect answer_at(listed, "repairs.0.changes.0.after") == "6200"
+    expect accept(owner, farm, listed, 0).status() == 200 and recommended(owner, quote) == "6200"
   })
 }
 
@@ -399,14 +432,21 @@ test "the overview shows what each gauge's repairs would do together" {
   with_server(() => {
     owner = log_in("olive")
     farm = add_district(owner)
-    _ = restock(owner, "[3900,4000,4100,4200]")
+    _ = restock(owner, "[3900,4000,4200]")
     _ = add_quote(owner, farm)
     overview = owner.get("/review")
     expect overview.int_at("gauges.0.proposed_repairs") == 0
     expect overview.text_at("gauges.2.id") == farm
       and overview.int_at("gauges.2.proposed_repairs") == 2
-    expect overview.int_at("gauges.2.changes_if_all_accepted.0.before.tank_litres") == 4000
-    expect overview.int_at("gauges.2.changes_if_all_accepted.0.after.tank_litres") == 4100
+    expect answer_at(overview, "gauges.2.changes_if_all_accepted.0.before")
+      == "too_many_missing_days"
+    expect answer_at(overview, "gauges.2.changes_if_all_accepted.0.after") == "4200"
+
+    // With each of these, one repair would change the quote, but the other takes that back.
+    for litres in ["[4100,4200]", "[3900,4200]"] {
+      _ = restock(owner, litres)
+      expect owner.get("/review").int_at("gauges.2.changes_if_all_accepted.size") == 0
+    }
   })
 }
 
@@ -433,7 +473,7 @@ test "an accepted repair does what its preview showed, and a rejected one does n
       and reject(sam, farm, listed, 1).status() == 403
 
     expect reject(owner, farm, listed, 1).text_at("verdict") == "rejected"
-    expect recommended(sam, quote) == "4000"
+    expect recommended(sam, quote) == "too_many_missing_days"
     expect accept(owner, farm, listed, 0).json_at("changes") == listed.json_at("repairs.0.changes")
     expect recommended(sam, quote) == "4200"
     expect column(sam, farm, "repaired_mm", that_weekend) == "20.1 0.0 0.0"
@@ -460,7 +500,7 @@ test "a repair whose effect has changed since its preview has to be looked at ag
     expect accept(owner, farm, listed, 1).text_at("error") == "stale_preview"
     expect recommended(owner, quote) == "4200"
     expect accept(owner, farm, owner.get("/gauges/{farm}/repairs"), 0).status() == 200
-    expect recommended(owner, quote) == "4100"
+    expect recommended(owner, quote) == "too_many_missing_days"
   })
 }
 
@@ -493,10 +533,10 @@ test "a quote that's added during an acceptance is never changed unseen" {
       if at == 0 { accept(owner, farm, listed, 0) } else { owner.post("/quotes", quote_form(farm)) }
     }))
 
-    // The owner was shown no changes, so the quote has to keep the size that it was first given.
-    first_given = replies[1].json_at("recommendation.tank_litres")
+    // The owner was shown no changes, so the quote has to keep the answer that it was first given.
+    first_given = answer_at(replies[1], "recommendation")
     expect recommended(owner, replies[1].text_at("id")) == first_given
-    expect (replies[0].status(), first_given) is (200, "4200") | (409, "4000")
+    expect (replies[0].status(), first_given) is (200, "4200") | (409, "too_many_missing_days")
   })
 }
 

@@ -9,7 +9,13 @@ import ./sizing { Rainfall, Recommendation, Stock }
 import ./state { State }
 import ./tank { Household }
 
-data OpenQuote { id: Text, customer: Text, home: Household, recommendation: Recommendation }
+data OpenQuote {
+  id: Text,
+  customer: Text,
+  home: Household,
+  recommendation: Recommendation,
+  if_dry: Recommendation,  // Most repairs leave this as it is, so a search starts from it.
+}
 
 // What a gauge's open quotes recommend now, so that many repairs can be tried against it.
 pub type Baseline { readings: Record, stock: Stock, quotes: List<OpenQuote> }
@@ -23,16 +29,12 @@ pub type Baseline { readings: Record, stock: Stock, quotes: List<OpenQuote> }
 pub fn Baseline.new(state: State, gauge: Str, readings: Record) -> Baseline {
   claim result.is_of(state, gauge, readings)
 
-  rainfall = Rainfall.of(readings)
-  quotes = state.quotes
-    .all_with_key(it => it.open_by_gauge, gauge)
-    .to_list()
-    .map(((id, quote)) => OpenQuote {
-      id,
-      customer: quote.customer,
-      home: quote.home,
-      recommendation: sizing.recommend(quote.home, rainfall, state.stock),
-    })
+  (dry, left_out) = (Rainfall.if_missing_were_dry(readings), Rainfall.of(readings))
+  quotes = state.quotes.all_with_key(it => it.open_by_gauge, gauge).to_list().map(((id, quote)) => {
+    if_dry = sizing.size_for(quote.home, dry, state.stock)
+    recommendation = sizing.recommend(quote.home, if_dry, left_out, state.stock)
+    OpenQuote { id, customer: quote.customer, home: quote.home, recommendation, if_dry }
+  })
 
   Baseline { readings, stock: state.stock, quotes }
 }
@@ -95,10 +97,11 @@ spec fn accepting(repairs: [Repair]) -> [Decision] {
 fn Baseline.changes_under(self, readings: Record) -> List<Change> {
   claim @differs_by(result, readings)
 
-  rainfall = Rainfall.of(readings)
+  (dry, left_out) = (Rainfall.if_missing_were_dry(readings), Rainfall.of(readings))
   var changes = List<Change>()
   for quote in @quotes {
-    after = sizing.recommend(quote.home, rainfall, @stock, likely: quote.recommendation)
+    if_dry = sizing.size_for(quote.home, dry, @stock, likely: quote.if_dry)
+    after = sizing.recommend(quote.home, if_dry, left_out, @stock)
     if after != quote.recommendation {
       changes.push(Change {
         quote: quote.id,

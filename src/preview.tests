@@ -1,5 +1,11 @@
 test "each way for two previews to differ gives another token" {
-  answers: List<Recommendation> = [:tank(1), :tank(11), :no_size_is_enough, :too_few_readings]
+  answers: List<Recommendation> = [
+    :tank(1),
+    :tank(11),
+    :no_size_is_enough,
+    :too_few_readings,
+    :too_many_missing_days,
+  ]
   var lists: List<List<Change>> = [[]]
   for quote in ["a", "b"] {
     for before in answers {

@@ -39,7 +39,7 @@ fn QuoteForm.quote(self, state: State) -> Quote {
   Quote { customer: @customer, gauge: @gauge, home }
 }
 
-type WhyNone = no_size_is_enough | too_few_readings
+type WhyNone = no_size_is_enough | too_few_readings | too_many_missing_days
 
 pub data RecommendationView { tank_litres: Litres?, why_none: WhyNone? }
 pub RecommendationView is Json { writes_null = true }
@@ -51,6 +51,10 @@ pub fn RecommendationView.new(recommendation: Recommendation) -> RecommendationV
     :tank(litres) => RecommendationView { tank_litres: litres, why_none: none }
     :no_size_is_enough => RecommendationView { tank_litres: none, why_none: :no_size_is_enough }
     :too_few_readings => RecommendationView { tank_litres: none, why_none: :too_few_readings }
+    :too_many_missing_days => RecommendationView {
+      tank_litres: none,
+      why_none: :too_many_missing_days,
+    }
   }
 }
 
@@ -59,6 +63,7 @@ pub spec fn RecommendationView.shows(self, recommendation: Recommendation) -> Bo
     (some(litres), none) => recommendation == :tank(litres)
     (none, some(:no_size_is_enough)) => recommendation is :no_size_is_enough
     (none, some(:too_few_readings)) => recommendation is :too_few_readings
+    (none, some(:too_many_missing_days)) => recommendation is :too_many_missing_days
     else => false
   }
 }
@@ -74,6 +79,7 @@ data QuoteView is Json {
   recommendation: RecommendationView,
   recorded_days: Int,
   missing_days: Int,
+  if_missing_days_were_left_out: RecommendationView,
   if_missing_days_were_dry: RecommendationView,
 }
 
@@ -93,6 +99,7 @@ fn QuoteView.new(state: State, id: Str, quote: Quote) -> QuoteView {
     recommendation: RecommendationView(advice.recommendation),
     recorded_days: advice.recorded_days,
     missing_days: advice.missing_days,
+    if_missing_days_were_left_out: RecommendationView(advice.if_missing_were_left_out),
     if_missing_days_were_dry: RecommendationView(advice.if_missing_were_dry),
   }
 }
@@ -101,6 +108,7 @@ spec fn QuoteView.shows(self, advice: Advice) -> Bool {
   @recommendation.shows(advice.recommendation)
     and @recorded_days == advice.recorded_days
     and @missing_days == advice.missing_days
+    and @if_missing_days_were_left_out.shows(advice.if_missing_were_left_out)
     and @if_missing_days_were_dry.shows(advice.if_missing_were_dry)
 }
 

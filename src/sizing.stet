@@ -1,4 +1,5 @@
 // Chooses a tank for a household.
+import server/store
 import ./coverage
 import ./record { Record, Tenths }
 import ./tank { Household, Litres }
@@ -17,8 +18,7 @@ pub fn Rainfall.of(readings: Record) -> Rainfall {
   Rainfall { rain: readings.recorded(), covers_every_month: coverage.covers_every_month(readings) }
 }
 
-// The worst that the missing days could have been. This is only shown beside a recommendation,
-// under its own name, so that a reader can see how much the gaps matter.
+// The worst that the missing days could have been.
 pub fn Rainfall.if_missing_were_dry(readings: Record) -> Rainfall {
   claim result.rain == rain_if_dry(readings)
   claim result.covers_every_month == coverage.is_enough(readings)
@@ -29,7 +29,11 @@ pub fn Rainfall.if_missing_were_dry(readings: Record) -> Rainfall {
   }
 }
 
-pub type Recommendation = tank(Litres) | no_size_is_enough | too_few_readings
+pub type Recommendation =
+  | tank(Litres)
+  | no_size_is_enough
+  | too_few_readings
+  | too_many_missing_days
 
 // The rule that the customer relies on. It's said of the record itself, with none of the code.
 pub spec fn is_right(
@@ -38,7 +42,28 @@ pub spec fn is_right(
   readings: Record,
   stock: Stock,
 ) -> Bool {
-  is_choice(answer, home, recorded_rain(readings), coverage.is_enough(readings), stock)
+  if gaps_matter(home, readings, stock) {
+    answer is :too_many_missing_days
+  } else {
+    is_size_if_dry(answer, home, readings, stock)
+  }
+}
+
+// Some size would do if the missing days were left out, but not if they were dry.
+spec fn gaps_matter(home: Household, readings: Record, stock: Stock) -> Bool {
+  coverage.is_enough(readings) and any size in stock.sizes {
+    tank.meets_limit(home, size, recorded_rain(readings))
+      and not tank.meets_limit(home, size, rain_if_dry(readings))
+  }
+}
+
+spec fn is_size_if_dry(
+  answer: Recommendation,
+  home: Household,
+  readings: Record,
+  stock: Stock,
+) -> Bool {
+  is_choice(answer, home, rain_if_dry(readings), coverage.is_enough(readings), stock)
 }
 
 // The rule leaves no choice.
@@ -70,6 +95,7 @@ pub spec fn is_choice(
 ) -> Bool {
   match answer {
     :too_few_readings => not has_enough_readings
+    :too_many_missing_days => false
     :no_size_is_enough => has_enough_readings
       and every size in stock.sizes { not tank.meets_limit(home, size, rain) }
     :tank(chosen) => has_enough_readings
@@ -79,8 +105,9 @@ pub spec fn is_choice(
   }
 }
 
+// The smallest size that's enough for this rainfall.
 // `likely` only makes the search faster: if it's the answer, two runs confirm that.
-pub fn recommend(
+pub fn size_for(
   home: Household,
   rainfall: Rainfall,
   stock: Stock,
@@ -93,7 +120,7 @@ pub fn recommend(
   guess = match likely {
     some(:tank(litres)) => sizes.find(litres)
     some(:no_size_is_enough) => some(sizes.size)
-    some(:too_few_readings) | none => none
+    some(:too_few_readings | :too_many_missing_days) | none => none
   }
 
   var low = 0, high = sizes.size
@@ -121,6 +148,37 @@ pub fn recommend(
   :tank(sizes.get(low) else return :no_size_is_enough)
 }
 
+// Recommends the size if dry, unless it's larger than the size with the missing days left out. A
+// preview asks this many times, so it runs just the next size down, and doesn't search for that
+// one.
+pub fn recommend(
+  home: Household,
+  if_dry: Recommendation,
+  left_out: Rainfall,
+  stock: Stock,
+) -> Recommendation {
+  claim every readings: Record {
+    if is_size_if_dry(if_dry, home, readings, stock) and left_out.rain == recorded_rain(readings) {
+      is_right(result, home, readings, stock)
+    }
+  }
+
+  if if_dry is :too_few_readings { return if_dry }
+  smaller =
+    stock.sizes.last_where(size => if_dry is not :tank(litres) or size < litres) else return if_dry
+  if tank.worst_year(home, smaller, left_out.rain) <= home.max_empty_days {
+    return :too_many_missing_days
+  }
+
+  prove every size in stock.sizes {
+    size > smaller or not tank.meets_limit(home, size, left_out.rain)
+  } by {
+    if size <= smaller { tank.larger_meets_limit(home, size, smaller, left_out.rain) }
+  }
+
+  if_dry
+}
+
 pub fn Recommendation.litres(self) -> Litres? {
   if self is :tank(litres) { litres } else { none }
 }
@@ -130,17 +188,43 @@ pub data Advice {
   recommendation: Recommendation,
   recorded_days: Int,
   missing_days: Int,
+  if_missing_were_left_out: Recommendation,
   if_missing_were_dry: Recommendation,
 }
+
+pub Advice is store.Row {
+  version = 2
+
+  fn upgrade(take old: AdviceV1) -> Advice {
+    Advice {
+      recommendation: old.recommendation,
+      recorded_days: old.recorded_days,
+      missing_days: old.missing_days,
+      if_missing_were_left_out: old.recommendation,
+      if_missing_were_dry: old.if_missing_were_dry,
+    }
+  }
+}
+
+// What older closed quotes were saved with. Its recommendation left the missing days out.
+data AdviceV1 {
+  recommendation: Recommendation,
+  recorded_days: Int,
+  missing_days: Int,
+  if_missing_were_dry: Recommendation,
+}
+
+pub AdviceV1 is store.Row
 
 pub spec fn is_sound(advice: Advice, home: Household, readings: Record, stock: Stock) -> Bool {
   is_right(advice.recommendation, home, readings, stock)
     and advice.recorded_days == readings.days.count(reading => reading is not none)
     and advice.missing_days == readings.days.count(reading => reading is none)
+    and is_size_if_dry(advice.if_missing_were_dry, home, readings, stock)
     and is_choice(
-      advice.if_missing_were_dry,
+      advice.if_missing_were_left_out,
       home,
-      rain_if_dry(readings),
+      recorded_rain(readings),
       coverage.is_enough(readings),
       stock,
     )
@@ -149,13 +233,28 @@ pub spec fn is_sound(advice: Advice, home: Household, readings: Record, stock: S
 pub fn advise(home: Household, readings: Record, stock: Stock) -> Advice {
   claim is_sound(result, home, readings, stock)
 
-  rainfall = Rainfall.of(readings)
+  // The recommendation follows from the two sizes that are shown beside it.
+  claim result.recommendation
+    == if is_larger(result.if_missing_were_dry, result.if_missing_were_left_out) {
+      :too_many_missing_days
+    } else {
+      result.if_missing_were_dry
+    }
+
+  left_out = Rainfall.of(readings)
+  if_dry = size_for(home, Rainfall.if_missing_were_dry(readings), stock)
   Advice {
-    recommendation: recommend(home, rainfall, stock),
-    recorded_days: rainfall.rain.size,
+    recommendation: recommend(home, if_dry, left_out, stock),
+    recorded_days: left_out.rain.size,
     missing_days: readings.missing_days(),
-    if_missing_were_dry: recommend(home, Rainfall.if_missing_were_dry(readings), stock),
+    if_missing_were_left_out: size_for(home, left_out, stock),
+    if_missing_were_dry: if_dry,
   }
+}
+
+spec fn is_larger(size: Recommendation, other: Recommendation) -> Bool {
+  other is :tank(smaller)
+    and (size is :no_size_is_enough or size is :tank(litres) and litres > smaller)
 }
 
 // This weather agrees with every reading, and has any rain at all on the missing days.

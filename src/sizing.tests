@@ -1,3 +1,4 @@
+import bytes
 import random
 import time
 import ./record { Reading }
@@ -14,9 +15,9 @@ fn wet_year_with(days: Size, reading: Reading) -> Record {
 }
 
 test "the smallest size that lasts the drought is chosen" {
-  expect recommend(cottage, Rainfall.of(wet_year_with(9, 0)), stock) == :tank(1_000)
-  expect recommend(cottage, Rainfall.of(wet_year_with(10, 0)), stock) == :tank(2_000)
-  expect recommend(
+  expect size_for(cottage, Rainfall.of(wet_year_with(9, 0)), stock) == :tank(1_000)
+  expect size_for(cottage, Rainfall.of(wet_year_with(10, 0)), stock) == :tank(2_000)
+  expect size_for(
     Household { ..cottage, max_empty_days: 1 },
     Rainfall.of(wet_year_with(10, 0)),
     stock,
@@ -32,19 +33,20 @@ test "a likely answer, right or wrong, doesn't alter the choice" {
     :tank(5_000),
     :no_size_is_enough,
     :too_few_readings,
+    :too_many_missing_days,
   )
-  expect recommend(cottage, Rainfall.of(wet_year_with(10, 0)), stock, likely) == :tank(2_000)
+  expect size_for(cottage, Rainfall.of(wet_year_with(10, 0)), stock, likely) == :tank(2_000)
 }
 
 test "the largest size isn't recommended if it isn't enough" {
-  expect recommend(cottage, Rainfall.of(wet_year_with(50, 0)), stock) == :no_size_is_enough
-  expect recommend(cottage, Rainfall.of(wet_year_with(0, 0)), Stock {}) == :no_size_is_enough
+  expect size_for(cottage, Rainfall.of(wet_year_with(50, 0)), stock) == :no_size_is_enough
+  expect size_for(cottage, Rainfall.of(wet_year_with(0, 0)), Stock {}) == :no_size_is_enough
 }
 
 test "missing days aren't a drought, except in the figure that says so" {
   gappy = wet_year_with(11, none)
-  expect recommend(cottage, Rainfall.of(gappy), stock) == :tank(500)
-  expect recommend(cottage, Rainfall.if_missing_were_dry(gappy), stock) == :tank(2_000)
+  expect size_for(cottage, Rainfall.of(gappy), stock) == :tank(500)
+  expect size_for(cottage, Rainfall.if_missing_were_dry(gappy), stock) == :tank(2_000)
 }
 
 // The limit is on 365 recorded days, so a gap brings the droughts on each side of it closer.
@@ -54,21 +56,47 @@ test "the size if missing days were dry can be the smaller, when a gap joins two
   readings.write(new_year + 429, List.filled<Reading>(10, 0))
   for gap in 0..15 { readings.write(new_year + 100 + 10 * gap, [none]) }
   expect advise(Household { ..cottage, max_empty_days: 1 }, readings, stock) == Advice {
-    recommendation: :tank(2_000),
+    recommendation: :tank(1_000),
     recorded_days: 715,
     missing_days: 15,
+    if_missing_were_left_out: :tank(2_000),
     if_missing_were_dry: :tank(1_000),
   }
 }
 
 test "a month with 19 readings is too few" {
-  expect recommend(cottage, Rainfall.of(wet_year_with(12, none)), stock) == :too_few_readings
-  expect recommend(cottage, Rainfall.of(Record {}), stock) == :too_few_readings
+  expect size_for(cottage, Rainfall.of(wet_year_with(12, none)), stock) == :too_few_readings
+  expect size_for(cottage, Rainfall.of(Record {}), stock) == :too_few_readings
+}
+
+test "too few readings come before too many missing days" {
+  expect advise(cottage, wet_year_with(11, none), stock).recommendation == :too_many_missing_days
+  expect advise(cottage, wet_year_with(12, none), stock).recommendation == :too_few_readings
+}
+
+test "a quote that was closed with one size for its gaps keeps its advice" {
+  var row = List<u8>()
+  bytes.write_row(
+    AdviceV1 {
+      recommendation: :tank(20_000),
+      recorded_days: 784,
+      missing_days: 312,
+      if_missing_were_dry: :tank(25_000),
+    },
+    edit row,
+  )
+  expect bytes.read_row<Advice>(row) == Advice {
+    recommendation: :tank(20_000),
+    recorded_days: 784,
+    missing_days: 312,
+    if_missing_were_left_out: :tank(20_000),
+    if_missing_were_dry: :tank(25_000),
+  }
 }
 
 test "years of wet days, with the dry ones left blank, get no recommendation" {
   days = List.filled_by<Reading>(3_650, at => if at % 3 == 0 { 100 } else { none })
-  expect recommend(cottage, Rainfall.of(Record { first: new_year - 3_650, days }), stock)
+  expect size_for(cottage, Rainfall.of(Record { first: new_year - 3_650, days }), stock)
     == :too_few_readings
 }
 
@@ -107,6 +135,17 @@ test "the choice agrees with a plain version" (seed: u32) {
   (roof, use, limit) = (50 + rng.below(200), 100 + rng.below(600), rng.below(20))
   sizes: List<Litres> = [1_000, 3_000, 5_000, 10_000, 25_000]
   home = Household { roof_m2: tank.SquareMeters(roof), daily_litres: use, max_empty_days: limit }
-  expect recommend(home, Rainfall.of(Record { first: new_year, days }), Stock { sizes }).litres()
-    == plain_choice(days, roof, use, limit, sizes.map(size => Int(size)))
+  plain_sizes = sizes.map(size => Int(size))
+  left_out = plain_choice(days, roof, use, limit, plain_sizes)
+  if_dry = plain_choice(days.map<Reading>(day => day else 0), roof, use, limit, plain_sizes)
+
+  advice = advise(home, Record { first: new_year, days }, Stock { sizes })
+  expect advice.if_missing_were_left_out.litres() == left_out
+  expect advice.if_missing_were_dry.litres() == if_dry
+  expect advice.recommendation
+    == if (if_dry else Int.max_value()) > (left_out else Int.max_value()) {
+      :too_many_missing_days
+    } else {
+      advice.if_missing_were_dry
+    }
 }
