@@ -315,6 +315,13 @@ test "no tank is recommended if a blank year could have emptied them all" {
   })
 }
 
+test "a record that ends in summer doesn't have its last drought joined to its first" {
+  with_server(() => {
+    rows = rows_until("2022-02-28", date => "{usual_mm(date)}")
+    expect answers(quote_on(log_in("olive"), rows)) == "25000 25000 25000"
+  })
+}
+
 // Two neighbours had 20 mm on Saturday 28 June, and 10 mm on Wednesday 16 July.
 const neighbours_winter: [(Str, Str)] = [("06-28", "20"), ("07-16", "10")]
 
