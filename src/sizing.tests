@@ -100,6 +100,24 @@ test "years of wet days, with the dry ones left blank, get no recommendation" {
     == :too_few_readings
 }
 
+// Every year has the same two dry months, and one wet day fills the tank. Four years have a leap
+// day, so the record has the longest drought that this weather can bring.
+test "in the same weather each year, the size doesn't depend on when a record begins or ends" (
+  seed: u32,
+) {
+  var rng = random.new(seed)
+  (first, size) = (new_year - rng.below(1_461), 1_530 + rng.below(1_461))
+  dry_from = 1 + rng.below(12)
+  days = List.filled_by<Reading>(size, at => {
+    if (record.date_of(first + at).month - dry_from).floor_mod(12) < 2 { 0 } else { 9_000 }
+  })
+
+  drought = days.chunks_by(day => day).map(run => run.count(day => day == some(0))).max() else 0
+  every_size = Stock { sizes: List.filled_by(200, at => 100 * (at + 1)) }
+  expect advise(cottage, Record { first, days }, every_size).recommendation
+    == :tank(100 * (drought + 1))
+}
+
 // A plain version, written from NOTES.md, that tries every size. It counts in tenths of a litre.
 fn plain_choice(days: [Reading], roof: Int, use: Int, limit: Int, sizes: [Int]) -> Int? {
   sizes
