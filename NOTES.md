@@ -1,8 +1,6 @@
 # Notes
 
 ## Open questions about the spec
-3. **How full is the tank when the record begins?** As full as one earlier run through the same record leaves it, starting from empty. Starting full would credit a large tank with water that never fell.
-   - **This can recommend far too large a tank when a record begins and ends in summer,** since its last drought runs straight into its first. With every January and February dry, three calendar years need 25,000 L, and the same record up to the next 28 February gets 48,000 L. Should the earlier run stop at the time of year when the record begins?
 4. **Does all the rain on the roof reach the tank?** The spec gives no losses, so yes. To allow for gutters and a first-flush diverter, enter a smaller roof area.
 5. **How few readings are too few?** Each of the twelve calendar months needs 20 readings within one year, though not all the same year. Otherwise no tank is recommended, since a winter's readings, or a record of wet days only, would pass almost any size. So 240 readings can be enough, and a year's limit on empty days then applies to just those.
 6. **Should staff be able to use `?replace=true`?** They can. It changes recommendations with no preview, can undo the owner's repairs, and doesn't keep the readings that it overwrites.
@@ -40,6 +38,7 @@
 
 **Quotes**
 - Each day the rain comes in, the overflow spills, and then the day's water is drawn. A day is empty if the tank can't supply all of it.
+- The tank starts as full as an earlier run leaves it, from empty, through the record's whole years. That run ends on the latest eve in the record of an anniversary of its first day. In a year with no 29 February, that day's anniversary is 1 March. A record under a year long is run whole. Both sizes use the same dates, and empty days are counted over the whole record.
 - The limit on empty days applies to the worst 365 days in a row. An average would let one bad drought hide among good years.
 - Two sizes are worked out: with the missing days left out, so that they add no rain, use no water and don't count toward the 365, and with them dry. `no_size_is_enough` counts as larger than any tank. If the size if dry is the larger, no tank is recommended, with `too_many_missing_days`. Otherwise the recommendation is the size if dry. `too_few_readings` comes before all that. Gaps aren't filled with estimates.
 - A quote that was closed before there were two sizes keeps its advice, and its `if_missing_days_were_left_out` repeats its recommendation.

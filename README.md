@@ -52,6 +52,8 @@ All but `POST /login` and `GET /healthz` need the token. An error is `{"error": 
 
 A list that has `next` comes in pages: pass that as `?from=`, and a page's size as `?limit=`. A recommendation is `{"tank_litres": 10000, "why_none": null}`, or has no tank and the reason `no_size_is_enough`, `too_few_readings` or `too_many_missing_days`. The last means that the tank would have to be larger if the missing days were dry than if they're left out.
 
+A tank's starting level is an estimate, since nobody knows the weather before a record began. It's what a run from empty through the record's whole years leaves in the tank.
+
 ## How it's checked
 The proofs cover calls that return, and take the store's word for how its tables work.
 
@@ -67,7 +69,8 @@ The proofs cover calls that return, and take the store's word for how its tables
 - A recommended tank is stocked, and meets the limit on empty days whatever really fell on the missing days, if the other days' readings are right. Each smaller stocked size misses the limit if they were dry.
 - Each of the two sizes is the smallest stocked one that meets the limit, with the missing days left out or dry, and `no_size_is_enough` means that none does. The recommendation is the size if dry, or `too_many_missing_days` exactly when that's the larger. `too_few_readings` is given exactly when some calendar month has no year with 20 readings.
 - `recorded_days`, `missing_days` and `why_none` are right.
-- A tank that's found never to be empty had at least as much rain on the roof as the household used.
+- Both sizes take their starting level from the record's whole years, as NOTES.md defines them. "Meets the limit" is from that estimate. That it doesn't join a record's last drought to its first is only tested, in weather that's the same each year.
+- Over those whole years, a tank that's found never to be empty had at least as much rain on the roof as the household used.
 
 **Proved of a decision**
 - Whichever route saves an acceptance, each quote in its list of changes goes from its `before` to another recommendation, its `after`, and no other quote's recommendation changes, on any gauge. A rejection changes none. This is about `recommendation`: a repair can also alter a quote's counts of days and its two sizes, which a preview doesn't show.

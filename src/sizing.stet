@@ -3,28 +3,40 @@ import server/store
 import ./coverage
 import ./record { Record, Tenths }
 import ./tank { Household, Litres }
+import ./years
 
 // The sizes that the installer sells, from the smallest up.
 pub data Stock { sizes: List<Litres> = [] } where sizes.is_sorted()
 
-// A record, made ready to run many tanks through.
-pub type Rainfall { pub readonly rain: List<Tenths>, pub readonly covers_every_month: Bool }
+// A record, made ready to run many tanks through. The first `lead_in` of its readings are its whole
+// years, so a run through those ends in the season that the record begins in.
+pub type Rainfall {
+  pub readonly rain: List<Tenths>,
+  pub readonly lead_in: Int,
+  pub readonly covers_every_month: Bool,
+}
 
 // A missing day is left out, so it neither fills the tank nor drains it.
 pub fn Rainfall.of(readings: Record) -> Rainfall {
-  claim result.rain == recorded_rain(readings)
+  claim result.rain == recorded_rain(readings) and result.lead_in == recorded_lead_in(readings)
   claim result.covers_every_month == coverage.is_enough(readings)
 
-  Rainfall { rain: readings.recorded(), covers_every_month: coverage.covers_every_month(readings) }
+  Rainfall {
+    rain: readings.recorded(),
+    lead_in: readings.days[..years.whole_days(readings)].count(reading => reading is not none),
+    covers_every_month: coverage.covers_every_month(readings),
+  }
 }
 
 // The worst that the missing days could have been.
 pub fn Rainfall.if_missing_were_dry(readings: Record) -> Rainfall {
   claim result.rain == rain_if_dry(readings)
+    and result.lead_in == years.days_in_whole_years(readings)
   claim result.covers_every_month == coverage.is_enough(readings)
 
   Rainfall {
     rain: readings.days.map(reading => reading else 0),
+    lead_in: years.whole_days(readings),
     covers_every_month: coverage.covers_every_month(readings),
   }
 }
@@ -52,8 +64,8 @@ pub spec fn is_right(
 // Some size would do if the missing days were left out, but not if they were dry.
 spec fn gaps_matter(home: Household, readings: Record, stock: Stock) -> Bool {
   coverage.is_enough(readings) and any size in stock.sizes {
-    tank.meets_limit(home, size, recorded_rain(readings))
-      and not tank.meets_limit(home, size, rain_if_dry(readings))
+    tank.meets_limit(home, size, recorded_rain(readings), recorded_lead_in(readings))
+      and not meets_limit_in(rain_if_dry(readings), home, size, readings)
   }
 }
 
@@ -63,7 +75,14 @@ spec fn is_size_if_dry(
   readings: Record,
   stock: Stock,
 ) -> Bool {
-  is_choice(answer, home, rain_if_dry(readings), coverage.is_enough(readings), stock)
+  is_choice(
+    answer,
+    home,
+    rain_if_dry(readings),
+    years.days_in_whole_years(readings),
+    coverage.is_enough(readings),
+    stock,
+  )
 }
 
 // The rule leaves no choice.
@@ -82,14 +101,24 @@ pub spec fn recorded_rain(readings: Record) -> [Tenths] {
   readings.days.filter_map(reading => reading)
 }
 
+pub spec fn recorded_lead_in(readings: Record) -> Int {
+  readings.days[..years.days_in_whole_years(readings)].count(reading => reading is not none)
+}
+
 pub spec fn rain_if_dry(readings: Record) -> [Tenths] {
   readings.days.map(reading => reading else 0)
+}
+
+// Whether a tank meets the limit if this is the rain on each of the record's days.
+pub spec fn meets_limit_in(rain: [Tenths], home: Household, litres: Int, readings: Record) -> Bool {
+  tank.meets_limit(home, litres, rain, years.days_in_whole_years(readings))
 }
 
 pub spec fn is_choice(
   answer: Recommendation,
   home: Household,
   rain: [Tenths],
+  lead_in: Int,
   has_enough_readings: Bool,
   stock: Stock,
 ) -> Bool {
@@ -97,11 +126,13 @@ pub spec fn is_choice(
     :too_few_readings => not has_enough_readings
     :too_many_missing_days => false
     :no_size_is_enough => has_enough_readings
-      and every size in stock.sizes { not tank.meets_limit(home, size, rain) }
+      and every size in stock.sizes { not tank.meets_limit(home, size, rain, lead_in) }
     :tank(chosen) => has_enough_readings
       and stock.sizes.has(chosen)
-      and tank.meets_limit(home, chosen, rain)
-      and every size in stock.sizes { size >= chosen or not tank.meets_limit(home, size, rain) }
+      and tank.meets_limit(home, chosen, rain, lead_in)
+      and every size in stock.sizes {
+        size >= chosen or not tank.meets_limit(home, size, rain, lead_in)
+      }
   }
 }
 
@@ -113,10 +144,10 @@ pub fn size_for(
   stock: Stock,
   likely: Recommendation? = none,
 ) -> Recommendation {
-  claim is_choice(result, home, rainfall.rain, rainfall.covers_every_month, stock)
+  claim is_choice(result, home, rainfall.rain, rainfall.lead_in, rainfall.covers_every_month, stock)
 
   if not rainfall.covers_every_month { return :too_few_readings }
-  (sizes, rain) = (stock.sizes[..], rainfall.rain[..])
+  (sizes, rain, lead_in) = (stock.sizes[..], rainfall.rain[..], rainfall.lead_in)
   guess = match likely {
     some(:tank(litres)) => sizes.find(litres)
     some(:no_size_is_enough) => some(sizes.size)
@@ -125,8 +156,8 @@ pub fn size_for(
 
   var low = 0, high = sizes.size
   while low < high {
-    invariant every at in 0..low { not tank.meets_limit(home, sizes[at], rain) }
-    invariant high == sizes.size or tank.meets_limit(home, sizes[high], rain)
+    invariant every at in 0..low { not tank.meets_limit(home, sizes[at], rain, lead_in) }
+    invariant high == sizes.size or tank.meets_limit(home, sizes[high], rain, lead_in)
 
     middle = if guess is some(near) and low <= near <= high {
       min(near, high - 1)
@@ -134,11 +165,11 @@ pub fn size_for(
       (low + high) / 2
     }
 
-    if tank.worst_year(home, sizes[middle], rain) <= home.max_empty_days {
+    if tank.worst_year(home, sizes[middle], rain, lead_in) <= home.max_empty_days {
       high = middle
     } else {
-      prove every at in 0..middle + 1 { not tank.meets_limit(home, sizes[at], rain) } by {
-        tank.larger_meets_limit(home, sizes[at], sizes[middle], rain)
+      prove every at in 0..middle + 1 { not tank.meets_limit(home, sizes[at], rain, lead_in) } by {
+        tank.larger_meets_limit(home, sizes[at], sizes[middle], rain, lead_in)
       }
 
       low = middle + 1
@@ -158,7 +189,9 @@ pub fn recommend(
   stock: Stock,
 ) -> Recommendation {
   claim every readings: Record {
-    if is_size_if_dry(if_dry, home, readings, stock) and left_out.rain == recorded_rain(readings) {
+    if is_size_if_dry(if_dry, home, readings, stock)
+        and left_out.rain == recorded_rain(readings)
+        and left_out.lead_in == recorded_lead_in(readings) {
       is_right(result, home, readings, stock)
     }
   }
@@ -166,14 +199,16 @@ pub fn recommend(
   if if_dry is :too_few_readings { return if_dry }
   smaller =
     stock.sizes.last_where(size => if_dry is not :tank(litres) or size < litres) else return if_dry
-  if tank.worst_year(home, smaller, left_out.rain) <= home.max_empty_days {
+  if tank.worst_year(home, smaller, left_out.rain, left_out.lead_in) <= home.max_empty_days {
     return :too_many_missing_days
   }
 
   prove every size in stock.sizes {
-    size > smaller or not tank.meets_limit(home, size, left_out.rain)
+    size > smaller or not tank.meets_limit(home, size, left_out.rain, left_out.lead_in)
   } by {
-    if size <= smaller { tank.larger_meets_limit(home, size, smaller, left_out.rain) }
+    if size <= smaller {
+      tank.larger_meets_limit(home, size, smaller, left_out.rain, left_out.lead_in)
+    }
   }
 
   if_dry
@@ -225,6 +260,7 @@ pub spec fn is_sound(advice: Advice, home: Household, readings: Record, stock: S
       advice.if_missing_were_left_out,
       home,
       recorded_rain(readings),
+      recorded_lead_in(readings),
       coverage.is_enough(readings),
       stock,
     )
@@ -272,9 +308,15 @@ pub proof fn recommended_tank_is_safe(
   truth: [Tenths],
 ) {
   require is_right(:tank(litres), home, readings, stock), could_have_fallen(truth, readings)
-  claim tank.meets_limit(home, litres, truth)
+  claim meets_limit_in(truth, home, litres, readings)
 
-  tank.wetter_meets_limit(home, litres, rain_if_dry(readings), truth)
+  tank.wetter_meets_limit(
+    home,
+    litres,
+    rain_if_dry(readings),
+    truth,
+    years.days_in_whole_years(readings),
+  )
 }
 
 // Each smaller size misses the limit in some weather that could have fallen.
@@ -287,7 +329,7 @@ pub proof fn no_smaller_tank_is_sure(
   require is_right(:tank(litres), home, readings, stock)
   claim could_have_fallen(rain_if_dry(readings), readings)
   claim every size in stock.sizes {
-    size >= litres or not tank.meets_limit(home, size, rain_if_dry(readings))
+    size >= litres or not meets_limit_in(rain_if_dry(readings), home, size, readings)
   }
 }
 
@@ -301,9 +343,17 @@ pub proof fn size_if_dry_is_safe(
   truth: [Tenths],
 ) {
   require is_sound(advice, home, readings, stock), could_have_fallen(truth, readings)
-  claim if advice.if_missing_were_dry is :tank(litres) { tank.meets_limit(home, litres, truth) }
+  claim if advice.if_missing_were_dry is :tank(litres) {
+    meets_limit_in(truth, home, litres, readings)
+  }
 
   if advice.if_missing_were_dry is :tank(litres) {
-    tank.wetter_meets_limit(home, litres, rain_if_dry(readings), truth)
+    tank.wetter_meets_limit(
+      home,
+      litres,
+      rain_if_dry(readings),
+      truth,
+      years.days_in_whole_years(readings),
+    )
   }
 }

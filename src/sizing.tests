@@ -100,6 +100,18 @@ test "years of wet days, with the dry ones left blank, get no recommendation" {
     == :too_few_readings
 }
 
+// The year ends with ten dry days, which run into the five that it began with. Going by the count
+// of readings, and not their dates, the earlier run would go on into the next year's rain.
+test "both sizes start from the same date, however many days are missing before it" {
+  var readings = Record { first: new_year, days: List.filled<Reading>(400, 500) }
+  readings.write(new_year, List.filled<Reading>(5, 0))
+  readings.write(new_year + 100, List.filled<Reading>(3, none))
+  readings.write(new_year + 355, List.filled<Reading>(10, 0))
+  advice = advise(cottage, readings, Stock { sizes: [1_100, 1_500, 1_600] })
+  expect advice.if_missing_were_left_out == :tank(1_600)
+    and advice.if_missing_were_dry == :tank(1_600)
+}
+
 // Every year has the same two dry months, and one wet day fills the tank. Four years have a leap
 // day, so the record has the longest drought that this weather can bring.
 test "in the same weather each year, the size doesn't depend on when a record begins or ends" (
@@ -119,12 +131,13 @@ test "in the same weather each year, the size doesn't depend on when a record be
 }
 
 // A plain version, written from NOTES.md, that tries every size. It counts in tenths of a litre.
+// The days start on 1 January 2025, and the first 730 are their whole years.
 fn plain_choice(days: [Reading], roof: Int, use: Int, limit: Int, sizes: [Int]) -> Int? {
   sizes
     .filter(size => {
       var level = 0, is_empty = List<Bool>()
       for run in 0..2 {
-        for day in days {
+        for day in if run == 0 { days[..730] } else { days } {
           rain = day else continue
           level += Int(rain) * roof
           if level > size * 10 { level = size * 10 }

@@ -11,16 +11,23 @@ pub data Household { roof_m2: RoofArea, daily_litres: Litres, max_empty_days: Da
 
 const year = 365
 
-// Returns the most empty days that a tank of this size has in any 365 readings in a row.
-pub fn worst_year(home: Household, litres: Litres, rain: [Tenths]) -> Int {
-  claim every end in 0..rain.size + 1 { empty_days_in_year(home, litres, rain, end) <= result }
-  claim any end in 0..rain.size + 1 { empty_days_in_year(home, litres, rain, end) == result }
+// Returns the most empty days that a tank of this size has in any 365 readings in a row. An
+// earlier run through the first `lead_in` of them gives the level that it starts at.
+pub fn worst_year(home: Household, litres: Litres, rain: [Tenths], lead_in: Int) -> Int {
+  require 0 <= lead_in <= rain.size
+  claim every end in 0..rain.size + 1 {
+    empty_days_in_year(home, litres, rain, lead_in, end) <= result
+  }
+
+  claim any end in 0..rain.size + 1 {
+    empty_days_in_year(home, litres, rain, lead_in, end) == result
+  }
 
   (roof, capacity, use) = (home.roof_m2.units, litres * 1000, home.daily_litres * 1000)
 
-  // A first run from empty finds the starting level, so all the water in the tank fell on the roof.
+  // The earlier run starts from empty, so all the water in the tank fell on the roof.
   var level = 0
-  for day, tenths in rain {
+  for day, tenths in rain[..lead_in] {
     invariant level == level_after(home, litres, 0, rain, day)
 
     level = max(min(level + roof * Int(tenths), capacity) - use, 0)
@@ -29,10 +36,18 @@ pub fn worst_year(home: Household, litres: Litres, rain: [Tenths]) -> Int {
   var empty_before = List.filled(rain.size + 1, 0), worst = 0
   spec var worst_end = 0
   for day, tenths in rain {
-    invariant level == level_after(home, litres, starting_level(home, litres, rain), rain, day)
-    invariant every end in 0..day + 1 { empty_before[end] == empty_days(home, litres, rain, end) }
-    invariant every end in 0..day + 1 { empty_days_in_year(home, litres, rain, end) <= worst }
-    invariant 0 <= worst_end <= day and empty_days_in_year(home, litres, rain, worst_end) == worst
+    invariant level
+      == level_after(home, litres, starting_level(home, litres, rain, lead_in), rain, day)
+    invariant every end in 0..day + 1 {
+      empty_before[end] == empty_days(home, litres, rain, lead_in, end)
+    }
+
+    invariant every end in 0..day + 1 {
+      empty_days_in_year(home, litres, rain, lead_in, end) <= worst
+    }
+
+    invariant 0 <= worst_end <= day
+      and empty_days_in_year(home, litres, rain, lead_in, worst_end) == worst
 
     water = min(level + roof * Int(tenths), capacity)
     level = max(water - use, 0)
@@ -60,37 +75,51 @@ spec fn level_after(home: Household, litres: Int, start: Int, rain: [Tenths], da
   max(topped_up(home, litres, before, rain[days - 1]) - home.daily_litres * 1000, 0)
 }
 
-spec fn starting_level(home: Household, litres: Int, rain: [Tenths]) -> Int {
-  level_after(home, litres, 0, rain, rain.size)
+spec fn starting_level(home: Household, litres: Int, rain: [Tenths], lead_in: Int) -> Int {
+  level_after(home, litres, 0, rain, lead_in)
 }
 
 // How many of the first days are empty, which is when the household can't have all that it uses.
-spec fn empty_days(home: Household, litres: Int, rain: [Tenths], days: Int) -> Int {
+spec fn empty_days(home: Household, litres: Int, rain: [Tenths], lead_in: Int, days: Int) -> Int {
   if days <= 0 or days > rain.size { return 0 }
-  before = level_after(home, litres, starting_level(home, litres, rain), rain, days - 1)
+  before = level_after(home, litres, starting_level(home, litres, rain, lead_in), rain, days - 1)
   is_empty = topped_up(home, litres, before, rain[days - 1]) < home.daily_litres * 1000
-  empty_days(home, litres, rain, days - 1) + Int(is_empty)
+  empty_days(home, litres, rain, lead_in, days - 1) + Int(is_empty)
 }
 
-pub spec fn empty_days_in_year(home: Household, litres: Int, rain: [Tenths], end: Int) -> Int {
-  empty_days(home, litres, rain, end) - empty_days(home, litres, rain, max(end - 365, 0))
+pub spec fn empty_days_in_year(
+  home: Household,
+  litres: Int,
+  rain: [Tenths],
+  lead_in: Int,
+  end: Int,
+) -> Int {
+  empty_days(home, litres, rain, lead_in, end)
+    - empty_days(home, litres, rain, lead_in, max(end - 365, 0))
 }
 
-pub spec fn meets_limit(home: Household, litres: Int, rain: [Tenths]) -> Bool {
+pub spec fn meets_limit(home: Household, litres: Int, rain: [Tenths], lead_in: Int) -> Bool {
   every end in 0..rain.size + 1 {
-    empty_days_in_year(home, litres, rain, end) <= home.max_empty_days
+    empty_days_in_year(home, litres, rain, lead_in, end) <= home.max_empty_days
   }
 }
 
 // A larger tank is never worse, which is what lets a search skip sizes.
-pub proof fn larger_meets_limit(home: Household, small: Int, large: Int, rain: [Tenths]) {
+pub proof fn larger_meets_limit(
+  home: Household,
+  small: Int,
+  large: Int,
+  rain: [Tenths],
+  lead_in: Int,
+) {
   require small <= large
-  claim if meets_limit(home, small, rain) { meets_limit(home, large, rain) }
+  claim if meets_limit(home, small, rain, lead_in) { meets_limit(home, large, rain, lead_in) }
 
   prove every end in 0..rain.size + 1 {
-    empty_days_in_year(home, large, rain, end) <= empty_days_in_year(home, small, rain, end)
+    empty_days_in_year(home, large, rain, lead_in, end)
+      <= empty_days_in_year(home, small, rain, lead_in, end)
   } by {
-    larger_is_empty_less(home, small, large, rain, max(end - 365, 0), end)
+    larger_is_empty_less(home, small, large, rain, lead_in, max(end - 365, 0), end)
   }
 }
 
@@ -99,22 +128,23 @@ proof fn larger_is_empty_less(
   small: Int,
   large: Int,
   rain: [Tenths],
+  lead_in: Int,
   first: Int,
   end: Int,
 ) {
   require small <= large, 0 <= first <= end <= rain.size
-  claim empty_days(home, large, rain, end) - empty_days(home, large, rain, first)
-    <= empty_days(home, small, rain, end) - empty_days(home, small, rain, first)
+  claim empty_days(home, large, rain, lead_in, end) - empty_days(home, large, rain, lead_in, first)
+    <= empty_days(home, small, rain, lead_in, end) - empty_days(home, small, rain, lead_in, first)
 
   if first < end {
-    larger_is_empty_less(home, small, large, rain, first, end - 1)
-    fuller_stays_fuller(home, small, large, 0, 0, rain, rain.size)
+    larger_is_empty_less(home, small, large, rain, lead_in, first, end - 1)
+    fuller_stays_fuller(home, small, large, 0, 0, rain, lead_in)
     fuller_stays_fuller(
       home,
       small,
       large,
-      starting_level(home, small, rain),
-      starting_level(home, large, rain),
+      starting_level(home, small, rain, lead_in),
+      starting_level(home, large, rain, lead_in),
       rain,
       end - 1,
     )
@@ -139,14 +169,21 @@ proof fn fuller_stays_fuller(
 }
 
 // More rain is never worse.
-pub proof fn wetter_meets_limit(home: Household, litres: Int, drier: [Tenths], wetter: [Tenths]) {
+pub proof fn wetter_meets_limit(
+  home: Household,
+  litres: Int,
+  drier: [Tenths],
+  wetter: [Tenths],
+  lead_in: Int,
+) {
   require drier.size == wetter.size, every day, tenths in drier { tenths <= wetter[day] }
-  claim if meets_limit(home, litres, drier) { meets_limit(home, litres, wetter) }
+  claim if meets_limit(home, litres, drier, lead_in) { meets_limit(home, litres, wetter, lead_in) }
 
   prove every end in 0..drier.size + 1 {
-    empty_days_in_year(home, litres, wetter, end) <= empty_days_in_year(home, litres, drier, end)
+    empty_days_in_year(home, litres, wetter, lead_in, end)
+      <= empty_days_in_year(home, litres, drier, lead_in, end)
   } by {
-    wetter_is_empty_less(home, litres, drier, wetter, max(end - 365, 0), end)
+    wetter_is_empty_less(home, litres, drier, wetter, lead_in, max(end - 365, 0), end)
   }
 }
 
@@ -155,18 +192,22 @@ proof fn wetter_is_empty_less(
   litres: Int,
   drier: [Tenths],
   wetter: [Tenths],
+  lead_in: Int,
   first: Int,
   end: Int,
 ) {
   require drier.size == wetter.size, every day, tenths in drier { tenths <= wetter[day] }
   require 0 <= first <= end <= drier.size
-  claim empty_days(home, litres, wetter, end) - empty_days(home, litres, wetter, first)
-    <= empty_days(home, litres, drier, end) - empty_days(home, litres, drier, first)
+  claim empty_days(home, litres, wetter, lead_in, end)
+      - empty_days(home, litres, wetter, lead_in, first)
+    <= empty_days(home, litres, drier, lead_in, end)
+      - empty_days(home, litres, drier, lead_in, first)
 
   if first < end {
-    wetter_is_empty_less(home, litres, drier, wetter, first, end - 1)
-    wetter_stays_fuller(home, litres, 0, 0, drier, wetter, drier.size)
-    (low, high) = (starting_level(home, litres, drier), starting_level(home, litres, wetter))
+    wetter_is_empty_less(home, litres, drier, wetter, lead_in, first, end - 1)
+    wetter_stays_fuller(home, litres, 0, 0, drier, wetter, lead_in)
+    (low, high) =
+      (starting_level(home, litres, drier, lead_in), starting_level(home, litres, wetter, lead_in))
     wetter_stays_fuller(home, litres, low, high, drier, wetter, end - 1)
   }
 }
@@ -189,38 +230,39 @@ proof fn wetter_stays_fuller(
   }
 }
 
-// However large the tank, it can't go without an empty day unless the roof caught all that was
-// used.
-pub proof fn no_water_from_nowhere(home: Household, litres: Litres, rain: [Tenths]) {
-  claim if home.max_empty_days == 0 and meets_limit(home, litres, rain) {
-    home.roof_m2.units * rain.sum() >= home.daily_litres * 1000 * rain.size
+// However large the tank, it can't go without an empty day unless, over the days of the earlier
+// run, the roof caught all that was used.
+pub proof fn no_water_from_nowhere(home: Household, litres: Litres, rain: [Tenths], lead_in: Int) {
+  require 0 <= lead_in <= rain.size
+  claim if home.max_empty_days == 0 and meets_limit(home, litres, rain, lead_in) {
+    home.roof_m2.units * rain[..lead_in].sum() >= home.daily_litres * 1000 * lead_in
   }
 
-  if home.max_empty_days == 0 and meets_limit(home, litres, rain) {
-    water_adds_up(home, litres, rain, rain.size)
+  if home.max_empty_days == 0 and meets_limit(home, litres, rain, lead_in) {
+    water_adds_up(home, litres, rain, lead_in, lead_in)
     fuller_stays_fuller(
       home,
       litres,
       litres,
       0,
-      starting_level(home, litres, rain),
+      starting_level(home, litres, rain, lead_in),
       rain,
-      rain.size,
+      lead_in,
     )
   }
 }
 
-proof fn water_adds_up(home: Household, litres: Int, rain: [Tenths], days: Int) {
-  require home.max_empty_days == 0, meets_limit(home, litres, rain), 0 <= days <= rain.size
+proof fn water_adds_up(home: Household, litres: Int, rain: [Tenths], lead_in: Int, days: Int) {
+  require home.max_empty_days == 0, meets_limit(home, litres, rain, lead_in), 0 <= days <= rain.size
   decreases days
 
-  spec start = starting_level(home, litres, rain)
-  claim empty_days(home, litres, rain, days) == 0
+  spec start = starting_level(home, litres, rain, lead_in)
+  claim empty_days(home, litres, rain, lead_in, days) == 0
   claim level_after(home, litres, start, rain, days) + home.daily_litres * 1000 * days
     <= start + home.roof_m2.units * rain[..days].sum()
 
   if days > 0 {
-    water_adds_up(home, litres, rain, days - 1)
-    water_adds_up(home, litres, rain, max(days - 365, 0))
+    water_adds_up(home, litres, rain, lead_in, days - 1)
+    water_adds_up(home, litres, rain, lead_in, max(days - 365, 0))
   }
 }
