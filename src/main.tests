@@ -598,6 +598,46 @@ test "a real reading for a repaired day undoes the whole repair, but only if tha
   })
 }
 
+// Rows for June 2025 up to the day `last`, with five falls that are dated this many days early.
+fn june_rows(last: Size, days_early: Int) -> Text {
+  falls = Map.of_pairs([(4, 10), (7, 20), (11, 15), (14, 30), (18, 12)])
+  List.filled_by(last, at => "{at + 1}/6/2025,{falls.get(at + 1 + days_early) else 0}").join("\n")
+}
+
+// Returns a gauge that's a day ahead of its two neighbours, and whose record ends on a wet day.
+fn add_early_gauge(client: TestClient) -> Text {
+  for latitude in [-39.491, -39.518] {
+    expect upload(client, add_gauge(client, "Neighbour", latitude), june_rows(21, 0)).status()
+      == 200
+  }
+
+  farm = add_gauge(client, "Farm")
+  expect upload(client, farm, june_rows(17, 1)).status() == 200
+  farm
+}
+
+test "staff can replace readings, but only the owner can undo an accepted repair" {
+  with_server(() => {
+    owner = log_in("olive")
+    sam = new_staff(owner, "sam")
+    farm = add_early_gauge(sam)
+    expect accept(owner, farm, owner.get("/gauges/{farm}/repairs"), 0).status() == 200
+    expect upload(sam, farm, "1/6/2025,1", "?replace=true").int_at("days_replaced") == 1
+
+    correction = "1/6/2025,2\n6/6/2025,21"
+    readings = sam.get("/gauges/{farm}/readings").body
+    refused = upload(sam, farm, correction, "?replace=true")
+    expect refused.status() == 403 and refused.text_at("error") == "forbidden"
+    expect refused.text_at("message").contains("needs the owner")
+    expect upload(sam, farm, correction).text_at("error") == "readings_differ"
+    expect sam.get("/gauges/{farm}/readings").body == readings
+    expect sam.get("/gauges/{farm}/decisions").json_at("decisions.0.is_withdrawn") == "false"
+
+    allowed = upload(owner, farm, correction, "?replace=true")
+    expect allowed.int_at("days_replaced") == 2 and allowed.int_at("repairs_undone") == 1
+  })
+}
+
 // This runs many times, with a crash, a power loss, a full disk or a failed sync at each step.
 test "whatever fails, an acknowledged decision is kept and a retry doesn't make it twice" {
   with_server(() => {
