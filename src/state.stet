@@ -195,6 +195,11 @@ pub State is saved_state.Stored {
     kept_owner_decides = tx.keeps_rule("only the owner accepts or rejects a repair", owner_decides)
     proved require kept_owner_decides
 
+    owner_undoes =
+      decisions.all_old_rows(before.decisions, decision => is_owner or not decision.is_in_effect())
+    kept_owner_undoes = tx.keeps_rule("only the owner undoes an accepted repair", owner_undoes)
+    proved require kept_owner_undoes
+
     decisions_stay = decisions.all_changes(before.decisions, (_, earlier, later) => {
       earlier is not some(decision) or later == Decision { ..decision, is_withdrawn: true }
     })

@@ -152,6 +152,16 @@ test "a decision can be withdrawn, but not altered or removed" {
   expect not may_upload_and_put(owner_role, "g", blank_on_day_one(:accepted))
 }
 
+test "only the owner undoes an accepted repair" {
+  role = each(staff_role, owner_role)
+  var before = one_dry_day()
+  before.decisions.put(("g", 0), blank_on_day_one(:accepted))
+  expect is_allowed(before, role, state => {
+    upload_rain(edit state)
+    state.decisions.put(("g", 0), Decision { ..blank_on_day_one(:accepted), is_withdrawn: true })
+  }) == (role == owner_role)
+}
+
 test "a decision is only withdrawn when its gauge's readings change" {
   expect not may_upload_and_put(owner_role, "other", withdrawn())
 }
