@@ -3,7 +3,6 @@
 ## Open questions about the spec
 4. **Does all the rain on the roof reach the tank?** The spec gives no losses, so yes. To allow for gutters and a first-flush diverter, enter a smaller roof area.
 5. **How few readings are too few?** Each of the twelve calendar months needs 20 readings within one year, though not all the same year. Otherwise no tank is recommended, since a winter's readings, or a record of wet days only, would pass almost any size. So 240 readings can be enough, and a year's limit on empty days then applies to just those.
-6. **Should staff be able to use `?replace=true`?** They can. It changes recommendations with no preview, can undo the owner's repairs, and doesn't keep the readings that it overwrites.
 7. **Should an accepted shift carry on as a file grows?** It doesn't. If it moved the last reading to the day after the record, the next file needs `?replace=true`, and the quotes go back to the unshifted dates until the owner accepts it again.
 8. **Should a note be allowed to run over several lines?** It is, as in any CSV file. So in one that's typed by hand, two ditto marks (`"`) make the rows between them one note. Those days are then missing, and only the upload's count of `rows` shows it.
 9. **Should neighbours be chosen day by day?** They're chosen once for the whole record, so nearer gauges that overlap it by a day can crowd out those that could check it. That shows in `unchecked_days`.
@@ -17,6 +16,7 @@
 5. Accepting a repair changes exactly the recommendations that the owner was shown.
 6. A closed quote never changes.
 7. Only the owner and their staff can see or change anything.
+8. Only the owner can undo an accepted repair.
 
 ## Other rules
 **Uploads**
@@ -24,7 +24,8 @@
 - One bad or repeated row refuses the whole file, and the error gives its line.
 - A date that a file leaves out isn't touched. A record runs from its first reading to its last, and `missing_days` counts the gaps in that, and a day that a shift has left empty.
 - A file is compared with the earlier uploads and not with the repairs, so it can be sent again as it grows, except as in question 7.
-- Changing a day that a decision was about withdraws the whole decision, and any accepted repair on top of it that no longer fits. If that would undo an accepted repair, it needs `?replace=true`, which staff may use. There's no other way to take a decision back.
+- Changing a day that a decision was about withdraws the whole decision, and any accepted repair on top of it that no longer fits. If that would undo an accepted repair, it needs `?replace=true` and the owner: staff who send that get 403, and nothing changes. There's no other way to take a decision back.
+- Staff may use `?replace=true` on other readings. It changes recommendations with no preview, and the readings that it replaces aren't kept.
 - Uploaded readings count toward quotes at once, before any repair is decided.
 
 **Proposals**

@@ -638,6 +638,42 @@ test "staff can replace readings, but only the owner can undo an accepted repair
   })
 }
 
+test "staff's upload withdraws a rejection, unless it's refused for undoing a repair" {
+  with_server(() => {
+    owner = log_in("olive")
+    sam = new_staff(owner, "sam")
+    farm = add_district(sam)
+    listed = owner.get("/gauges/{farm}/repairs")
+    _ = (accept(owner, farm, listed, 0), reject(owner, farm, listed, 1))
+    expect upload(sam, farm, "2025-06-28,19").text_at("error") == "undoes_repairs"
+    expect upload(sam, farm, "2025-06-28,19\n2025-07-16,9", "?replace=true").status() == 403
+    expect sam.get("/gauges/{farm}/decisions").json_at("decisions.1.is_withdrawn") == "false"
+
+    expect upload(sam, farm, "2025-07-16,9", "?replace=true").int_at("days_replaced") == 1
+    expect sam.get("/gauges/{farm}/decisions").json_at("decisions.1.is_withdrawn") == "true"
+  })
+}
+
+test "a repair that's accepted while staff replace its readings is never undone" {
+  with_server(() => {
+    owner = log_in("olive")
+    sam = new_staff(owner, "sam")
+    farm = add_district(sam)
+    listed = owner.get("/gauges/{farm}/repairs")
+    statuses = simulate(only: [], () => tasks.map_index(2, at => {
+      if at == 0 {
+        accept(owner, farm, listed, 0).status()
+      } else {
+        upload(sam, farm, "2025-06-30,19", "?replace=true").status()
+      }
+    }))
+
+    expect statuses == [200, 403] or statuses == [404, 200]
+    expect column(owner, farm, "repaired_mm", that_weekend)
+      == if statuses[0] == 200 { "20.1 0.0 0.0" } else { "null null 19.0" }
+  })
+}
+
 // This runs many times, with a crash, a power loss, a full disk or a failed sync at each step.
 test "whatever fails, an acknowledged decision is kept and a retry doesn't make it twice" {
   with_server(() => {

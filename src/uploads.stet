@@ -7,7 +7,7 @@ import server/verbs { Verbs }
 import ./history { Decision }
 import ./record { Millimeters, Reading, Record }
 import ./sheet { Entry }
-import ./state { database, State }
+import ./state { database, owner_role, State }
 
 pub fn add_routes(edit router: http.Router<Text>) {
   // That's room for every day since 1850, with a column of notes.
@@ -60,17 +60,26 @@ fn upload(
 ) -> Response {
   today = latest_date(Clock.now())
   entries = request.compute(() => sheet.read_entries(file.bytes.utf8_lossy(), today))
-  database.write(request, caller, (state, _) => {
+  database.write(request, caller, (state, tx) => {
     if not state.gauges.has(gauge) { fail error.not_found() }
-    http.json_of(200, take_in(edit state, gauge, entries, options.replace))
+    http.json_of(200, take_in(edit state, gauge, entries, options.replace, tx.role))
   })
 }
 
 // The file is compared with what was uploaded, and not with the repaired readings, so that sending
 // a farmer's growing file again leaves its repairs in place.
-fn take_in(edit state: State, gauge: Str, entries: [Entry], may_replace: Bool) -> UploadReport {
+fn take_in(
+  edit state: State,
+  gauge: Str,
+  entries: [Entry],
+  may_replace: Bool,
+  role: Int,
+) -> UploadReport {
   claim if fails { identical(state, old state) }
-  claim if may_replace { succeeds }
+  claim if may_replace and fails {
+    role < owner_role
+      and any decision in (old state).decisions_on(gauge) { history.counts(decision) }
+  }
 
   // The file's rows are saved, and no other day or gauge is touched.
   claim if succeeds and sheet.has_no_repeats(entries) {
@@ -87,7 +96,7 @@ fn take_in(edit state: State, gauge: Str, entries: [Entry], may_replace: Bool) -
 
   claim state.records.differs_only_at((old state).records, gauge)
 
-  // Unless that's asked for, no reading is overwritten and no accepted repair is undone.
+  // Unless that's asked for, no reading is overwritten.
   claim if not may_replace {
     every day: Int {
       record.reading_on((old state).upload_of(gauge), day) is not some(rain)
@@ -95,7 +104,8 @@ fn take_in(edit state: State, gauge: Str, entries: [Entry], may_replace: Bool) -
     }
   }
 
-  claim if not may_replace {
+  // No accepted repair is undone, unless the owner asks for that.
+  claim if not may_replace or role < owner_role {
     every number: Int {
       (old state).decisions.row((gauge, number)) is not some(decision)
         or not history.counts(decision)
@@ -119,6 +129,12 @@ fn take_in(edit state: State, gauge: Str, entries: [Entry], may_replace: Bool) -
     fail error.conflict(
       "the file would undo {repairs_undone} of the accepted repairs; add ?replace=true to allow that",
       code: "undoes_repairs",
+    )
+  }
+
+  if repairs_undone > 0 and role < owner_role {
+    fail error.forbidden(
+      "the file would undo {repairs_undone} of the accepted repairs, which needs the owner"
     )
   }
 

@@ -86,12 +86,16 @@ test "through any uploads and decisions, no rain is lost and every preview comes
   for step in steps {
     match step {
       :send(fault, start, days) => {
-        _ = take_in(
-          edit state,
-          "farm",
-          file_with(fault, first_day + Int(start), Int(days) + 20),
-          true,
-        )
+        file = file_with(fault, first_day + Int(start), Int(days) + 20)
+        var by_staff = copy state
+        report = take_in(edit state, "farm", file, true, owner_role)
+
+        // Staff can send any file that the owner can, unless it undoes a repair.
+        if report.repairs_undone > 0 {
+          expect take_in(edit by_staff, "farm", file, true, 0) fails error.Error { status: 403, .. }
+        } else {
+          expect take_in(edit by_staff, "farm", file, true, 0) == report
+        }
       }
       :decide(verdict, which) => {
         found = inspection.inspect(state, "farm")
