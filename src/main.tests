@@ -616,6 +616,22 @@ fn add_early_gauge(client: TestClient) -> Text {
   farm
 }
 
+test "an accepted shift doesn't block the farmer's next file" {
+  with_server(() => {
+    owner = log_in("olive")
+    sam = new_staff(owner, "sam")
+    farm = add_early_gauge(sam)
+    listed = owner.get("/gauges/{farm}/repairs")
+    expect listed.int_at("repairs.size") == 1 and accept(owner, farm, listed, 0).status() == 200
+
+    next = upload(sam, farm, "{june_rows(17, 1)}\n18/6/2025,0\n19/6/2025,0\n20/6/2025,0")
+    expect next.status() == 200
+    expect next.int_at("days_added") == 3 and next.int_at("repairs_undone") == 0
+    expect column(sam, farm, "repaired_mm")
+      == "0.0 0.0 null 10.0 0.0 0.0 20.0 0.0 0.0 0.0 15.0 0.0 0.0 30.0 0.0 0.0 12.0 0.0 0.0 0.0"
+  })
+}
+
 test "staff can replace readings, but only the owner can undo an accepted repair" {
   with_server(() => {
     owner = log_in("olive")
