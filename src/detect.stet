@@ -7,6 +7,9 @@ import ./shifts
 // Returns repairs in the order of their dates. They never share a day, so any of them can be made
 // with or without the others. `nearby` is the neighbours' consensus.
 pub fn propose(own: Record, nearby: Record, decided: [Repair]) -> List<Repair> {
+  // A repair that reached past the record would be in the way of the farmer's next file.
+  claim every proposal in result { proposal.is_within(own) }
+
   var settled = Set<(Kind, Int)>()
   for earlier in decided {
     for day in earlier.first..earlier.end() { settled.add((earlier.kind, day)) }
@@ -33,6 +36,8 @@ pub fn propose(own: Record, nearby: Record, decided: [Repair]) -> List<Repair> {
 }
 
 fn weekend_totals(own: Record, nearby: Record) -> List<Repair> {
+  claim every proposal in result { proposal.is_within(own) }
+
   var found = List<Repair>()
   for day in own.first..own.end() {
     if record.is_monday(day) and weekend_total(own, nearby, day) is some(spread) {
@@ -90,8 +95,14 @@ const widespread_rain = 50
 // Proposes one repair for each run of zeros that had widespread rain in it. The run's other zeros
 // stay, since making them missing could erase a real drought.
 fn blanks_as_zero(own: Record, nearby: Record) -> List<Repair> {
+  claim every proposal in result { proposal.is_within(own) }
+
   var found = List<Repair>(), next = own.first
-  for run in own.days.chunks_by(reading => reading == some(0)) {
+  runs = own.days.chunks_by(reading => reading == some(0))
+  for at, run in runs {
+    invariant next == own.first + runs[..at].sum(each => each.size)
+    invariant every proposal in found { proposal.is_within(own) }
+
     (first, end) = (next, next + run.size)
     next = end
     if run[0] != some(0) { continue }

@@ -236,6 +236,18 @@ test "every shift is borne out by the readings that it moves" {
   }
 }
 
+// The whole record is a day out, and its neighbours' go on past both of its ends.
+test "no repair reaches past a record's ends, on whatever days those fall" {
+  gauges = district(each(0..3), 200)
+  step = each(-1, 1)
+  for first in 10..100 {
+    own = Record { first, days: gauges[0].between(first + step, first + step + 90) }
+    found = proposed_in(gauges, own)
+    expect found.any(fix => fix.kind is :dated_a_day_late | :dated_a_day_early)
+    expect found.all(fix => own.first <= fix.first and fix.end() <= own.end())
+  }
+}
+
 fn mismatch(own: Reading, around: Reading) -> Int {
   (some(a), some(b)) = (own, around) else panic("a district has no missing days")
   ((Int(a) * 10).isqrt() - (Int(b) * 10).isqrt()).abs()

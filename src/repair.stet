@@ -28,6 +28,10 @@ pub fn Repair.days(self) -> List<Int> {
   List.filled_by(@before.size, at => @first + at)
 }
 
+pub spec fn Repair.is_within(self, readings: Record) -> Bool {
+  readings.first <= @first and @first + @before.size <= readings.first + readings.days.size
+}
+
 // True of a missing day too, which makes it the test for "no rain would be lost", and not for
 // "dry".
 pub fn holds_no_rain(reading: Reading) -> Bool { reading is none or reading == some(0) }

@@ -10,11 +10,17 @@ table Direction | step: Int {
 
 // Rain on every second day fits a move either way, so the stretches that gain the most come first.
 pub fn shifted_stretches(own: Record, nearby: Record) -> List<Repair> {
+  claim every proposal in result { proposal.is_within(own) }
+
   var found = List<(Int, Repair)>()
   gains_each_way = Direction.all.map(direction => gains_from(own, nearby, direction))
   for direction in Direction.all {
+    invariant every each in found { each.1.is_within(own) }
+
     gains = gains_each_way[Int(direction)]
     for (run_start, run_end) in gaining_runs(gains) {
+      invariant every each in found { each.1.is_within(own) }
+
       (start, end) = movable_part(own, run_start, run_end, direction) else continue
       gain = gains[start..end].sum()
 
@@ -84,6 +90,10 @@ fn gaining_runs(gains: [Int]) -> List<(Int, Int)> {
 // A run's readings move into a day beside it. If that has rain of its own, the run is cut back
 // until the day beside it doesn't.
 fn movable_part(own: Record, start: Int, end: Int, direction: Direction) -> (Int, Int)? {
+  claim if result is some((first, last)) {
+    if direction is :earlier { first > 0 } else { last < own.days.size }
+  }
+
   targets = own.between(own.first + start + direction.step, own.first + end + direction.step)
   is_free = targets.map(reading => repair.holds_no_rain(reading))
   match direction {
@@ -96,6 +106,10 @@ const clear_days_needed = 4
 
 // Moves the readings from `first` up to `end`, if they're evidence enough by themselves.
 fn shift_of(own: Record, nearby: Record, first: Int, end: Int, direction: Direction) -> Repair? {
+  claim if result is some(shift) {
+    shift.first == min(first, first + direction.step) and shift.before.size == end + 1 - first
+  }
+
   var as_dated = 0, if_moved = 0, clear_days = 0
   for day in first..end {
     errors = errors_on(own, nearby, day, direction) else continue
