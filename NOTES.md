@@ -3,7 +3,6 @@
 ## Open questions about the spec
 4. **Does all the rain on the roof reach the tank?** The spec gives no losses, so yes. To allow for gutters and a first-flush diverter, enter a smaller roof area.
 5. **How few readings are too few?** Each of the twelve calendar months needs 20 readings within one year, though not all the same year. Otherwise no tank is recommended, since a winter's readings, or a record of wet days only, would pass almost any size. So 240 readings can be enough, and a year's limit on empty days then applies to just those.
-7. **Should an accepted shift carry on as a file grows?** It doesn't. If it moved the last reading to the day after the record, the next file needs `?replace=true`, and the quotes go back to the unshifted dates until the owner accepts it again.
 8. **Should a note be allowed to run over several lines?** It is, as in any CSV file. So in one that's typed by hand, two ditto marks (`"`) make the rows between them one note. Those days are then missing, and only the upload's count of `rows` shows it.
 9. **Should neighbours be chosen day by day?** They're chosen once for the whole record, so nearer gauges that overlap it by a day can crowd out those that could check it. That shows in `unchecked_days`.
 10. **How is an owner replaced?** Starting with a new `OWNER_NAME` adds a second owner, and neither can remove the other.
@@ -23,7 +22,7 @@
 - Dates are `2026-03-31` or, day first, `31/3/2026`, from 1850 up to today in New Zealand. Rain is from 0 to 998.9 mm, to the tenth, since 999 is a common code for "no reading". Other columns are ignored.
 - One bad or repeated row refuses the whole file, and the error gives its line.
 - A date that a file leaves out isn't touched. A record runs from its first reading to its last, and `missing_days` counts the gaps in that, and a day that a shift has left empty.
-- A file is compared with the earlier uploads and not with the repairs, so it can be sent again as it grows, except as in question 7.
+- A file is compared with the earlier uploads and not with the repairs, so it can be sent again as it grows.
 - Changing a day that a decision was about withdraws the whole decision, and any accepted repair on top of it that no longer fits. If that would undo an accepted repair, it needs `?replace=true` and the owner: staff who send that get 403, and nothing changes. There's no other way to take a decision back.
 - Staff may use `?replace=true` on other readings. It changes recommendations with no preview, and the readings that it replaces aren't kept.
 - Uploaded readings count toward quotes at once, before any repair is decided.
@@ -31,7 +30,7 @@
 **Proposals**
 - A gauge's neighbours are the nearest eight within 25 km whose records overlap its own, with their accepted repairs. A day is checked only if two of them have a reading, and `unchecked_days` counts the rest. A neighbour's Monday doesn't count if its Sunday is missing. What they had is the most that over half of them reached.
 - Of the readings that a shift moves, four have to be 2 mm or more and clearly fit the neighbours better one day over. It has to halve their mismatch, and fit at least as well as a move the other way. The day that it leaves behind becomes missing.
-- A shift never writes over rain, so one that begins or ends in a wet spell is cut back, and those days stay as they were dated.
+- A shift never writes over rain, and never puts a reading before the record's first day or after its last. One that would is cut back and judged by what it then moves, and the other days stay as they were dated. A shift past either end that an older version accepted stays, so a file that has that day undoes it.
 - A weekend total is a Monday after a Sunday, or a Saturday and Sunday, that are all blank or all zero and follow a day with a reading. It has to be within a factor of three of the neighbours' total, and is shared out as their rain was. So a blank weekend can be proposed as dry, if they were dry and Monday agrees. Totals on other days, as after a holiday Monday, aren't spread.
 - A zero is proposed as a blank if the neighbours had 5 mm or more, unless that rain shows up in the next wet reading or on the day before, as more than they're known to have had. It becomes missing, and isn't estimated.
 - Proposals never share a day. A shift comes before a weekend total, and that before a blank, so deciding one can bring up another.

@@ -59,6 +59,7 @@ The proofs cover calls that return, and take the store's word for how its tables
 
 **Proved of the readings**
 - Spreading a total keeps it to the tenth of a millimeter. No repair of any kind adds or loses rain, and a repaired record has exactly as much as was uploaded.
+- No proposed repair reaches before its record's first day or after its last.
 - A blank cell is read as missing, and nothing else is. The rest of reading a CSV file is only tested.
 - An upload saves every row that was read from the file, and touches no other day or gauge's readings. A refused one changes nothing. Without `?replace=true`, no reading is overwritten and no accepted repair is undone. With it, the rows that were read are never refused, except to staff on a gauge that has an accepted repair. That staff are refused only if they'd undo one, and that a file of new days gets in without it, are only tested.
 - Each day of a repaired record has the reading from the last accepted repair that covers it, or else the uploaded one. So a missing day stays missing unless an upload or an accepted repair fills it.

@@ -29,7 +29,7 @@ pub fn inspect(state: State, gauge: Str) -> Inspection {
   readings = state.repaired(gauge)
   neighbours = neighbours_of(state, gauge, readings)
 
-  // A shift can move a reading one day past either end.
+  // The first and last readings are compared with the days on each side of them too.
   around = nearby.consensus(
     neighbours.map(other => state.repaired(other.id)),
     readings.first - 1,

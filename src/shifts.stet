@@ -87,15 +87,17 @@ fn gaining_runs(gains: [Int]) -> List<(Int, Int)> {
   runs
 }
 
-// A run's readings move into a day beside it. If that has rain of its own, the run is cut back
-// until the day beside it doesn't.
+// A run's readings move into a day beside it. If that has rain of its own, or is outside the
+// record, the run is cut back until the day beside it is free.
 fn movable_part(own: Record, start: Int, end: Int, direction: Direction) -> (Int, Int)? {
   claim if result is some((first, last)) {
     if direction is :earlier { first > 0 } else { last < own.days.size }
   }
 
-  targets = own.between(own.first + start + direction.step, own.first + end + direction.step)
-  is_free = targets.map(reading => repair.holds_no_rain(reading))
+  is_free = List.filled_by(end - start, at => {
+    own.days.get(start + at + direction.step) is some(target) and repair.holds_no_rain(target)
+  })
+
   match direction {
     :earlier => (start + try is_free.find(true), end)
     :later => (start, start + 1 + try is_free.find_last_where(free => free))
