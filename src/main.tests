@@ -122,6 +122,31 @@ test "a file that's wrong, or that differs from an earlier one, saves nothing" {
   })
 }
 
+fn file_with_notes(note: Str) -> Text {
+  """
+    date,rain_mm,notes
+    1/6/2025,4,showers
+    2/6/2025,6,{note}
+    3/6/2025,25,storm
+    4/6/2025,9,{note}
+    5/6/2025,0,
+    """
+}
+
+test "ditto marks refuse a file, and don't swallow the rows between them" {
+  with_server(() => {
+    owner = log_in("olive")
+    gauge = add_gauge(owner, "Top paddock")
+    refused = owner.post("/gauges/{gauge}/readings", file_with_notes(`"`), :text)
+    expect refused.status() == 400 and refused.text_at("message").starts_with("line 3 ")
+    expect column(owner, gauge, "uploaded_mm") == ""
+
+    quoted = file_with_notes(`"same, ""more"" showers"`)
+    expect owner.post("/gauges/{gauge}/readings", quoted, :text).int_at("rows") == 5
+    expect column(owner, gauge, "uploaded_mm") == "4.0 6.0 25.0 9.0 0.0"
+  })
+}
+
 test "this morning's reading is accepted while it's still yesterday in UTC" {
   with_server(() => {
     scenarios.wait(10h)  // It's now 8 a.m. on 2 March in New Zealand.
