@@ -44,6 +44,40 @@ fn csv_line(cells: [Text]) -> Text {
   cells.map(cell => `"` + cell.replace(`"`, `""`) + `"`).join(",") + "\n"
 }
 
+table Note | typed: Str            | is_whole: Bool {
+  blank    | ""                    | true
+  plain    | "showers"             | true
+  quoted   | `"hail, ""big"" too"` | true
+  ditto    | `"`                   | false
+  opening  | `"heavy`              | false
+  closing  | `about 2"`            | false
+}
+
+table Ending | typed: Str {
+  lf         | "\n"
+  crlf       | "\r\n"
+  cr         | "\r"
+}
+
+// The first line is the header, and each other has a day's rain.
+test "a file has every line read as a row, or is refused at the first that isn't one" (
+  lines: [(Note, Ending); 5],
+  are_notes_first: Bool,
+) {
+  var file = ""
+  for at, (note, ending) in lines {
+    cells = if at == 0 { "date,rain_mm" } else { "2026-01-0{at},{at}" }
+    file.add(if are_notes_first { "{note.typed},{cells}" } else { "{cells},{note.typed}" })
+    file.add(ending.typed)
+  }
+
+  if lines.find_where(((note, ending)) => not note.is_whole or ending is :cr) is some(at) {
+    expect problem(file).starts_with("line {at + 1} ")
+  } else {
+    expect readings(file).map(row => row.1) == [some(10), some(20), some(30), some(40)]
+  }
+}
+
 test "an amount is never rounded or guessed" {
   for cell in ["1.25", "trace", "-", "NaN", "99999999999999999999"] {
     expect problem("date,rain_mm\n2026-01-01,{cell}")
