@@ -3,7 +3,6 @@
 ## Open questions about the spec
 4. **Does all the rain on the roof reach the tank?** The spec gives no losses, so yes. To allow for gutters and a first-flush diverter, enter a smaller roof area.
 5. **How few readings are too few?** Each of the twelve calendar months needs 20 readings within one year, though not all the same year. Otherwise no tank is recommended, since a winter's readings, or a record of wet days only, would pass almost any size. So 240 readings can be enough, and a year's limit on empty days then applies to just those.
-8. **Should a note be allowed to run over several lines?** It is, as in any CSV file. So in one that's typed by hand, two ditto marks (`"`) make the rows between them one note. Those days are then missing, and only the upload's count of `rows` shows it.
 9. **Should neighbours be chosen day by day?** They're chosen once for the whole record, so nearer gauges that overlap it by a day can crowd out those that could check it. That shows in `unchecked_days`.
 10. **How is an owner replaced?** Starting with a new `OWNER_NAME` adds a second owner, and neither can remove the other.
 
@@ -16,11 +15,12 @@
 6. A closed quote never changes.
 7. Only the owner and their staff can see or change anything.
 8. Only the owner can undo an accepted repair.
+9. A file that's taken in has had every one of its rows read.
 
 ## Other rules
 **Uploads**
 - Dates are `2026-03-31` or, day first, `31/3/2026`, from 1850 up to today in New Zealand. Rain is from 0 to 998.9 mm, to the tenth, since 999 is a common code for "no reading". Other columns are ignored.
-- One bad or repeated row refuses the whole file, and the error gives its line.
+- One bad or repeated row refuses the whole file, and the error gives its line. So does a cell that runs over more than one line, in any column, with the line where it begins.
 - A date that a file leaves out isn't touched. A record runs from its first reading to its last, and `missing_days` counts the gaps in that, and a day that a shift has left empty.
 - A file is compared with the earlier uploads and not with the repairs, so it can be sent again as it grows.
 - Changing a day that a decision was about withdraws the whole decision, and any accepted repair on top of it that no longer fits. If that would undo an accepted repair, it needs `?replace=true` and the owner: staff who send that get 403, and nothing changes. There's no other way to take a decision back.

@@ -37,7 +37,7 @@ All but `POST /login` and `GET /healthz` need the token. An error is `{"error": 
 | `POST /login`, `/logout`, `/password` | | `{name, password}`; nothing; `{old_password, password}` |
 | `GET /staff`, `POST /staff`, `DELETE /staff/:id` | Owner | `{name, password}` adds someone |
 | `GET /gauges`, `POST /gauges`, `PUT /gauges/:id` | | `{name, latitude, longitude}` |
-| `POST /gauges/:id/readings` | | A CSV file with the columns `date` and `rain_mm`. A blank is a missing day. Add `?replace=true` to overwrite earlier readings. If that would undo an accepted repair, it needs the owner |
+| `POST /gauges/:id/readings` | | A CSV file with the columns `date` and `rain_mm`. A blank is a missing day, and each row is one line. Add `?replace=true` to overwrite earlier readings. If that would undo an accepted repair, it needs the owner |
 | `GET /gauges/:id/readings` | | Each day as uploaded and as repaired, with null if it's missing. It takes the dates `?from=` and `?to=` |
 | `GET /tanks`, `PUT /tanks` | Owner, to change it | The stocked sizes, as `{litres: […]}` |
 | `GET /quotes`, `GET /quotes/:id` | | Each has its `recommendation`, its `missing_days`, and the sizes `if_missing_days_were_left_out` and `if_missing_days_were_dry` |
@@ -60,7 +60,7 @@ The proofs cover calls that return, and take the store's word for how its tables
 **Proved of the readings**
 - Spreading a total keeps it to the tenth of a millimeter. No repair of any kind adds or loses rain, and a repaired record has exactly as much as was uploaded.
 - No proposed repair reaches before its record's first day or after its last.
-- A blank cell is read as missing, and nothing else is. The rest of reading a CSV file is only tested.
+- A blank cell is read as missing, and nothing else is. The rest of reading a CSV file is only tested, including that every line is read as a row or else the file is refused.
 - An upload saves every row that was read from the file, and touches no other day or gauge's readings. A refused one changes nothing. Without `?replace=true`, no reading is overwritten and no accepted repair is undone. With it, the rows that were read are never refused, except to staff on a gauge that has an accepted repair. That staff are refused only if they'd undo one, and that a file of new days gets in without it, are only tested.
 - Each day of a repaired record has the reading from the last accepted repair that covers it, or else the uploaded one. So a missing day stays missing unless an upload or an accepted repair fills it.
 - Given the days that an upload changed, the decisions to withdraw are exactly those about one of those days, and the accepted repairs that no longer fit. Those that are left still fit. That the upload passes on the right days is only tested.

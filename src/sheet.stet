@@ -20,10 +20,7 @@ pub spec fn has_no_repeats(entries: [Entry]) -> Bool {
 pub fn read_entries(text: Str, today: time.Date) -> List<Entry> {
   claim if succeeds { has_no_repeats(result) }
 
-  var entries = read_rows(text, today) catch csv.ParseError(e) {
-    fail refusal(e.line, "isn't valid CSV")
-  }
-
+  var entries = read_rows(text, today)
   if entries.is_empty() {
     fail error.bad_request("the file has no rows", code: "bad_file")
   }
@@ -38,11 +35,16 @@ fn read_rows(text: Str, today: time.Date) -> List<Entry> {
   // A named reader would refuse a file whose other columns share a name.
   var rows = csv.reader(text, ',')
   rows.max_cells = 1_000
-  names: List<Text> = if rows.next() { rows.row.map(name => name.trim().lower_ascii()) } else { [] }
+  names: List<Text> = if next_row(edit rows) {
+    rows.row.map(name => name.trim().lower_ascii())
+  } else {
+    []
+  }
+
   (date_column, rain_column) = (column(names, "date"), column(names, "rain_mm"))
 
   var entries = List<Entry>(), seen = Set<Int>()
-  while rows.next() {
+  while next_row(edit rows) {
     invariant has_no_repeats(entries) and every entry in entries { seen.has(entry.day) }
 
     // An extra cell may be half of an amount, as in 1,5.
@@ -62,6 +64,21 @@ fn read_rows(text: Str, today: time.Date) -> List<Entry> {
   }
 
   entries
+}
+
+// A row has to be one line, since two stray quote marks make the rows between them one cell.
+fn next_row(edit rows: csv.Reader) -> Bool {
+  // A stray quote may only cause an error further down, so this names the line that the row begins
+  // on.
+  has_row = rows.next() catch _ { fail refusal(rows.line, "isn't valid CSV") }
+  if has_row and rows.row.any(cell => cell.has('\n') or cell.has('\r')) {
+    fail refusal(
+      rows.line,
+      "has a cell that runs over more than one line; look for a lone quote mark",
+    )
+  }
+
+  has_row
 }
 
 fn column(names: [Text], name: Str) -> Int {

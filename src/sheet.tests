@@ -25,7 +25,7 @@ test "other columns can share a name" {
 }
 
 // Each is a column's name and its cell. The `repeated` ones come both before and after the rain.
-test "whatever the other columns hold, the readings are the same" (
+test "whatever the other columns hold on one line, the readings are the same" (
   others: [(Text, Text); 2],
   repeated: List<(Text, Text)>,
 ) {
@@ -33,12 +33,16 @@ test "whatever the other columns hold, the readings are the same" (
   columns = extra + [others[0], ("rain_mm", "4.5"), others[1], ("date", "2026-01-02")] + extra
   is_ambiguous = columns.count(((name, _)) => name.trim().lower_ascii() is "date" | "rain_mm") > 2
   file = csv_line(columns.map(column => column.0)) + csv_line(columns.map(column => column.1))
-  if is_ambiguous {
+  if is_ambiguous or columns.any(column => has_line_break(column.0)) {
     expect problem(file).starts_with("line 1 ")
+  } else if columns.any(column => has_line_break(column.1)) {
+    expect problem(file).starts_with("line 2 has a cell that runs over more than one line")
   } else {
     expect readings(file) == [("2026-01-02", 45)]
   }
 }
+
+fn has_line_break(cell: Str) -> Bool { cell.contains("\n") or cell.contains("\r") }
 
 fn csv_line(cells: [Text]) -> Text {
   cells.map(cell => `"` + cell.replace(`"`, `""`) + `"`).join(",") + "\n"
@@ -76,6 +80,12 @@ test "a file has every line read as a row, or is refused at the first that isn't
   } else {
     expect readings(file).map(row => row.1) == [some(10), some(20), some(30), some(40)]
   }
+}
+
+test "a cell can't run over lines, even if it's blank or they end with CR alone" {
+  rows = each("\"\n\",,", "2026-01-01,\"1\n\",", "2026-01-01,1,\"\r2026-01-02,2,\"", "\"a\nb\"")
+  expect problem("date,rain_mm,notes\n\n{rows}\n2026-01-03,3,")
+    .starts_with("line 3 has a cell that runs over more than one line")
 }
 
 test "an amount is never rounded or guessed" {
