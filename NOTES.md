@@ -1,10 +1,7 @@
 # Notes
 
 ## Open questions about the spec
-4. **Does all the rain on the roof reach the tank?** The spec gives no losses, so yes. To allow for gutters and a first-flush diverter, enter a smaller roof area.
-5. **How few readings are too few?** Each of the twelve calendar months needs 20 readings within one year, though not all the same year. Otherwise no tank is recommended, since a winter's readings, or a record of wet days only, would pass almost any size. So 240 readings can be enough, and a year's limit on empty days then applies to just those.
-9. **Should neighbours be chosen day by day?** They're chosen once for the whole record, so nearer gauges that overlap it by a day can crowd out those that could check it. That shows in `unchecked_days`.
-10. **How is an owner replaced?** Starting with a new `OWNER_NAME` adds a second owner, and neither can remove the other.
+None.
 
 ## Rules that must always hold
 1. Spreading a multi-day total keeps it to the tenth of a millimeter. No repair adds or loses rain.
@@ -28,7 +25,7 @@
 - Uploaded readings count toward quotes at once, before any repair is decided.
 
 **Proposals**
-- A gauge's neighbours are the nearest eight within 25 km whose records overlap its own, with their accepted repairs. A day is checked only if two of them have a reading, and `unchecked_days` counts the rest. A neighbour's Monday doesn't count if its Sunday is missing. What they had is the most that over half of them reached.
+- A gauge's neighbours are the nearest eight within 25 km whose records overlap its own, with their accepted repairs. They're chosen once for the whole record, so nearer gauges that barely overlap it can crowd out others. A day is checked only if two of them have a reading, and `unchecked_days` counts the rest. A neighbour's Monday doesn't count if its Sunday is missing. What they had is the most that over half of them reached.
 - Of the readings that a shift moves, four have to be 2 mm or more and clearly fit the neighbours better one day over. It has to halve their mismatch, and fit at least as well as a move the other way. The day that it leaves behind becomes missing.
 - A shift never writes over rain, and never puts a reading before the record's first day or after its last. One that would is cut back and judged by what it then moves, and the other days stay as they were dated. A shift past either end that an older version accepted stays, so a file that has that day undoes it.
 - A weekend total is a Monday after a Sunday, or a Saturday and Sunday, that are all blank or all zero and follow a day with a reading. It has to be within a factor of three of the neighbours' total, and is shared out as their rain was. So a blank weekend can be proposed as dry, if they were dry and Monday agrees. Totals on other days, as after a holiday Monday, aren't spread.
@@ -38,11 +35,16 @@
 
 **Quotes**
 - Each day the rain comes in, the overflow spills, and then the day's water is drawn. A day is empty if the tank can't supply all of it.
+- All the rain on the roof reaches the tank. To allow for gutters and a first-flush diverter, enter a smaller roof area.
+- Each of the twelve calendar months needs 20 readings within one year, though not all the same year, or the answer is `too_few_readings`. So 240 readings can be enough.
 - The tank starts as full as an earlier run leaves it, from empty, through the record's whole years. That run ends on the latest eve in the record of an anniversary of its first day. In a year with no 29 February, that day's anniversary is 1 March. A record under a year long is run whole. Both sizes use the same dates, and empty days are counted over the whole record.
 - The limit on empty days applies to the worst 365 days in a row. An average would let one bad drought hide among good years.
 - Two sizes are worked out: with the missing days left out, so that they add no rain, use no water and don't count toward the 365, and with them dry. `no_size_is_enough` counts as larger than any tank. If the size if dry is the larger, no tank is recommended, with `too_many_missing_days`. Otherwise the recommendation is the size if dry. `too_few_readings` comes before all that. Gaps aren't filled with estimates.
 - A quote that was closed before there were two sizes keeps its advice, and its `if_missing_days_were_left_out` repeats its recommendation.
 - A preview is about `recommendation` alone, and a change of reason is a change. A repair can also alter `missing_days` and the two sizes without being listed as a change.
 - A quote uses one gauge, which staff choose.
+
+**Accounts**
+- A business changes hands by handing over the owner's account and changing its password. Starting with a new `OWNER_NAME` adds a second owner, and neither can remove the other.
 
 **Limits:** 1,000 gauges, 100 open quotes on each, 100 stocked sizes and 4 MiB in a file. A roof is at most 100,000 m², and a tank or a day's use at most 10,000,000 L.

@@ -79,6 +79,21 @@ test "staff can replace the password that the owner gave them" {
   })
 }
 
+test "once the owner's password is changed, the last owner is locked out, even after a restart" {
+  with_server(() => {
+    (seller, buyer) = (log_in("olive"), log_in("olive"))
+    expect buyer.post(
+      "/password",
+      `{"old_password":"olive password","password":"under new owners"}`,
+    ).status() == 200
+    kill()
+    start([])
+    expect seller.get("/staff").status() == 401
+    expect anonymous().post("/login", "name=olive&password=olive+password", :form).status() == 401
+    expect anonymous().post("/login", "name=olive&password=under+new+owners", :form).status() == 200
+  })
+}
+
 fn upload(client: TestClient, gauge: Str, rows: Str, query: Str = "") -> Reply {
   client.post("/gauges/{gauge}/readings{query}", "date,rain_mm\n{rows}", :text)
 }
