@@ -87,4 +87,4 @@ The proofs cover calls that return, and take the store's word for how its tables
 
 **Only checked at each change:** accepted repairs fit the readings under them, a decision is only withdrawn when its gauge's readings change, and the limits on gauges and open quotes.
 
-**Only tested:** which repairs are proposed (on made-up weather, and not yet on real records), that each route passes its request to the proved functions and writes their answer as JSON, that valid requests are accepted, who may call each route, and simultaneous requests, crashes and disk faults. test/run.stet runs the built server on 176 years of readings with 100 sizes and 100 open quotes, where a page of previews takes about a second.
+**Only tested:** which repairs are proposed (on made-up weather, and not yet on real records), that each route passes its request to the proved functions and writes their answer as JSON, that valid requests are accepted, who may call each route, and simultaneous requests, crashes and disk faults. test/run.stet runs the built server on 176 years of readings with 100 sizes and 100 open quotes, where a page of previews takes two or three seconds.

@@ -165,7 +165,7 @@ pub fn size_for(
       (low + high) / 2
     }
 
-    if tank.worst_year(home, sizes[middle], rain, lead_in) <= home.max_empty_days {
+    if tank.is_enough(home, sizes[middle], rain, lead_in) {
       high = middle
     } else {
       prove every at in 0..middle + 1 { not tank.meets_limit(home, sizes[at], rain, lead_in) } by {
@@ -199,7 +199,7 @@ pub fn recommend(
   if if_dry is :too_few_readings { return if_dry }
   smaller =
     stock.sizes.last_where(size => if_dry is not :tank(litres) or size < litres) else return if_dry
-  if tank.worst_year(home, smaller, left_out.rain, left_out.lead_in) <= home.max_empty_days {
+  if tank.is_enough(home, smaller, left_out.rain, left_out.lead_in) {
     return :too_many_missing_days
   }
 

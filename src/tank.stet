@@ -11,17 +11,11 @@ pub data Household { roof_m2: RoofArea, daily_litres: Litres, max_empty_days: Da
 
 const year = 365
 
-// Returns the most empty days that a tank of this size has in any 365 readings in a row. An
-// earlier run through the first `lead_in` of them gives the level that it starts at.
-pub fn worst_year(home: Household, litres: Litres, rain: [Tenths], lead_in: Int) -> Int {
+// Whether a tank of this size stays within the limit on empty days, in every 365 readings in a row.
+// An earlier run through the first `lead_in` of them gives the level that it starts at.
+pub fn is_enough(home: Household, litres: Litres, rain: [Tenths], lead_in: Int) -> Bool {
   require 0 <= lead_in <= rain.size
-  claim every end in 0..rain.size + 1 {
-    empty_days_in_year(home, litres, rain, lead_in, end) <= result
-  }
-
-  claim any end in 0..rain.size + 1 {
-    empty_days_in_year(home, litres, rain, lead_in, end) == result
-  }
+  claim result == meets_limit(home, litres, rain, lead_in)
 
   (roof, capacity, use) = (home.roof_m2.units, litres * 1000, home.daily_litres * 1000)
 
@@ -33,8 +27,7 @@ pub fn worst_year(home: Household, litres: Litres, rain: [Tenths], lead_in: Int)
     level = max(min(level + roof * Int(tenths), capacity) - use, 0)
   }
 
-  var empty_before = List.filled(rain.size + 1, 0), worst = 0
-  spec var worst_end = 0
+  var empty_before = List.filled(rain.size + 1, 0)
   for day, tenths in rain {
     invariant level
       == level_after(home, litres, starting_level(home, litres, rain, lead_in), rain, day)
@@ -43,23 +36,18 @@ pub fn worst_year(home: Household, litres: Litres, rain: [Tenths], lead_in: Int)
     }
 
     invariant every end in 0..day + 1 {
-      empty_days_in_year(home, litres, rain, lead_in, end) <= worst
+      empty_days_in_year(home, litres, rain, lead_in, end) <= home.max_empty_days
     }
-
-    invariant 0 <= worst_end <= day
-      and empty_days_in_year(home, litres, rain, lead_in, worst_end) == worst
 
     water = min(level + roof * Int(tenths), capacity)
     level = max(water - use, 0)
     empty_before[day + 1] = empty_before[day] + Int(water < use)
     in_year = empty_before[day + 1] - empty_before[max(day + 1 - year, 0)]
-    if in_year > worst {
-      worst = in_year
-      spec worst_end = day + 1
-    }
+    prove in_year == empty_days_in_year(home, litres, rain, lead_in, day + 1)
+    if in_year > home.max_empty_days { return false }
   }
 
-  worst
+  true
 }
 
 // What follows says the same for the prover, and is never run.

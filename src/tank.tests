@@ -5,6 +5,17 @@ fn dry(days: Size) -> List<Tenths> { List.filled<Tenths>(days, 0) }
 
 fn storm() -> List<Tenths> { [9_000] }
 
+// The most empty days that the tank has in a year, which is the lowest limit that it meets.
+fn worst_year(home: Household, litres: Litres, rain: [Tenths], lead_in: Int) -> Int {
+  for limit in 0..=365 {
+    if is_enough(Household { ..home, max_empty_days: limit }, litres, rain, lead_in) {
+      return limit
+    }
+  }
+
+  panic("no year has more than 365 days")
+}
+
 fn run_twice(home: Household, litres: Litres, rain: [Tenths]) -> Int {
   worst_year(home, litres, rain, rain.size)
 }
