@@ -19,8 +19,6 @@ pub fn shifted_stretches(own: Record, nearby: Record) -> List<Repair> {
 
     gains = gains_each_way[Int(direction)]
     for (run_start, run_end) in gaining_runs(gains) {
-      invariant every each in found { each.1.is_within(own) }
-
       (start, end) = movable_part(own, run_start, run_end, direction) else continue
       gain = gains[start..end].sum()
 

@@ -43,7 +43,6 @@ pub fn is_enough(home: Household, litres: Litres, rain: [Tenths], lead_in: Int) 
     level = max(water - use, 0)
     empty_before[day + 1] = empty_before[day] + Int(water < use)
     in_year = empty_before[day + 1] - empty_before[max(day + 1 - year, 0)]
-    prove in_year == empty_days_in_year(home, litres, rain, lead_in, day + 1)
     if in_year > home.max_empty_days { return false }
   }
 

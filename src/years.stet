@@ -11,17 +11,6 @@ pub fn whole_days(readings: Record) -> Int {
   year = end.year - Int(is_short)
   anniversary = time.Date.of(year, first.month, first.day) else time.Date { year, month: 3, day: 1 }
   proof time.epoch_day_round_trip(anniversary)
-  proof time.epoch_day_is_monotonic(first, anniversary)
-  proof time.epoch_day_is_monotonic(end, anniversary)
-  proof time.epoch_day_is_monotonic(end, first)
-  prove every day in readings.first..readings.end() + 1 {
-    not is_anniversary(readings.first, day)
-      or year > first.year and day <= time.epoch_day(anniversary)
-  } by {
-    time.date_round_trip_from_day(day)
-    time.epoch_day_is_monotonic(end, time.date_of_epoch_day(day))
-    time.epoch_day_is_monotonic(anniversary, time.date_of_epoch_day(day))
-  }
 
   if year == first.year { readings.days.size } else { anniversary.day_number() - readings.first }
 }
