@@ -18,7 +18,7 @@ None.
 **Uploads**
 - Dates are `2026-03-31` or, day first, `31/3/2026`, from 1850 up to today in New Zealand. Rain is from 0 to 998.9 mm, to the tenth, since 999 is a common code for "no reading". Other columns are ignored.
 - One bad or repeated row refuses the whole file, and the error gives its line. So does a cell that runs over more than one line, in any column, with the line where it begins.
-- A date that a file leaves out isn't touched. A record runs from its first reading to its last, and `missing_days` counts the gaps in that, and a day that a shift has left empty.
+- A date that a file leaves out isn't touched. A record runs from its first reading to its last, and `missing_days` counts the gaps in that, and a day that a repair has left empty, which is still part of the record even if it's the first or last.
 - A file is compared with the earlier uploads and not with the repairs, so it can be sent again as it grows.
 - Changing a day that a decision was about withdraws the whole decision, and any accepted repair on top of it that no longer fits. If that would undo an accepted repair, it needs `?replace=true` and the owner: staff who send that get 403, and nothing changes. There's no other way to take a decision back.
 - Staff may use `?replace=true` on other readings. It changes recommendations with no preview, and the readings that it replaces aren't kept.

@@ -71,7 +71,7 @@ The proofs cover calls that return, and take the store's word for how its tables
 - Each of the two sizes is the smallest stocked one that meets the limit, with the missing days left out or dry, and `no_size_is_enough` means that none does. The recommendation is the size if dry, or `too_many_missing_days` exactly when that's the larger. `too_few_readings` is given exactly when some calendar month has no year with 20 readings.
 - `recorded_days`, `missing_days` and `why_none` are right.
 - Both sizes take their starting level from the record's whole years, as NOTES.md defines them. "Meets the limit" is from that estimate. That it doesn't join a record's last drought to its first is only tested, in weather that's the same each year.
-- Over those whole years, a tank that's found never to be empty had at least as much rain on the roof as the household used.
+- Over those whole years, a tank that's found never to be empty had at least as much rain on the roof as the household used. For the size with the missing days left out, that leaves out those days' water too.
 
 **Proved of a decision**
 - Whichever route saves an acceptance, each quote in its list of changes goes from its `before` to another recommendation, its `after`, and no other quote's recommendation changes, on any gauge. A rejection changes none. This is about `recommendation`: a repair can also alter a quote's counts of days and its two sizes, which a preview doesn't show.
