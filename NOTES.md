@@ -6,19 +6,21 @@ None.
 ## Rules that must always hold
 1. Spreading a multi-day total keeps it to the tenth of a millimeter. No repair adds or loses rain.
 2. A missing day is never silently treated as dry.
-3. A recommended tank meets the quote's limit on empty days whatever fell on the missing days, and no smaller stocked size is sure to.
+3. A recommended tank meets the quote's limit on empty days whatever fell on the missing days, and no smaller stocked size is sure to. That takes the estimates in use as right.
 4. No repair is made until the owner accepts it, and the readings as they were uploaded are kept until an upload replaces them. Deciding on a repair never changes them.
-5. Accepting a repair changes exactly the recommendations that the owner was shown.
+5. Accepting estimates or a repair changes exactly the recommendations that the owner was shown.
 6. A closed quote never changes.
 7. Only the owner and their staff can see or change anything.
 8. Only the owner can undo an accepted repair.
 9. A file that's taken in has had every one of its rows read.
+10. An estimate is used only once the owner has accepted it, and only on a day that has no reading.
+11. An estimate is never passed off as a reading: no proposed repair or other estimate, on any gauge, rests on one.
 
 ## Other rules
 **Uploads**
 - Dates are `2026-03-31` or, day first, `31/3/2026`, from 1850 up to today in New Zealand. Rain is from 0 to 998.9 mm, to the tenth, since 999 is a common code for "no reading". Other columns are ignored.
 - One bad or repeated row refuses the whole file, and the error gives its line. So does a cell that runs over more than one line, in any column, with the line where it begins.
-- A date that a file leaves out isn't touched. A record runs from its first reading to its last, and `missing_days` counts the gaps in that, and a day that a repair has left empty, which is still part of the record even if it's the first or last.
+- A date that a file leaves out isn't touched. A record runs from its first reading to its last, and `missing_days` counts the gaps in that, and a day that a repair has left empty, which is still part of the record even if it's the first or last. It leaves out the days that have an estimate in use.
 - A file is compared with the earlier uploads and not with the repairs, so it can be sent again as it grows.
 - Changing a day that a decision was about withdraws the whole decision, and any accepted repair on top of it that no longer fits. If that would undo an accepted repair, it needs `?replace=true` and the owner: staff who send that get 403, and nothing changes. There's no other way to take a decision back.
 - Staff may use `?replace=true` on other readings. It changes recommendations with no preview, and the readings that it replaces aren't kept.
@@ -29,19 +31,30 @@ None.
 - Of the readings that a shift moves, four have to be 2 mm or more and clearly fit the neighbours better one day over. It has to halve their mismatch, and fit at least as well as a move the other way. The day that it leaves behind becomes missing.
 - A shift never writes over rain, and never puts a reading before the record's first day or after its last. One that would is cut back and judged by what it then moves, and the other days stay as they were dated. A shift past either end that an older version accepted stays, so a file that has that day undoes it.
 - A weekend total is a Monday after a Sunday, or a Saturday and Sunday, that are all blank or all zero and follow a day with a reading. It has to be within a factor of three of the neighbours' total, and is shared out as their rain was. So a blank weekend can be proposed as dry, if they were dry and Monday agrees. Totals on other days, as after a holiday Monday, aren't spread.
-- A zero is proposed as a blank if the neighbours had 5 mm or more, unless that rain shows up in the next wet reading or on the day before, as more than they're known to have had. It becomes missing, and isn't estimated.
+- A zero is proposed as a blank if the neighbours had 5 mm or more, unless that rain shows up in the next wet reading or on the day before, as more than they're known to have had. It becomes missing, and the repair doesn't estimate it.
 - Proposals never share a day. A shift comes before a weekend total, and that before a blank, so deciding one can bring up another.
 - A repair isn't proposed if decisions of the same kind already cover all of its days.
+
+**Estimates**
+- A gap is a whole run of missing days in the repaired record. Estimates are offered for every gap, even one that has them already, unless it shares a day with a proposed repair.
+- A day's nearby figure is the one that proposals use. The gauge is compared with those on the days that have a reading, follow a day with a reading, and have a nearby figure. With fewer than 180 such days, or under 200 mm nearby on them, nothing is offered, with `too_little_overlap`. That's said even of a gauge that has no gaps.
+- A day's estimate is its nearby figure, times the gauge's total on those days, divided by the nearby total, times 80%. It's rounded down once, to a tenth, and capped at 998.9 mm. A day with no nearby figure stays missing.
+- Whatever the reading after a gap has above its own day's estimate, or all of it if that day has none, comes off the gap's estimates, latest day first, none going below 0. A gap that ends the record has no such reading, so nothing comes off.
+- Accepting saves the whole offer in place of the gauge's earlier estimates, so a gap that's no longer offered loses its own. With no days offered, `changes` is empty, accepting gets `nothing_to_estimate`, and the earlier estimates stay.
+- An offer's token stands for its days, their estimates and its changes, and not for the nearby figures.
+- Accepted amounts are fixed, whatever happens at the neighbours. A gap's estimates are in use only while it's the same run of missing days, with the same reading after it. They stay saved when an upload or a repair alters that, so `accepted` still shows, and they're in use again if the gap goes back to how it was.
+- An estimate never makes an upload need `?replace=true` or the owner. A repair's preview and `/review` allow for the estimates that it would put out of use, or back in.
 
 **Quotes**
 - Each day the rain comes in, the overflow spills, and then the day's water is drawn. A day is empty if the tank can't supply all of it.
 - All the rain on the roof reaches the tank. To allow for gutters and a first-flush diverter, enter a smaller roof area.
-- Each of the twelve calendar months needs 20 readings within one year, though not all the same year, or the answer is `too_few_readings`. So 240 readings can be enough.
+- Each of the twelve calendar months needs 20 readings within one year, though not all the same year, or the answer is `too_few_readings`. So 240 readings can be enough. Estimates don't count toward them.
 - The tank starts as full as an earlier run leaves it, from empty, through the record's whole years. That run ends on the latest eve in the record of an anniversary of its first day. In a year with no 29 February, that day's anniversary is 1 March. A record under a year long is run whole. Both sizes use the same dates, and empty days are counted over the whole record.
 - The limit on empty days applies to the worst 365 days in a row. An average would let one bad drought hide among good years.
-- Two sizes are worked out: with the missing days left out, so that they add no rain, use no water and don't count toward the 365, and with them dry. `no_size_is_enough` counts as larger than any tank. If the size if dry is the larger, no tank is recommended, with `too_many_missing_days`. Otherwise the recommendation is the size if dry. `too_few_readings` comes before all that. Gaps aren't filled with estimates.
+- Two sizes are worked out: with the missing days left out, so that they add no rain, use no water and don't count toward the 365, and with them dry. `no_size_is_enough` counts as larger than any tank. If the size if dry is the larger, no tank is recommended, with `too_many_missing_days`. Otherwise the recommendation is the size if dry. `too_few_readings` comes before all that.
+- Both sizes count an estimate in use as that day's rain. Those days are `estimated_days`, and count toward neither `recorded_days` nor `missing_days`. Closing a quote fixes that too, and it's 0 for one that was closed before there were estimates.
 - A quote that was closed before there were two sizes keeps its advice, and its `if_missing_days_were_left_out` repeats its recommendation.
-- A preview is about `recommendation` alone, and a change of reason is a change. A repair can also alter `missing_days` and the two sizes without being listed as a change.
+- A preview is about `recommendation` alone, and a change of reason is a change. A repair or estimates can also alter the counts of days and the two sizes without being listed as a change.
 - A quote uses one gauge, which staff choose.
 
 **Accounts**
