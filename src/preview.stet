@@ -1,6 +1,7 @@
 // Works out which open quotes would get another recommendation if a gauge's record were repaired.
 part proofs/preview
 
+import ./estimate { Gap, Weather }
 import ./history { Change, Decision }
 import ./inspection
 import ./record { Record }
@@ -18,10 +19,11 @@ data OpenQuote {
 }
 
 // What a gauge's open quotes recommend now, so that many repairs can be tried against it.
-pub type Baseline { readings: Record, stock: Stock, quotes: List<OpenQuote> }
+pub type Baseline { weather: Weather, gaps: List<Gap>, stock: Stock, quotes: List<OpenQuote> }
   claim every quote in @quotes {
-    sizing.is_right(quote.recommendation, quote.home, @readings, @stock)
+    sizing.is_right(quote.recommendation, quote.home, @weather, @stock)
   }
+  claim @weather.uses(@gaps)
   claim every at, quote in @quotes {
     every earlier in 0..at { @quotes[earlier].id != quote.id }
   }
@@ -29,19 +31,22 @@ pub type Baseline { readings: Record, stock: Stock, quotes: List<OpenQuote> }
 pub fn Baseline.new(state: State, gauge: Str, readings: Record) -> Baseline {
   claim result.is_of(state, gauge, readings)
 
-  (dry, left_out) = (Rainfall.if_missing_were_dry(readings), Rainfall.of(readings))
+  gaps = state.estimated_gaps(gauge)
+  weather = Weather(readings, gaps)
+  (dry, left_out) = (Rainfall.if_missing_were_dry(weather), Rainfall.of(weather))
   quotes = state.quotes.all_with_key(it => it.open_by_gauge, gauge).to_list().map(((id, quote)) => {
     if_dry = sizing.size_for(quote.home, dry, state.stock)
     recommendation = sizing.recommend(quote.home, if_dry, left_out, state.stock)
     OpenQuote { id, customer: quote.customer, home: quote.home, recommendation, if_dry }
   })
 
-  Baseline { readings, stock: state.stock, quotes }
+  Baseline { weather, gaps, stock: state.stock, quotes }
 }
 
 // It has all of the gauge's open quotes, and no others.
 pub spec fn Baseline.is_of(self, state: State, gauge: Str, readings: Record) -> Bool {
-  @readings == readings
+  @weather.readings == readings
+    and @gaps == state.gaps_of(gauge)
     and @stock == state.stock
     and every listed in @quotes {
       state.quotes.row(listed.id) is some(quote)
@@ -59,21 +64,22 @@ pub spec fn Baseline.is_of(self, state: State, gauge: Str, readings: Record) -> 
     }
 }
 
-// The repairs have to be proposals for the baseline's readings.
+// The repairs have to be proposals for the baseline's readings. They may put estimates out of use,
+// or back in.
 pub fn Baseline.changes_from(self, repairs: [Repair]) -> List<Change> {
   claim @foresees(result, repairs)
 
   if @quotes.is_empty() { return [] }
-  var readings = copy @readings
+  var readings = copy @weather.readings
   for at, each_repair in repairs {
-    invariant history.is_replay(readings, @readings, accepting(repairs[..at]))
+    invariant history.is_replay(readings, @weather.readings, accepting(repairs[..at]))
 
     if not each_repair.apply_to(edit readings) {
       panic("a proposal fits the readings that it was made from")
     }
   }
 
-  @changes_under(readings)
+  @changes_under(Weather(readings, @gaps))
 }
 
 pub spec fn Baseline.foresees(self, changes: [Change], repairs: [Repair]) -> Bool {
@@ -83,9 +89,10 @@ pub spec fn Baseline.foresees(self, changes: [Change], repairs: [Repair]) -> Boo
         change.quote == quote.id and change.customer == quote.customer
       }
     }
-    and every repaired: Record {
-      if history.is_replay(repaired, @readings, accepting(repairs)) {
-        @differs_by(changes, repaired)
+    and every later: Weather {
+      if history.is_replay(later.readings, @weather.readings, accepting(repairs))
+          and later.uses(@gaps) {
+        @differs_by(changes, later)
       }
     }
 }
@@ -94,10 +101,10 @@ spec fn accepting(repairs: [Repair]) -> [Decision] {
   repairs.map(each => Decision { repair: each, verdict: :accepted, by: "", at: Moment.epoch() })
 }
 
-fn Baseline.changes_under(self, readings: Record) -> List<Change> {
-  claim @differs_by(result, readings)
+fn Baseline.changes_under(self, weather: Weather) -> List<Change> {
+  claim @differs_by(result, weather)
 
-  (dry, left_out) = (Rainfall.if_missing_were_dry(readings), Rainfall.of(readings))
+  (dry, left_out) = (Rainfall.if_missing_were_dry(weather), Rainfall.of(weather))
   var changes = List<Change>()
   for quote in @quotes {
     if_dry = sizing.size_for(quote.home, dry, @stock, likely: quote.if_dry)
@@ -116,30 +123,30 @@ fn Baseline.changes_under(self, readings: Record) -> List<Change> {
 }
 
 // Every change is real, and no quote is left out unless its recommendation is still right.
-spec fn Baseline.differs_by(self, changes: [Change], readings: Record) -> Bool {
+spec fn Baseline.differs_by(self, changes: [Change], weather: Weather) -> Bool {
   every change in changes {
-    any quote in @quotes { is_change_to(quote, change, readings, @stock) }
+    any quote in @quotes { is_change_to(quote, change, weather, @stock) }
   }
-    and every quote in @quotes { is_accounted_for(quote, changes, readings, @stock) }
+    and every quote in @quotes { is_accounted_for(quote, changes, weather, @stock) }
     and history.lists_each_quote_once(changes)
 }
 
-spec fn is_change_to(quote: OpenQuote, change: Change, readings: Record, stock: Stock) -> Bool {
+spec fn is_change_to(quote: OpenQuote, change: Change, weather: Weather, stock: Stock) -> Bool {
   change.quote == quote.id
     and change.customer == quote.customer
     and change.before == quote.recommendation
     and change.after != change.before
-    and sizing.is_right(change.after, quote.home, readings, stock)
+    and sizing.is_right(change.after, quote.home, weather, stock)
 }
 
 spec fn is_accounted_for(
   quote: OpenQuote,
   changes: [Change],
-  readings: Record,
+  weather: Weather,
   stock: Stock,
 ) -> Bool {
-  sizing.is_right(quote.recommendation, quote.home, readings, stock) or any change in changes {
-    change.quote == quote.id and sizing.is_right(change.after, quote.home, readings, stock)
+  sizing.is_right(quote.recommendation, quote.home, weather, stock) or any change in changes {
+    change.quote == quote.id and sizing.is_right(change.after, quote.home, weather, stock)
   }
 }
 

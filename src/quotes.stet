@@ -79,6 +79,7 @@ data QuoteView is Json {
   recommendation: RecommendationView,
   recorded_days: Int,
   missing_days: Int,
+  estimated_days: Int,
   if_missing_days_were_left_out: RecommendationView,
   if_missing_days_were_dry: RecommendationView,
 }
@@ -99,6 +100,7 @@ fn QuoteView.new(state: State, id: Str, quote: Quote) -> QuoteView {
     recommendation: RecommendationView(advice.recommendation),
     recorded_days: advice.recorded_days,
     missing_days: advice.missing_days,
+    estimated_days: advice.estimated_days,
     if_missing_days_were_left_out: RecommendationView(advice.if_missing_were_left_out),
     if_missing_days_were_dry: RecommendationView(advice.if_missing_were_dry),
   }
@@ -108,6 +110,7 @@ spec fn QuoteView.shows(self, advice: Advice) -> Bool {
   @recommendation.shows(advice.recommendation)
     and @recorded_days == advice.recorded_days
     and @missing_days == advice.missing_days
+    and @estimated_days == advice.estimated_days
     and @if_missing_days_were_left_out.shows(advice.if_missing_were_left_out)
     and @if_missing_days_were_dry.shows(advice.if_missing_were_dry)
 }

@@ -1,6 +1,7 @@
 // Chooses a tank for a household.
 import server/store
 import ./coverage
+import ./estimate { Weather }
 import ./record { Record, Tenths }
 import ./tank { Household, Litres }
 import ./years
@@ -16,28 +17,31 @@ pub type Rainfall {
   pub readonly covers_every_month: Bool,
 }
 
-// A missing day is left out, so it neither fills the tank nor drains it.
-pub fn Rainfall.of(readings: Record) -> Rainfall {
-  claim result.rain == recorded_rain(readings) and result.lead_in == recorded_lead_in(readings)
-  claim result.covers_every_month == coverage.is_enough(readings)
+// A missing day is left out, so it neither fills the tank nor drains it. An estimate counts as its
+// day's rain, but not toward the readings that each month needs.
+pub fn Rainfall.of(weather: Weather) -> Rainfall {
+  claim result.rain == recorded_rain(weather.filled)
+    and result.lead_in == recorded_lead_in(weather.filled)
+  claim result.covers_every_month == coverage.is_enough(weather.readings)
 
+  filled = weather.filled
   Rainfall {
-    rain: readings.recorded(),
-    lead_in: readings.days[..years.whole_days(readings)].count(reading => reading is not none),
-    covers_every_month: coverage.covers_every_month(readings),
+    rain: filled.recorded(),
+    lead_in: filled.days[..years.whole_days(filled)].count(reading => reading is not none),
+    covers_every_month: coverage.covers_every_month(weather.readings),
   }
 }
 
 // The worst that the missing days could have been.
-pub fn Rainfall.if_missing_were_dry(readings: Record) -> Rainfall {
-  claim result.rain == rain_if_dry(readings)
-    and result.lead_in == years.days_in_whole_years(readings)
-  claim result.covers_every_month == coverage.is_enough(readings)
+pub fn Rainfall.if_missing_were_dry(weather: Weather) -> Rainfall {
+  claim result.rain == rain_if_dry(weather.filled)
+    and result.lead_in == years.days_in_whole_years(weather.filled)
+  claim result.covers_every_month == coverage.is_enough(weather.readings)
 
   Rainfall {
-    rain: readings.days.map(reading => reading else 0),
-    lead_in: years.whole_days(readings),
-    covers_every_month: coverage.covers_every_month(readings),
+    rain: weather.filled.days.map(reading => reading else 0),
+    lead_in: years.whole_days(weather.filled),
+    covers_every_month: coverage.covers_every_month(weather.readings),
   }
 }
 
@@ -47,40 +51,40 @@ pub type Recommendation =
   | too_few_readings
   | too_many_missing_days
 
-// The rule that the customer relies on. It's said of the record itself, with none of the code.
+// The rule that the customer relies on. It's said of the weather itself, with none of the code.
 pub spec fn is_right(
   answer: Recommendation,
   home: Household,
-  readings: Record,
+  weather: Weather,
   stock: Stock,
 ) -> Bool {
-  if gaps_matter(home, readings, stock) {
+  if gaps_matter(home, weather, stock) {
     answer is :too_many_missing_days
   } else {
-    is_size_if_dry(answer, home, readings, stock)
+    is_size_if_dry(answer, home, weather, stock)
   }
 }
 
 // Some size would do if the missing days were left out, but not if they were dry.
-spec fn gaps_matter(home: Household, readings: Record, stock: Stock) -> Bool {
-  coverage.is_enough(readings) and any size in stock.sizes {
-    tank.meets_limit(home, size, recorded_rain(readings), recorded_lead_in(readings))
-      and not meets_limit_in(rain_if_dry(readings), home, size, readings)
+spec fn gaps_matter(home: Household, weather: Weather, stock: Stock) -> Bool {
+  coverage.is_enough(weather.readings) and any size in stock.sizes {
+    tank.meets_limit(home, size, recorded_rain(weather.filled), recorded_lead_in(weather.filled))
+      and not meets_limit_in(rain_if_dry(weather.filled), home, size, weather.filled)
   }
 }
 
 spec fn is_size_if_dry(
   answer: Recommendation,
   home: Household,
-  readings: Record,
+  weather: Weather,
   stock: Stock,
 ) -> Bool {
   is_choice(
     answer,
     home,
-    rain_if_dry(readings),
-    years.days_in_whole_years(readings),
-    coverage.is_enough(readings),
+    rain_if_dry(weather.filled),
+    years.days_in_whole_years(weather.filled),
+    coverage.is_enough(weather.readings),
     stock,
   )
 }
@@ -90,11 +94,11 @@ pub proof fn one_answer(
   a: Recommendation,
   b: Recommendation,
   home: Household,
-  readings: Record,
+  weather: Weather,
   stock: Stock,
 ) {
-  about is_right(a, home, readings, stock), is_right(b, home, readings, stock)
-  claim if is_right(a, home, readings, stock) and is_right(b, home, readings, stock) { a == b }
+  about is_right(a, home, weather, stock), is_right(b, home, weather, stock)
+  claim if is_right(a, home, weather, stock) and is_right(b, home, weather, stock) { a == b }
 }
 
 pub spec fn recorded_rain(readings: Record) -> [Tenths] {
@@ -188,11 +192,11 @@ pub fn recommend(
   left_out: Rainfall,
   stock: Stock,
 ) -> Recommendation {
-  claim every readings: Record {
-    if is_size_if_dry(if_dry, home, readings, stock)
-        and left_out.rain == recorded_rain(readings)
-        and left_out.lead_in == recorded_lead_in(readings) {
-      is_right(result, home, readings, stock)
+  claim every weather: Weather {
+    if is_size_if_dry(if_dry, home, weather, stock)
+        and left_out.rain == recorded_rain(weather.filled)
+        and left_out.lead_in == recorded_lead_in(weather.filled) {
+      is_right(result, home, weather, stock)
     }
   }
 
@@ -225,6 +229,7 @@ pub data Advice {
   missing_days: Int,
   if_missing_were_left_out: Recommendation,
   if_missing_were_dry: Recommendation,
+  estimated_days: Int = 0,
 }
 
 pub Advice is store.Row {
@@ -251,23 +256,25 @@ data AdviceV1 {
 
 pub AdviceV1 is store.Row
 
-pub spec fn is_sound(advice: Advice, home: Household, readings: Record, stock: Stock) -> Bool {
-  is_right(advice.recommendation, home, readings, stock)
-    and advice.recorded_days == readings.days.count(reading => reading is not none)
-    and advice.missing_days == readings.days.count(reading => reading is none)
-    and is_size_if_dry(advice.if_missing_were_dry, home, readings, stock)
+pub spec fn is_sound(advice: Advice, home: Household, weather: Weather, stock: Stock) -> Bool {
+  is_right(advice.recommendation, home, weather, stock)
+    and advice.recorded_days == weather.readings.days.count(reading => reading is not none)
+    and advice.missing_days == weather.filled.days.count(reading => reading is none)
+    and advice.recorded_days + advice.estimated_days + advice.missing_days
+      == weather.readings.days.size
+    and is_size_if_dry(advice.if_missing_were_dry, home, weather, stock)
     and is_choice(
       advice.if_missing_were_left_out,
       home,
-      recorded_rain(readings),
-      recorded_lead_in(readings),
-      coverage.is_enough(readings),
+      recorded_rain(weather.filled),
+      recorded_lead_in(weather.filled),
+      coverage.is_enough(weather.readings),
       stock,
     )
 }
 
-pub fn advise(home: Household, readings: Record, stock: Stock) -> Advice {
-  claim is_sound(result, home, readings, stock)
+pub fn advise(home: Household, weather: Weather, stock: Stock) -> Advice {
+  claim is_sound(result, home, weather, stock)
 
   // The recommendation follows from the two sizes that are shown beside it.
   claim result.recommendation
@@ -277,12 +284,14 @@ pub fn advise(home: Household, readings: Record, stock: Stock) -> Advice {
       result.if_missing_were_dry
     }
 
-  left_out = Rainfall.of(readings)
-  if_dry = size_for(home, Rainfall.if_missing_were_dry(readings), stock)
+  left_out = Rainfall.of(weather)
+  if_dry = size_for(home, Rainfall.if_missing_were_dry(weather), stock)
+  recorded_days = weather.readings.days.size - weather.readings.missing_days()
   Advice {
     recommendation: recommend(home, if_dry, left_out, stock),
-    recorded_days: left_out.rain.size,
-    missing_days: readings.missing_days(),
+    recorded_days,
+    estimated_days: left_out.rain.size - recorded_days,
+    missing_days: weather.filled.missing_days(),
     if_missing_were_left_out: size_for(home, left_out, stock),
     if_missing_were_dry: if_dry,
   }
@@ -299,23 +308,24 @@ pub spec fn could_have_fallen(rain: [Tenths], readings: Record) -> Bool {
     and every at, reading in readings.days { reading is none or reading == some(rain[at]) }
 }
 
-// A recommended tank meets the limit whatever really fell on the missing days.
+// A recommended tank meets the limit whatever really fell on the missing days, if the readings and
+// the estimates in use are right.
 pub proof fn recommended_tank_is_safe(
   litres: Litres,
   home: Household,
-  readings: Record,
+  weather: Weather,
   stock: Stock,
   truth: [Tenths],
 ) {
-  require is_right(:tank(litres), home, readings, stock), could_have_fallen(truth, readings)
-  claim meets_limit_in(truth, home, litres, readings)
+  require is_right(:tank(litres), home, weather, stock), could_have_fallen(truth, weather.filled)
+  claim meets_limit_in(truth, home, litres, weather.filled)
 
   tank.wetter_meets_limit(
     home,
     litres,
-    rain_if_dry(readings),
+    rain_if_dry(weather.filled),
     truth,
-    years.days_in_whole_years(readings),
+    years.days_in_whole_years(weather.filled),
   )
 }
 
@@ -323,13 +333,13 @@ pub proof fn recommended_tank_is_safe(
 pub proof fn no_smaller_tank_is_sure(
   litres: Litres,
   home: Household,
-  readings: Record,
+  weather: Weather,
   stock: Stock,
 ) {
-  require is_right(:tank(litres), home, readings, stock)
-  claim could_have_fallen(rain_if_dry(readings), readings)
+  require is_right(:tank(litres), home, weather, stock)
+  claim could_have_fallen(rain_if_dry(weather.filled), weather.filled)
   claim every size in stock.sizes {
-    size >= litres or not meets_limit_in(rain_if_dry(readings), home, size, readings)
+    size >= litres or not meets_limit_in(rain_if_dry(weather.filled), home, size, weather.filled)
   }
 }
 
@@ -338,22 +348,22 @@ pub proof fn no_smaller_tank_is_sure(
 pub proof fn size_if_dry_is_safe(
   advice: Advice,
   home: Household,
-  readings: Record,
+  weather: Weather,
   stock: Stock,
   truth: [Tenths],
 ) {
-  require is_sound(advice, home, readings, stock), could_have_fallen(truth, readings)
+  require is_sound(advice, home, weather, stock), could_have_fallen(truth, weather.filled)
   claim if advice.if_missing_were_dry is :tank(litres) {
-    meets_limit_in(truth, home, litres, readings)
+    meets_limit_in(truth, home, litres, weather.filled)
   }
 
   if advice.if_missing_were_dry is :tank(litres) {
     tank.wetter_meets_limit(
       home,
       litres,
-      rain_if_dry(readings),
+      rain_if_dry(weather.filled),
       truth,
-      years.days_in_whole_years(readings),
+      years.days_in_whole_years(weather.filled),
     )
   }
 }

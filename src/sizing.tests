@@ -1,11 +1,14 @@
 import bytes
 import random
 import time
+import ./estimate { Gap }
 import ./record { Reading }
 
 const cottage = Household { roof_m2: 100, daily_litres: 100, max_empty_days: 0 }
 const stock = Stock { sizes: [500, 1_000, 2_000, 5_000] }
 const new_year = time.Date { year: 2025, month: 1, day: 1 }.day_number()
+
+fn as_read(readings: Record) -> Weather { Weather(readings, []) }
 
 // A wet year, except for some days from 1 March.
 fn wet_year_with(days: Size, reading: Reading) -> Record {
@@ -15,11 +18,11 @@ fn wet_year_with(days: Size, reading: Reading) -> Record {
 }
 
 test "the smallest size that lasts the drought is chosen" {
-  expect size_for(cottage, Rainfall.of(wet_year_with(9, 0)), stock) == :tank(1_000)
-  expect size_for(cottage, Rainfall.of(wet_year_with(10, 0)), stock) == :tank(2_000)
+  expect size_for(cottage, Rainfall.of(as_read(wet_year_with(9, 0))), stock) == :tank(1_000)
+  expect size_for(cottage, Rainfall.of(as_read(wet_year_with(10, 0))), stock) == :tank(2_000)
   expect size_for(
     Household { ..cottage, max_empty_days: 1 },
-    Rainfall.of(wet_year_with(10, 0)),
+    Rainfall.of(as_read(wet_year_with(10, 0))),
     stock,
   ) == :tank(1_000)
 }
@@ -35,18 +38,20 @@ test "a likely answer, right or wrong, doesn't alter the choice" {
     :too_few_readings,
     :too_many_missing_days,
   )
-  expect size_for(cottage, Rainfall.of(wet_year_with(10, 0)), stock, likely) == :tank(2_000)
+  expect size_for(cottage, Rainfall.of(as_read(wet_year_with(10, 0))), stock, likely)
+    == :tank(2_000)
 }
 
 test "the largest size isn't recommended if it isn't enough" {
-  expect size_for(cottage, Rainfall.of(wet_year_with(50, 0)), stock) == :no_size_is_enough
-  expect size_for(cottage, Rainfall.of(wet_year_with(0, 0)), Stock {}) == :no_size_is_enough
+  expect size_for(cottage, Rainfall.of(as_read(wet_year_with(50, 0))), stock) == :no_size_is_enough
+  expect size_for(cottage, Rainfall.of(as_read(wet_year_with(0, 0))), Stock {})
+    == :no_size_is_enough
 }
 
 test "missing days aren't a drought, except in the figure that says so" {
   gappy = wet_year_with(11, none)
-  expect size_for(cottage, Rainfall.of(gappy), stock) == :tank(500)
-  expect size_for(cottage, Rainfall.if_missing_were_dry(gappy), stock) == :tank(2_000)
+  expect size_for(cottage, Rainfall.of(as_read(gappy)), stock) == :tank(500)
+  expect size_for(cottage, Rainfall.if_missing_were_dry(as_read(gappy)), stock) == :tank(2_000)
 }
 
 // The limit is on 365 recorded days, so a gap brings the droughts on each side of it closer.
@@ -55,7 +60,7 @@ test "the size if missing days were dry can be the smaller, when a gap joins two
   readings.write(new_year + 59, List.filled<Reading>(10, 0))
   readings.write(new_year + 429, List.filled<Reading>(10, 0))
   for gap in 0..15 { readings.write(new_year + 100 + 10 * gap, [none]) }
-  expect advise(Household { ..cottage, max_empty_days: 1 }, readings, stock) == Advice {
+  expect advise(Household { ..cottage, max_empty_days: 1 }, as_read(readings), stock) == Advice {
     recommendation: :tank(1_000),
     recorded_days: 715,
     missing_days: 15,
@@ -65,13 +70,42 @@ test "the size if missing days were dry can be the smaller, when a gap joins two
 }
 
 test "a month with 19 readings is too few" {
-  expect size_for(cottage, Rainfall.of(wet_year_with(12, none)), stock) == :too_few_readings
-  expect size_for(cottage, Rainfall.of(Record {}), stock) == :too_few_readings
+  expect size_for(cottage, Rainfall.of(as_read(wet_year_with(12, none))), stock)
+    == :too_few_readings
+  expect size_for(cottage, Rainfall.of(as_read(Record {})), stock) == :too_few_readings
 }
 
 test "too few readings come before too many missing days" {
-  expect advise(cottage, wet_year_with(11, none), stock).recommendation == :too_many_missing_days
-  expect advise(cottage, wet_year_with(12, none), stock).recommendation == :too_few_readings
+  expect advise(cottage, as_read(wet_year_with(11, none)), stock).recommendation
+    == :too_many_missing_days
+  expect advise(cottage, as_read(wet_year_with(12, none)), stock).recommendation
+    == :too_few_readings
+}
+
+// The same year, with those days missing and then estimated as this.
+fn estimated_as(amounts: List<Reading>) -> Weather {
+  gap = Gap { first: new_year + 59, amounts, next_reading: 500 }
+  Weather(wet_year_with(amounts.size, none), [gap])
+}
+
+test "both sizes count an estimate as rain, and it's neither a recorded day nor a missing one" {
+  expect advise(cottage, estimated_as(List.filled<Reading>(9, 0) + [none, none]), stock) == Advice {
+    recommendation: :too_many_missing_days,
+    recorded_days: 354,
+    missing_days: 2,
+    estimated_days: 9,
+    if_missing_were_left_out: :tank(1_000),
+    if_missing_were_dry: :tank(2_000),
+  }
+
+  expect advise(cottage, estimated_as(List.filled<Reading>(11, 10)), stock).recommendation
+    == :tank(500)
+}
+
+test "estimates don't count toward a month's 20 readings" {
+  advice = advise(cottage, estimated_as(List.filled<Reading>(12, 10)), stock)
+  expect advice.recommendation == :too_few_readings and advice.estimated_days == 12
+  expect advice.if_missing_were_left_out == :too_few_readings
 }
 
 test "a quote that was closed with one size for its gaps keeps its advice" {
@@ -94,9 +128,46 @@ test "a quote that was closed with one size for its gaps keeps its advice" {
   }
 }
 
+// Advice, as it was saved before there were estimates.
+data UnestimatedAdvice {
+  recommendation: Recommendation,
+  recorded_days: Int,
+  missing_days: Int,
+  if_missing_were_left_out: Recommendation,
+  if_missing_were_dry: Recommendation,
+}
+
+UnestimatedAdvice is store.Row {
+  version = 2
+
+  fn upgrade(take _old: AdviceV1) -> UnestimatedAdvice { panic("this is only written") }
+}
+
+test "a quote that was closed before there were estimates has no estimated days" {
+  var row = List<u8>()
+  bytes.write_row(
+    UnestimatedAdvice {
+      recommendation: :too_many_missing_days,
+      recorded_days: 784,
+      missing_days: 312,
+      if_missing_were_left_out: :tank(20_000),
+      if_missing_were_dry: :tank(25_000),
+    },
+    edit row,
+  )
+  expect bytes.read_row<Advice>(row) == Advice {
+    recommendation: :too_many_missing_days,
+    recorded_days: 784,
+    missing_days: 312,
+    estimated_days: 0,
+    if_missing_were_left_out: :tank(20_000),
+    if_missing_were_dry: :tank(25_000),
+  }
+}
+
 test "years of wet days, with the dry ones left blank, get no recommendation" {
   days = List.filled_by<Reading>(3_650, at => if at % 3 == 0 { 100 } else { none })
-  expect size_for(cottage, Rainfall.of(Record { first: new_year - 3_650, days }), stock)
+  expect size_for(cottage, Rainfall.of(as_read(Record { first: new_year - 3_650, days })), stock)
     == :too_few_readings
 }
 
@@ -107,7 +178,7 @@ test "both sizes start from the same date, however many days are missing before 
   readings.write(new_year, List.filled<Reading>(5, 0))
   readings.write(new_year + 100, List.filled<Reading>(3, none))
   readings.write(new_year + 355, List.filled<Reading>(10, 0))
-  advice = advise(cottage, readings, Stock { sizes: [1_100, 1_500, 1_600] })
+  advice = advise(cottage, as_read(readings), Stock { sizes: [1_100, 1_500, 1_600] })
   expect advice.if_missing_were_left_out == :tank(1_600)
     and advice.if_missing_were_dry == :tank(1_600)
 }
@@ -126,7 +197,7 @@ test "in the same weather each year, the size doesn't depend on when a record be
 
   drought = days.chunks_by(day => day).map(run => run.count(day => day == some(0))).max() else 0
   every_size = Stock { sizes: List.filled_by(200, at => 100 * (at + 1)) }
-  expect advise(cottage, Record { first, days }, every_size).recommendation
+  expect advise(cottage, as_read(Record { first, days }), every_size).recommendation
     == :tank(100 * (drought + 1))
 }
 
@@ -170,7 +241,7 @@ test "the choice agrees with a plain version" (seed: u32) {
   left_out = plain_choice(days, roof, use, limit, plain_sizes)
   if_dry = plain_choice(days.map<Reading>(day => day else 0), roof, use, limit, plain_sizes)
 
-  advice = advise(home, Record { first: new_year, days }, Stock { sizes })
+  advice = advise(home, as_read(Record { first: new_year, days }), Stock { sizes })
   expect advice.if_missing_were_left_out.litres() == left_out
   expect advice.if_missing_were_dry.litres() == if_dry
   expect advice.recommendation

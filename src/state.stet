@@ -2,6 +2,7 @@
 // installer, so everyone who can sign in may read all of it.
 import server/saved_state { Tx }
 import server/store
+import ./estimate { Gap, Weather }
 import ./history { Decision }
 import ./place { Place }
 import ./preview
@@ -26,6 +27,10 @@ pub data Quote { customer: Name, gauge: Text, home: Household, closed_with: Advi
 
 pub fn Quote.is_open(self) -> Bool { @closed_with is none }
 
+// The offer that the owner last accepted for a gauge. Whether a gap's estimates are in use is
+// worked out from the readings, so an upload or a repair has nothing to withdraw.
+pub data Estimates { gaps: List<Gap>, by: Text, at: Moment }
+
 pub data QuoteIndexes { open_by_gauge: store.Index<Text> }
 
 pub QuoteIndexes is store.Indexes<Text, Quote> {
@@ -40,6 +45,7 @@ pub type State {
   pub stock: Stock = Stock {},
   pub quotes: store.Table<Text, Quote, store.InMemory, QuoteIndexes> = store.Table(),
   pub decisions: store.Table<(Text, Int), Decision> = store.Table(),  // by gauge, numbered from 0
+  pub estimates: store.Table<Text, Estimates> = store.Table(),        // by gauge
 }
 
 pub State is store.Tables
@@ -61,7 +67,7 @@ pub fn State.history(self, gauge: Str) -> List<Decision> {
   })
 }
 
-// The readings that quotes are worked out from.
+// The readings with their accepted repairs, and no estimates.
 pub fn State.repaired(self, gauge: Str) -> Record {
   claim @is_repaired_as(gauge, result)
   claim @can_replay(gauge)
@@ -70,19 +76,31 @@ pub fn State.repaired(self, gauge: Str) -> Record {
     else panic("the rules keep accepted repairs fitting")
 }
 
-// What a quote says. A closed one ignores later readings and stock.
+pub fn State.estimated_gaps(self, gauge: Str) -> List<Gap> {
+  claim result == @gaps_of(gauge)
+
+  @estimates.get(gauge)?.gaps else []
+}
+
+// What the gauge's quotes are worked out from.
+pub fn State.weather(self, gauge: Str) -> Weather {
+  claim @has_weather(gauge, result)
+
+  Weather(@repaired(gauge), @estimated_gaps(gauge))
+}
+
+// What a quote says. A closed one ignores later readings, estimates and stock.
 pub fn State.advice_for(self, quote: Quote) -> Advice {
   claim match quote.closed_with {
     some(fixed) => result == fixed
-    none => any readings: Record {
-      @is_repaired_as(quote.gauge, readings)
-        and sizing.is_sound(result, quote.home, readings, @stock)
+    none => any weather: Weather {
+      @has_weather(quote.gauge, weather) and sizing.is_sound(result, quote.home, weather, @stock)
     }
   }
 
   claim @recommends(quote, result.recommendation)
 
-  quote.closed_with else sizing.advise(quote.home, @repaired(quote.gauge), @stock)
+  quote.closed_with else sizing.advise(quote.home, @weather(quote.gauge), @stock)
 }
 
 // What follows reads the tables for claims, and is never run.
@@ -129,12 +147,17 @@ pub spec fn State.is_repaired_as(self, gauge: Str, readings: Record) -> Bool {
   history.is_replay(readings, @upload_of(gauge), @decisions_on(gauge))
 }
 
+pub spec fn State.gaps_of(self, gauge: Str) -> [Gap] { @estimates.row(gauge)?.gaps else [] }
+
+pub spec fn State.has_weather(self, gauge: Str, weather: Weather) -> Bool {
+  @is_repaired_as(gauge, weather.readings) and weather.uses(@gaps_of(gauge))
+}
+
 pub spec fn State.recommends(self, quote: Quote, answer: Recommendation) -> Bool {
   match quote.closed_with {
     some(fixed) => answer == fixed.recommendation
-    none => any readings: Record {
-      @is_repaired_as(quote.gauge, readings)
-        and sizing.is_right(answer, quote.home, readings, @stock)
+    none => any weather: Weather {
+      @has_weather(quote.gauge, weather) and sizing.is_right(answer, quote.home, weather, @stock)
     }
   }
 }
@@ -146,7 +169,7 @@ pub State is saved_state.Stored {
 
   fn rules(before: State, after: State, edit tx: Tx) {
     // A new table won't compile until it's listed here.
-    State { gauges, records, stock, quotes, decisions } = after
+    State { gauges, records, stock, quotes, decisions, estimates } = after
     is_owner = tx.role >= owner_role
 
     gauges_stay = gauges.all_changes(before.gauges, (_, _, gauge) => gauge is not none)
@@ -230,6 +253,18 @@ pub State is saved_state.Stored {
       "a decision is only withdrawn when its gauge's readings change",
       withdrawn_by_uploads,
     )
+
+    owner_estimates = estimates.all_changes(before.estimates, (_, _, _) => is_owner)
+    kept_owner_estimates =
+      tx.keeps_rule("only the owner accepts estimates or takes them back", owner_estimates)
+    proved require kept_owner_estimates
+
+    estimates_have_gauges = estimates.all_changes(
+      before.estimates,
+      (gauge, _, saved) => saved is none or gauges.has(gauge),
+    )
+    kept_estimates_have_gauges = tx.keeps_rule("estimates belong to a gauge", estimates_have_gauges)
+    proved require kept_estimates_have_gauges
 
     // This isn't checked as the server runs, since that would rerun every quote a second time.
     if not tx.skips_proof {

@@ -61,7 +61,10 @@ fn open_quote() -> Quote {
 }
 
 fn closed_quote() -> Quote {
-  Quote { ..open_quote(), closed_with: sizing.advise(open_quote().home, Record {}, Stock {}) }
+  Quote {
+    ..open_quote(),
+    closed_with: sizing.advise(open_quote().home, Weather(Record {}, []), Stock {}),
+  }
 }
 
 test "a closed quote never changes" {
@@ -193,4 +196,22 @@ test "accepted repairs fit their gauge's readings" {
     owner_role,
     state => state.decisions.put(("g", 1), blank_on_day_one(:accepted)),
   )
+}
+
+const no_gaps = Estimates { gaps: [], by: "olive", at: Moment.epoch() }
+
+test "only the owner accepts estimates or takes them back" {
+  role = each(staff_role, owner_role)
+  var estimated = one_gauge()
+  estimated.estimates.put("g", no_gaps)
+  other = Estimates { ..no_gaps, by: "ann" }
+  expect is_allowed(one_gauge(), role, state => state.estimates.put("g", no_gaps))
+    == (role == owner_role)
+  expect is_allowed(estimated, role, state => state.estimates.put("g", other))
+    == (role == owner_role)
+  expect is_allowed(estimated, role, state => state.estimates.remove("g")) == (role == owner_role)
+}
+
+test "estimates belong to a gauge" {
+  expect not is_allowed(one_gauge(), owner_role, state => state.estimates.put("other", no_gaps))
 }

@@ -72,7 +72,7 @@ fn recommendations(state: State) -> Map<Text, Recommendation> {
     state.quotes.all().to_list(),
     ((id, quote)) => (
       id,
-      sizing.advise(quote.home, state.repaired("farm"), state.stock).recommendation,
+      sizing.advise(quote.home, state.weather("farm"), state.stock).recommendation,
     ),
   )
 }

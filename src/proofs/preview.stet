@@ -35,12 +35,12 @@ proof fn quote_comes_true(
 
   if before.quotes.row(id) is some(quote) {
     if quote.closed_with is none and quote.gauge == gauge {
-      prove every later: Record {
-        if after.is_repaired_as(gauge, later) { baseline.differs_by(decision.changes, later) }
+      prove every later: Weather {
+        if after.has_weather(gauge, later) { baseline.differs_by(decision.changes, later) }
       } by {
         replay_goes_on(
           readings,
-          later,
+          later.readings,
           before.upload_of(gauge),
           before.decisions_on(gauge),
           decision,
