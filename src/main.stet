@@ -11,6 +11,7 @@ import server/members
 import server/saved_state
 import ./accounts
 import ./decisions
+import ./estimates
 import ./gauges
 import ./quotes
 import ./repairs
@@ -26,6 +27,7 @@ fn add_routes(edit router: http.Router<Text>) {
   quotes.add_routes(edit router)
   repairs.add_routes(edit router)
   decisions.add_routes(edit router)
+  estimates.add_routes(edit router)
   router.health("/healthz", () => true)
 }
 

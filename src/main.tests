@@ -303,6 +303,10 @@ fn quote_on(owner: TestClient, rows: Str, max_empty_days: Int = 0) -> Reply {
   _ = restock(owner, "[10000,15000,20000,25000,30000,50000]")
   gauge = add_gauge(owner, "Top paddock")
   expect upload(owner, gauge, rows).status() == 200
+  household_quote(owner, gauge, max_empty_days)
+}
+
+fn household_quote(owner: TestClient, gauge: Str, max_empty_days: Int = 0) -> Reply {
   form = json.object()
     .put("customer", "Hemi")
     .put("gauge", gauge)
@@ -744,6 +748,116 @@ test "whatever fails, an acknowledged decision is kept and a retry doesn't make 
 
     expect accept(patient, farm, listed, 0).status() == 200
     expect owner.get("/gauges/{farm}/decisions").int_at("decisions.size") == 1
+  })
+}
+
+// The farmer was away for March 2020, and otherwise had 6 mm when the neighbours had 5 mm.
+fn away_in_march(date: time.Date) -> Text {
+  if date.year == 2020 and date.month == 3 { "" } else { "{usual_mm(date) * 6 / 5}" }
+}
+
+data District { farm: Text, neighbours: List<Text>, quote: Text }
+
+fn district_of(owner: TestClient, farm_rows: Str, nearby_rows: Str) -> District {
+  neighbours = [-39.49, -39.51].map(latitude => add_gauge(owner, "Neighbour", latitude))
+  for gauge in neighbours { expect upload(owner, gauge, nearby_rows).status() == 200 }
+  quote = quote_on(owner, farm_rows)
+  District { farm: quote.text_at("gauge"), neighbours, quote: quote.text_at("id") }
+}
+
+// `cells` has what the farmer wrote instead on some dates.
+fn away_district(owner: TestClient, cells: [(Str, Str)] = []) -> District {
+  farm_rows = rows_until("2021-12-31", date => {
+    if cells.first_where(((day, _)) => day == "{date}") is some((_, cell)) {
+      cell
+    } else {
+      away_in_march(date)
+    }
+  })
+
+  district_of(owner, farm_rows, usual_rows_without(_ => false))
+}
+
+fn District.offer(self, client: TestClient) -> Reply { client.get("/gauges/{@farm}/estimates") }
+
+// An offer's days in runs of the same estimate, such as "2020-03-01 30x4.8, 2020-03-31 1x3.6".
+fn runs_in(offer: Reply) -> Text {
+  days = List.filled_by(offer.int_at("days.size"), at => {
+    date = time.Date.parse(offer.text_at("days.{at}.date")) else panic("that's not a date")
+    (date, offer.json_at("days.{at}.estimate_mm"), date.day_number() - at)
+  })
+
+  days.chunks_by(day => (day.1, day.2)).map(run => "{run[0].0} {run.size}x{run[0].1}").join(", ")
+}
+
+fn changes_at(reply: Reply, path: Str = "changes") -> Text {
+  List
+    .filled_by(reply.int_at("{path}.size"), at => {
+      "{answer_at(reply, "{path}.{at}.before")} to {answer_at(reply, "{path}.{at}.after")}"
+    })
+    .join(", ")
+}
+
+// A quote's recommendation, and its recorded, missing and estimated days.
+fn standing(client: TestClient, quote: Str) -> Text {
+  reply = client.get("/quotes/{quote}")
+  days = ["recorded_days", "missing_days", "estimated_days"].map(field => reply.json_at(field))
+  "{answer_at(reply, "recommendation")} {days.join(" ")}"
+}
+
+const usual_offer = "2020-03-01 30x4.8, 2020-03-31 1x3.6"
+
+test "estimates are offered for a gap, and change nothing by themselves" {
+  with_server(() => {
+    owner = log_in("olive")
+    sam = new_staff(owner, "sam")
+    district = away_district(owner)
+    offer = district.offer(sam)
+    expect runs_in(offer) == usual_offer
+    expect offer.json_at("days.0") == `{"date":"2020-03-01","nearby_mm":5.0,"estimate_mm":4.8}`
+    for at in 0..31 { expect offer.json_at("days.{at}.nearby_mm") == "5.0" }
+    expect offer.json_at("why_none") == "null" and offer.json_at("accepted") == "null"
+    expect changes_at(offer) == "too_many_missing_days to 25000"
+    expect offer.text_at("changes.0.quote") == district.quote
+    expect standing(sam, district.quote) == "too_many_missing_days 1065 31 0"
+    expect sam.get("/gauges/other/estimates").status() == 404
+  })
+}
+
+test "rain that was left in the gauge isn't estimated as well" {
+  with_server(() => {
+    owner = log_in("olive")
+    offer = away_district(owner, [("2020-04-01", "100")]).offer(owner)
+    expect runs_in(offer) == "2020-03-01 11x4.8, 2020-03-12 1x0.8, 2020-03-13 19x0.0"
+    expect changes_at(offer) == "too_many_missing_days to 30000"
+  })
+}
+
+test "a gap isn't offered until the repair that's proposed for it is decided" {
+  with_server(() => {
+    owner = log_in("olive")
+    district = away_district(owner, [("2020-06-06", ""), ("2020-06-07", ""), ("2020-06-08", "18")])
+    listed = owner.get("/gauges/{district.farm}/repairs")
+    expect listed.text_at("repairs.0.kind") == "weekend_total"
+    expect runs_in(district.offer(owner)) == usual_offer
+    expect reject(owner, district.farm, listed, 0).status() == 200
+    expect runs_in(district.offer(owner)) == "{usual_offer}, 2020-06-06 2x0.0"
+  })
+}
+
+test "nothing is offered with 179 days to compare" {
+  with_server(() => {
+    owner = log_in("olive")
+    nearby_rows =
+      rows_until("2020-09-27", date => if date.year == 2020 and date.month >= 3 { "5" } else { "" })
+    district = district_of(owner, rows_until("2021-12-31", away_in_march), nearby_rows)
+    offer = district.offer(owner)
+    expect offer.text_at("why_none") == "too_little_overlap"
+    expect runs_in(offer) == "" and changes_at(offer) == ""
+
+    for gauge in district.neighbours { _ = upload(owner, gauge, "2020-09-28,5") }
+    expect runs_in(district.offer(owner)) == usual_offer
+    expect changes_at(district.offer(owner)) == "too_many_missing_days to 25000"
   })
 }
 

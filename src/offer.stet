@@ -10,8 +10,8 @@ const nearby_rain_needed = 2_000
 // Too little rain only costs a larger tank, where too much leaves a household without water.
 const percent_kept = 80
 
-// Returns the gaps in the order of their dates, or none if there's too little overlap to go by.
-// `nearby` is the neighbours' consensus.
+// Returns the gaps that have an estimate, in the order of their dates, or none if there's too
+// little overlap to go by. `nearby` is the neighbours' consensus.
 pub fn for_gaps(own: Record, nearby: Record, proposals: [Repair]) -> List<Gap>? {
   claim if result is some(offered) {
     every gap in offered { estimate.is_as_it_was(gap, own) }
@@ -30,7 +30,8 @@ pub fn for_gaps(own: Record, nearby: Record, proposals: [Repair]) -> List<Gap>? 
     }
 
     if end > first and not is_in_question {
-      gaps.push(overlap.estimate_gap(own, nearby, first, end))
+      gap = overlap.estimate_gap(own, nearby, first, end)
+      if gap.amounts.any(amount => amount is not none) { gaps.push(gap) }
     }
 
     first = end + 1

@@ -17,6 +17,10 @@ test "an estimate is 80% of what the neighbours suggest, and a day without them 
   expect offered_after([none, none, none, none, 0], [50, 0, none, 33, 0]) == [48, 0, none, 31]
 }
 
+test "a gap isn't offered if none of its days has an estimate" {
+  expect offered_after([none, none, 60], [none, none, 50]) == []
+}
+
 test "an estimate is rounded down once" {
   // That's 22.08 tenths. Rounding 27.6 down before taking 80% of it would give 21.
   expect offered_after([none, 0], [23, 0]) == [22]

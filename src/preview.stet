@@ -1,4 +1,5 @@
-// Works out which open quotes would get another recommendation if a gauge's record were repaired.
+// Works out which open quotes would get another recommendation if a gauge's record were repaired,
+// or had other estimates.
 part proofs/preview
 
 import ./estimate { Gap, Weather }
@@ -82,19 +83,34 @@ pub fn Baseline.changes_from(self, repairs: [Repair]) -> List<Change> {
   @changes_under(Weather(readings, @gaps))
 }
 
+// What these estimates would change, in place of the saved ones.
+pub fn Baseline.changes_with(self, gaps: [Gap]) -> List<Change> {
+  claim @foresees_with(result, gaps)
+
+  @changes_under(Weather(@weather.readings, gaps))
+}
+
+pub spec fn Baseline.foresees_with(self, changes: [Change], gaps: [Gap]) -> Bool {
+  @lists_its_quotes(changes) and every later: Weather {
+    if later.readings == @weather.readings and later.uses(gaps) { @differs_by(changes, later) }
+  }
+}
+
+spec fn Baseline.lists_its_quotes(self, changes: [Change]) -> Bool {
+  history.lists_each_quote_once(changes) and every change in changes {
+    any quote in @quotes {
+      change.quote == quote.id and change.customer == quote.customer
+    }
+  }
+}
+
 pub spec fn Baseline.foresees(self, changes: [Change], repairs: [Repair]) -> Bool {
-  history.lists_each_quote_once(changes)
-    and every change in changes {
-      any quote in @quotes {
-        change.quote == quote.id and change.customer == quote.customer
-      }
+  @lists_its_quotes(changes) and every later: Weather {
+    if history.is_replay(later.readings, @weather.readings, accepting(repairs))
+        and later.uses(@gaps) {
+      @differs_by(changes, later)
     }
-    and every later: Weather {
-      if history.is_replay(later.readings, @weather.readings, accepting(repairs))
-          and later.uses(@gaps) {
-        @differs_by(changes, later)
-      }
-    }
+  }
 }
 
 spec fn accepting(repairs: [Repair]) -> [Decision] {

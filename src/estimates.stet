@@ -1,0 +1,81 @@
+// The routes for estimates of a gauge's missing days.
+import json { Json }
+import time
+import server/http { Request, SignedIn }
+import server/verbs { Verbs }
+import ./estimate { Gap }
+import ./history { Change }
+import ./inspection { Inspection }
+import ./offer
+import ./paging
+import ./preview { Baseline }
+import ./record { Millimeters, Tenths }
+import ./repairs { ChangeView }
+import ./state { database, State }
+
+pub fn add_routes(edit router: http.Router<Text>) {
+  router.with(paging.long_read, group => group.read("GET /gauges/:gauge/estimates", show))
+}
+
+data EstimatedDay { day: Int, rain: Tenths }
+
+fn days_in(gaps: [Gap]) -> List<EstimatedDay> {
+  var days = List<EstimatedDay>()
+  for gap in gaps {
+    for at, amount in gap.amounts {
+      if amount is some(rain) { days.push(EstimatedDay { day: gap.first + at, rain }) }
+    }
+  }
+
+  days
+}
+
+// Two offers have the same token if they have the same days, estimates and changes.
+fn token_for(gaps: [Gap], changes: [Change]) -> Text {
+  days = days_in(gaps).map(each => "{each.day} {each.rain}")
+  inspection.fingerprint("{days.join(",")} {preview.token_for(changes)}")
+}
+
+type WhyNone = too_little_overlap
+
+data DayView { date: time.Date, nearby_mm: Millimeters?, estimate_mm: Millimeters? }
+data AcceptedView { by: Text, at: Moment }
+
+data OfferView {
+  days: List<DayView>,
+  why_none: WhyNone?,
+  changes: List<ChangeView>,
+  preview: Text,
+  accepted: AcceptedView?,
+}
+
+OfferView is Json { writes_null = true }
+
+fn OfferView.new(state: State, gauge: Str) -> OfferView {
+  found = inspection.inspect(state, gauge)
+  offered = offer.for_gaps(found.readings, found.nearby, found.proposals)
+  gaps = offered else []
+
+  // An empty offer can't be accepted, so it wouldn't take away the earlier estimates.
+  changes: List<Change> = if gaps.is_empty() {
+    []
+  } else {
+    Baseline(state, gauge, found.readings).changes_with(gaps)
+  }
+
+  OfferView {
+    days: days_in(gaps).map(each => DayView {
+      date: record.date_of(each.day),
+      nearby_mm: record.millimeters(found.nearby.on(each.day)),
+      estimate_mm: record.millimeters(each.rain),
+    }),
+    why_none: if offered is none { :too_little_overlap } else { none },
+    changes: changes.map(change => ChangeView(change)),
+    preview: token_for(gaps, changes),
+    accepted: state.estimates.read(gauge, saved => AcceptedView { by: saved.by, at: saved.at }),
+  }
+}
+
+fn show(_: SignedIn<Text>, request: Request, gauge: Str) -> OfferView {
+  database.read(request, state => OfferView(state, gauge))
+}
