@@ -47,7 +47,7 @@ fn DecisionView.new(decision: Decision) -> DecisionView {
   }
 }
 
-data Acceptance is Json { preview: Text }
+pub data Acceptance is Json { preview: Text }
 
 // A new quote, another repair or a change of stock can alter what a repair does after the owner has
 // looked at it, so they say which preview they saw.
@@ -117,8 +117,7 @@ fn decide(
     and result.changes == changes
     and not result.is_withdrawn
 
-  owner = tx.members.get(tx.user_id) else panic("whoever is signed in is a member")
-  decision = Decision { repair: proposal, verdict, by: owner.name, at: tx.now, changes }
+  decision = Decision { repair: proposal, verdict, by: accounts.name_in(tx), at: tx.now, changes }
   state.decisions.insert((gauge, state.decisions.count_under(gauge)), decision)
   proof preview.next_row_adds_decision(old state, state, gauge, decision)
   decision

@@ -1,20 +1,25 @@
 // The routes for estimates of a gauge's missing days.
+import error
 import json { Json }
 import time
-import server/http { Request, SignedIn }
+import server/http { Request, Response, SignedIn }
+import server/saved_state { Tx }
 import server/verbs { Verbs }
+import ./accounts { Owner }
+import ./decisions { Acceptance }
 import ./estimate { Gap }
 import ./history { Change }
-import ./inspection { Inspection }
+import ./inspection
 import ./offer
 import ./paging
 import ./preview { Baseline }
 import ./record { Millimeters, Tenths }
 import ./repairs { ChangeView }
-import ./state { database, State }
+import ./state { database, Estimates, State }
 
 pub fn add_routes(edit router: http.Router<Text>) {
   router.with(paging.long_read, group => group.read("GET /gauges/:gauge/estimates", show))
+  router.write("POST /gauges/:gauge/estimates/accept", accept)
 }
 
 data EstimatedDay { day: Int, rain: Tenths }
@@ -78,4 +83,44 @@ fn OfferView.new(state: State, gauge: Str) -> OfferView {
 
 fn show(_: SignedIn<Text>, request: Request, gauge: Str) -> OfferView {
   database.read(request, state => OfferView(state, gauge))
+}
+
+data ChangesMade is Json { changes: List<ChangeView> }
+
+fn respond_with(changes: [Change]) -> Response {
+  http.json_of(200, ChangesMade { changes: changes.map(change => ChangeView(change)) })
+}
+
+fn accept(owner: Owner, request: Request, gauge: Str, seen: Acceptance) -> Response {
+  database.write(request, owner, (state, tx) => {
+    respond_with(accept_as_seen(edit state, tx, gauge, seen.preview))
+  })
+}
+
+fn accept_as_seen(edit state: State, tx: Tx, gauge: Str, token: Str) -> List<Change> {
+  claim if succeeds {
+    preview.sets_estimates(old state, state, gauge) and preview.comes_true(result, old state, state)
+  }
+
+  claim if succeeds {
+    state.estimates.row(gauge) is some(saved) and token_for(saved.gaps, result) == token
+  }
+
+  found = inspection.inspect(state, gauge)
+  gaps = offer.for_gaps(found.readings, found.nearby, found.proposals) else []
+  if gaps.is_empty() {
+    fail error.conflict("no estimates are offered for this gauge now", code: "nothing_to_estimate")
+  }
+
+  baseline = Baseline(state, gauge, found.readings)
+  changes = baseline.changes_with(gaps)
+  if token_for(gaps, changes) != token {
+    fail error.conflict(
+      "the estimates, or what they would change, are no longer those shown; look at them again",
+      code: "stale_preview",
+    )
+  }
+
+  state.estimates.put(gauge, Estimates { gaps, by: accounts.name_in(tx), at: tx.now })
+  changes
 }

@@ -780,6 +780,22 @@ fn away_district(owner: TestClient, cells: [(Str, Str)] = []) -> District {
 
 fn District.offer(self, client: TestClient) -> Reply { client.get("/gauges/{@farm}/estimates") }
 
+fn District.accept(self, client: TestClient, offer: Reply) -> Reply {
+  seen = json.object().put("preview", offer.text_at("preview")).finish()
+  client.post("/gauges/{@farm}/estimates/accept", seen)
+}
+
+// A district whose offer the owner has accepted.
+fn estimated_district(owner: TestClient) -> District {
+  district = away_district(owner)
+  expect district.accept(owner, district.offer(owner)).status() == 200
+  district
+}
+
+fn District.estimated_on(self, client: TestClient, date: Str) -> Text {
+  column(client, @farm, "estimated_mm", "?from={date}&to={date}")
+}
+
 // An offer's days in runs of the same estimate, such as "2020-03-01 30x4.8, 2020-03-31 1x3.6".
 fn runs_in(offer: Reply) -> Text {
   days = List.filled_by(offer.int_at("days.size"), at => {
@@ -854,10 +870,139 @@ test "nothing is offered with 179 days to compare" {
     offer = district.offer(owner)
     expect offer.text_at("why_none") == "too_little_overlap"
     expect runs_in(offer) == "" and changes_at(offer) == ""
+    refused = district.accept(owner, offer)
+    expect refused.status() == 409 and refused.text_at("error") == "nothing_to_estimate"
 
     for gauge in district.neighbours { _ = upload(owner, gauge, "2020-09-28,5") }
     expect runs_in(district.offer(owner)) == usual_offer
     expect changes_at(district.offer(owner)) == "too_many_missing_days to 25000"
+  })
+}
+
+test "only the owner accepts estimates, which then do what was shown and survive a crash" {
+  with_server(() => {
+    owner = log_in("olive")
+    sam = new_staff(owner, "sam")
+    district = away_district(owner)
+    offer = district.offer(sam)
+    expect district.accept(sam, offer).status() == 403
+    expect district.estimated_on(sam, "2020-03-01") == "null"
+    expect District { ..district, farm: "other" }.accept(owner, offer).status() == 404
+    accepted = district.accept(owner, offer)
+    expect accepted.status() == 200 and accepted.json_at("changes") == offer.json_at("changes")
+
+    kill()
+    start([])
+    expect standing(sam, district.quote) == "25000 1065 0 31"
+    expect answers(sam.get("/quotes/{district.quote}")) == "25000 25000 25000"
+    expect sam.get("/gauges/{district.farm}/readings?from=2020-03-01").json_at("days.0")
+      == `{"date":"2020-03-01","uploaded_mm":null,"repaired_mm":null,"estimated_mm":4.8}`
+    expect column(sam, district.farm, "estimated_mm", "?from=2020-03-30&to=2020-04-01")
+      == "4.8 3.6 null"
+
+    again = district.offer(sam)
+    expect runs_in(again) == usual_offer and changes_at(again) == ""
+    expect again.text_at("accepted.by") == "olive"
+    expect again.text_at("accepted.at").starts_with("2027-03-01T09:")
+  })
+}
+
+fn District.replace_nearby(self, client: TestClient, rows: Str) {
+  for gauge in @neighbours {
+    expect upload(client, gauge, rows, "?replace=true").status() == 200
+  }
+}
+
+test "other estimates have to be looked at again, and accepted ones stay as they are" {
+  with_server(() => {
+    owner = log_in("olive")
+    district = away_district(owner)
+    first = district.offer(owner)
+    district.replace_nearby(owner, "2020-03-10,10")
+    refused = district.accept(owner, first)
+    expect refused.status() == 409 and refused.text_at("error") == "stale_preview"
+
+    second = district.offer(owner)
+    expect second.json_at("changes") == first.json_at("changes")
+    expect second.json_at("days.9") == `{"date":"2020-03-10","nearby_mm":10.0,"estimate_mm":9.6}`
+    expect district.accept(owner, second).status() == 200
+
+    district.replace_nearby(owner, "2020-03-10,5")
+    expect district.estimated_on(owner, "2020-03-10") == "9.6"
+    expect district.accept(owner, district.offer(owner)).status() == 200
+    expect district.estimated_on(owner, "2020-03-10") == "4.8"
+  })
+}
+
+test "the same estimates have to be looked at again if they would now change something else" {
+  with_server(() => {
+    owner = log_in("olive")
+    district = away_district(owner)
+    offer = district.offer(owner)
+    _ = restock(owner, "[24500,30000]")
+    expect district.accept(owner, offer).text_at("error") == "stale_preview"
+    expect standing(owner, district.quote) == "too_many_missing_days 1065 31 0"
+  })
+}
+
+test "an empty offer leaves the earlier estimates in use" {
+  with_server(() => {
+    owner = log_in("olive")
+    district = estimated_district(owner)
+    _ = owner.put("/gauges/{district.neighbours[0]}", gauge_form("Far away", -45.0))
+    offer = district.offer(owner)
+    expect runs_in(offer) == "" and changes_at(offer) == ""
+    expect district.accept(owner, offer).text_at("error") == "nothing_to_estimate"
+    expect standing(owner, district.quote) == "25000 1065 0 31"
+  })
+}
+
+test "staff can send a real reading for an estimated day, which puts the gap's estimates out of use" {
+  with_server(() => {
+    owner = log_in("olive")
+    sam = new_staff(owner, "sam")
+    district = estimated_district(owner)
+    sent = upload(sam, district.farm, "2020-03-15,6")
+    expect sent.status() == 200
+    expect sent.int_at("days_added") == 1 and sent.int_at("repairs_undone") == 0
+    expect standing(sam, district.quote) == "too_many_missing_days 1066 30 0"
+    expect runs_in(district.offer(sam))
+      == "2020-03-01 13x4.8, 2020-03-14 1x3.6, 2020-03-16 15x4.8, 2020-03-31 1x3.6"
+
+    // They're in use again once the gap is as it was.
+    _ = upload(sam, district.farm, "2020-03-15,", "?replace=true")
+    expect standing(sam, district.quote) == "25000 1065 0 31"
+  })
+}
+
+test "a repair's preview allows for the estimates that it puts out of use" {
+  with_server(() => {
+    owner = log_in("olive")
+    district = away_district(owner, [("2020-04-01", "0")])
+    offer = district.offer(owner)
+    expect runs_in(offer) == "2020-03-01 31x4.8" and district.accept(owner, offer).status() == 200
+
+    listed = owner.get("/gauges/{district.farm}/repairs")
+    expect listed.text_at("repairs.0.kind") == "blanks_as_zero"
+    loses_tank = "25000 to too_many_missing_days"
+    expect changes_at(listed, "repairs.0.changes") == loses_tank
+    expect changes_at(owner.get("/review"), "gauges.2.changes_if_all_accepted") == loses_tank
+    expect changes_at(accept(owner, district.farm, listed, 0)) == loses_tank
+    expect standing(owner, district.quote) == "too_many_missing_days 1064 32 0"
+    expect runs_in(district.offer(owner)) == "2020-03-01 31x4.8, 2020-04-01 1x3.6"
+  })
+}
+
+test "estimates don't make up for a month that's never been read" {
+  with_server(() => {
+    owner = log_in("olive")
+    farm_rows =
+      rows_until("2021-12-31", date => if date.month == 3 { "" } else { away_in_march(date) })
+    district = district_of(owner, farm_rows, usual_rows_without(_ => false))
+    offer = district.offer(owner)
+    expect offer.int_at("days.size") == 93 and changes_at(offer) == ""
+    expect district.accept(owner, offer).status() == 200
+    expect standing(owner, district.quote) == "too_few_readings 1003 0 93"
   })
 }
 
@@ -870,22 +1015,38 @@ fn set_up(name: Str) -> Customer {
   staff = as_user(name).with_login(new_staff(owner, name).post("/password", same_password))
   _ = restock(owner)
 
-  // The last gauge has three false zeros. It's far from the other set-ups' gauges.
+  summer = time.Date { year: 2025, month: 10, day: 2 }.through(time.Date {
+    year: 2026,
+    month: 4,
+    day: 1,
+  })
+    .map(date => "{date},2")
+    .join("\n")
+
+  // The last gauge has three false zeros, and a gap. It's far from the other set-ups' gauges.
   gauges = ["9", "9", "0"].map(rain => {
     gauge =
       add_gauge(staff, "{name}'s farm", -40.0 - F64(staff.get("/quotes").int_at("quotes.size")))
+    _ = upload(staff, gauge, if rain == "0" { summer } else { "{summer}\n2026-04-02,2" })
     _ = upload(staff, gauge, [14, 16, 18].map(day => "2026-04-{day},{rain}").join("\n"))
     gauge
   })
 
   farm = gauges[2]
-  _ = add_quote(staff, farm)
+  quote = add_quote(staff, farm)
   listed = owner.get("/gauges/{farm}/repairs")
   _ = accept(owner, farm, listed, 0)
   _ = reject(owner, farm, listed, 1)
+  district = District { farm, neighbours: copy gauges[..2], quote }
+  expect district.accept(owner, district.offer(owner)).status() == 200
   Customer {
     people: [owner, staff],
-    refused: [(staff, "/staff/*"), (staff, "PUT /tanks"), (staff, "POST /gauges/:gauge/repairs/*")],
+    refused: [
+      (staff, "/staff/*"),
+      (staff, "PUT /tanks"),
+      (staff, "POST /gauges/:gauge/repairs/*"),
+      (staff, "POST /gauges/:gauge/estimates/accept"),
+    ],
   }
 }
 

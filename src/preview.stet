@@ -201,6 +201,12 @@ pub spec fn adds_decision(before: State, after: State, gauge: Str, decision: Dec
     }
 }
 
+// The only difference is this gauge's estimates.
+pub spec fn sets_estimates(before: State, after: State, gauge: Str) -> Bool {
+  identical(after, State { ..before, estimates: after.estimates })
+    and after.estimates.differs_only_at(before.estimates, gauge)
+}
+
 // Two previews have the same token if they change the same quotes in the same way.
 pub fn token_for(changes: [Change]) -> Text {
   inspection.fingerprint(

@@ -168,7 +168,13 @@ fn differs(days: Int, first_day: Int) -> error.Error {
 
 data Period is http.Query { from: time.Date?, to: time.Date? }
 
-data DayView { date: time.Date, uploaded_mm: Millimeters?, repaired_mm: Millimeters? }
+data DayView {
+  date: time.Date,
+  uploaded_mm: Millimeters?,
+  repaired_mm: Millimeters?,
+  estimated_mm: Millimeters?,
+}
+
 DayView is Json { writes_null = true }
 
 data Days is Json { days: List<DayView> }
@@ -178,7 +184,8 @@ fn show(_: SignedIn<Text>, request: Request, gauge: Str, period: Period) -> Days
     if not state.gauges.has(gauge) { fail error.not_found() }
 
     // A repaired record has room for every uploaded day.
-    (uploaded, repaired) = (state.uploaded(gauge), state.repaired(gauge))
+    (uploaded, weather) = (state.uploaded(gauge), state.weather(gauge))
+    repaired = weather.readings
     first = max(repaired.first, period.from?.day_number() else repaired.first)
     end = min(repaired.end(), period.to.map(date => date.day_number() + 1) else repaired.end())
 
@@ -188,6 +195,7 @@ fn show(_: SignedIn<Text>, request: Request, gauge: Str, period: Period) -> Days
         date: record.date_of(day),
         uploaded_mm: record.millimeters(uploaded.on(day)),
         repaired_mm: record.millimeters(repaired.on(day)),
+        estimated_mm: record.millimeters(weather.estimate_on(day)),
       })
     }
 
