@@ -20,6 +20,7 @@ import ./state { database, Estimates, State }
 pub fn add_routes(edit router: http.Router<Text>) {
   router.with(paging.long_read, group => group.read("GET /gauges/:gauge/estimates", show))
   router.write("POST /gauges/:gauge/estimates/accept", accept)
+  router.write("DELETE /gauges/:gauge/estimates", take_back)
 }
 
 data EstimatedDay { day: Int, rain: Tenths }
@@ -122,5 +123,23 @@ fn accept_as_seen(edit state: State, tx: Tx, gauge: Str, token: Str) -> List<Cha
   }
 
   state.estimates.put(gauge, Estimates { gaps, by: accounts.name_in(tx), at: tx.now })
+  changes
+}
+
+fn take_back(owner: Owner, request: Request, gauge: Str) -> Response {
+  database.write(request, owner, (state, _) => {
+    if not state.gauges.has(gauge) { fail error.not_found() }
+    respond_with(remove_estimates(edit state, gauge))
+  })
+}
+
+fn remove_estimates(edit state: State, gauge: Str) -> List<Change> {
+  claim preview.sets_estimates(old state, state, gauge) and state.estimates.row(gauge) is none
+  claim preview.comes_true(result, old state, state)
+
+  readings = state.repaired(gauge)
+  baseline = Baseline(state, gauge, readings)
+  changes = baseline.changes_with([])
+  state.estimates.remove(gauge)
   changes
 }

@@ -1006,6 +1006,32 @@ test "estimates don't make up for a month that's never been read" {
   })
 }
 
+test "only the owner takes estimates back, and a closed quote keeps them" {
+  with_server(() => {
+    owner = log_in("olive")
+    sam = new_staff(owner, "sam")
+    district = estimated_district(owner)
+    closed = household_quote(owner, district.farm).text_at("id")
+    expect owner.post("/quotes/{closed}/close", "").status() == 200
+
+    path = "/gauges/{district.farm}/estimates"
+    expect sam.delete(path).status() == 403
+    taken_back = owner.delete(path)
+    expect taken_back.status() == 200 and taken_back.text_at("changes.0.quote") == district.quote
+    expect changes_at(taken_back) == "25000 to too_many_missing_days"
+
+    kill()
+    start([])
+    expect standing(sam, district.quote) == "too_many_missing_days 1065 31 0"
+    expect standing(sam, closed) == "25000 1065 0 31"
+    expect district.offer(sam).json_at("accepted") == "null"
+
+    again = owner.delete(path)
+    expect again.status() == 200 and again.body == `{"changes":[]}`
+    expect owner.delete("/gauges/other/estimates").status() == 404
+  })
+}
+
 // The next two tests find each route by themselves. This gives them people, and something to work
 // on.
 fn set_up(name: Str) -> Customer {
@@ -1046,6 +1072,7 @@ fn set_up(name: Str) -> Customer {
       (staff, "PUT /tanks"),
       (staff, "POST /gauges/:gauge/repairs/*"),
       (staff, "POST /gauges/:gauge/estimates/accept"),
+      (staff, "DELETE /gauges/:gauge/estimates"),
     ],
   }
 }
