@@ -1032,6 +1032,40 @@ test "only the owner takes estimates back, and a closed quote keeps them" {
   })
 }
 
+test "a quote that's added while estimates are accepted is never changed unseen" {
+  with_server(() => {
+    owner = log_in("olive")
+    district = away_district(owner)
+    offer = district.offer(owner)
+    replies = simulate(only: [], () => tasks.map_index(2, at => {
+      if at == 0 { district.accept(owner, offer) } else { household_quote(owner, district.farm) }
+    }))
+
+    first_given = answer_at(replies[1], "recommendation")
+    expect recommended(owner, replies[1].text_at("id")) == first_given
+    expect (replies[0].status(), first_given) is (200, "25000") | (409, "too_many_missing_days")
+  })
+}
+
+test "a real reading that arrives while estimates are accepted always comes first" {
+  with_server(() => {
+    owner = log_in("olive")
+    sam = new_staff(owner, "sam")
+    district = away_district(owner)
+    offer = district.offer(owner)
+    statuses = simulate(only: [], () => tasks.map_index(2, at => {
+      if at == 0 {
+        district.accept(owner, offer).status()
+      } else {
+        upload(sam, district.farm, "2020-03-15,6").status()
+      }
+    }))
+
+    expect statuses == [200, 200] or statuses == [409, 200]
+    expect standing(owner, district.quote) == "too_many_missing_days 1066 30 0"
+  })
+}
+
 // The next two tests find each route by themselves. This gives them people, and something to work
 // on.
 fn set_up(name: Str) -> Customer {

@@ -1,11 +1,12 @@
 import random
-import ./history { Verdict }
+import ./history { Change, Verdict }
 import ./inspection
+import ./offer
 import ./place { Place }
 import ./preview { Baseline }
 import ./record { Tenths }
 import ./sizing { Recommendation, Stock }
-import ./state { Gauge, Quote }
+import ./state { Estimates, Gauge, Quote }
 import ./tank { Household }
 
 const first_day = 20_000
@@ -121,5 +122,90 @@ test "through any uploads and decisions, no rain is lost and every preview comes
     }
 
     expect total(state.repaired("farm")) == total(state.uploaded("farm"))
+  }
+}
+
+type EstimateStep =
+  | upload(start: u8, cells: [u8; 6])
+  | accept_repair(which: u8)
+  | accept_offer
+  | take_back
+
+// Makes an edit, which has to change just these recommendations.
+fn expect_changes(edit state: State, changes: [Change], make_edit: fn(edit State)) {
+  var expected = recommendations(state)
+  for change in changes {
+    expect expected.get(change.quote) == change.before and change.after != change.before
+    expected[change.quote] = change.after
+  }
+
+  make_edit(edit state)
+  expect recommendations(state) == expected
+}
+
+fn without_estimates(state: State) -> State {
+  var bare = copy state
+  bare.estimates.clear()
+  bare
+}
+
+// The farm is away for three days in every nine, and has a false zero after some of those. The
+// uploads all fall among them, so they often alter a gap that has estimates.
+fn district_with_gaps() -> State {
+  var state = district(), readings = weather()
+  for at in 0..14 {
+    readings.write(first_day + 9 * at + 1, [none, none, none])
+    if at % 2 == 0 { readings.write(first_day + 9 * at + 4, [0]) }
+  }
+
+  state.records.put("farm", readings)
+  state
+}
+
+test "through any uploads, repairs and estimates, previews come true and no estimate is a reading" (
+  steps: [EstimateStep; 10],
+) {
+  var state = district_with_gaps()
+  for step in steps {
+    found = inspection.inspect(state, "farm")
+    baseline = Baseline(state, "farm", found.readings)
+    match step {
+      :upload(start, cells) => {
+        file = List.filled_by(cells.size, at => Entry {
+          day: first_day + Int(start) / 2 + at,
+          reading: if cells[at] % 3 == 0 { none } else { Tenths(cells[at] - 1) },
+        })
+
+        var unestimated = without_estimates(state)
+        expect take_in(edit state, "farm", file, true, owner_role)
+          == take_in(edit unestimated, "farm", file, true, owner_role)
+      }
+      :accept_repair(which) => {
+        if found.proposals.is_empty() { continue }
+        repair = found.proposals[Int(which) % found.proposals.size]
+        decision = Decision { repair, verdict: :accepted, by: "olive", at: Moment.epoch() }
+        expect_changes(edit state, baseline.changes_from([repair]), later => {
+          later.decisions.insert(("farm", later.decisions.size()), decision)
+        })
+      }
+      :accept_offer => {
+        gaps = offer.for_gaps(found.readings, found.nearby, found.proposals) else continue
+        expect_changes(edit state, baseline.changes_with(gaps), later => {
+          later.estimates.put("farm", Estimates { gaps, by: "olive", at: Moment.epoch() })
+        })
+
+        expect state.advice_for(state.quotes.all().values()[0]).estimated_days
+          == gaps.sum(gap => gap.amounts.count(amount => amount is not none))
+      }
+      :take_back => expect_changes(edit state, baseline.changes_with([]), later => {
+        later.estimates.remove("farm")
+      })
+    }
+
+    // Proposals and offers are worked out from an inspection alone.
+    bare = without_estimates(state)
+    for gauge in ["farm", "north"] {
+      expect inspection.inspect(state, gauge) == inspection.inspect(bare, gauge)
+    }
   }
 }

@@ -12,6 +12,9 @@ data Login is Json { name: Text, password: Text }
 data LoggedIn is Json { token: Text }
 data Made is Json { id: Text }
 data Proposal is Json { id: Text, preview: Text }
+data Offer is Json { days: List<json.RawJson>, changes: List<json.RawJson>, preview: Text }
+data Quote is Json { estimated_days: Int }
+data Quotes is Json { quotes: List<Quote> }
 data Proposals is Json { repairs: List<Proposal> }
 
 const owner = Login { name: "olive", password: "a long password" }
@@ -35,7 +38,7 @@ fn start() -> exec.Child {
 }
 
 // Every day from 1850, with the same weather at each gauge.
-fn longest_file(reads_at_weekends: Bool) -> Text {
+fn longest_file(is_read: fn(time.Date) -> Bool) -> Text {
   var file = "date,rain_mm,notes\n", rng = random.new(1), in_gauge = 0
   for date in time.Date { year: 1850, month: 1, day: 1 }.through(time.Date {
     year: 2025,
@@ -43,7 +46,7 @@ fn longest_file(reads_at_weekends: Bool) -> Text {
     day: 31,
   }) {
     if rng.chance(0.35) { in_gauge += rng.below(200) }
-    if reads_at_weekends or date.weekday() <= 5 {
+    if is_read(date) {
       file.add(
         "{date},{in_gauge / 10}.{in_gauge % 10},read at nine by the gate of the top paddock\n"
       )
@@ -63,6 +66,39 @@ fn add_gauge(api: web.Client, file: Str) -> Text {
   gauge
 }
 
+fn add_quotes(api: web.Client, gauge: Str) {
+  for at in 0..100 {
+    quote = json.object()
+      .put("customer", "Hemi")
+      .put("gauge", gauge)
+      .put("roof_m2", 150 + at)
+      .put("daily_litres", 400)
+      .put("max_empty_days", at % 10)
+    _ = api.post_json<Made>("/quotes", quote.finish())
+  }
+}
+
+// This gauge is read every day in 1850, and then only from Saturday to Tuesday. Its gaps aren't
+// weekends, so no repair is proposed for them.
+fn try_estimates(api: web.Client) {
+  farm = add_gauge(api, longest_file(date => date.year == 1850 or date.weekday() is not 3..=5))
+  add_quotes(api, farm)
+  path: Url = "/gauges/{farm}/estimates"
+  offer = timed("offer", () => api.get_json<Offer>(path))
+  if offer.days.size < 20_000 or offer.changes.size < 50 { panic("the gaps weren't estimated") }
+  seen = json.object().put("preview", offer.preview).finish()
+  _ = timed("accept estimates", () => api.post("/gauges/{farm}/estimates/accept", :json(seen)))
+
+  quotes = timed("estimated quotes", () => api.get_json<Quotes>("/quotes?limit=200")).quotes
+  if quotes.count(quote => quote.estimated_days == offer.days.size) != 100 {
+    panic("the estimates aren't in use")
+  }
+
+  _ = timed("estimated readings", () => api.get("/gauges/{farm}/readings"))
+  _ = timed("estimated review", () => api.get("/review"))
+  _ = timed("take back", () => api.request(path, web.Request { method: "DELETE" }))
+}
+
 fn timed<T: Owned, E>(what: Str, call: fn() -> T fails E) -> T fails E {
   began = Clock.monotonic()
   answer = call()
@@ -77,20 +113,12 @@ fn main() {
   api.auth = web.bearer_from_secret(copy token, url)
 
   // The longest records, and the most neighbours, sizes and open quotes that a gauge can have.
-  farm = add_gauge(api, longest_file(false))
-  daily = longest_file(true)
+  farm = add_gauge(api, longest_file(date => date.weekday() <= 5))
+  daily = longest_file(_ => true)
   for _ in 0..8 { _ = add_gauge(api, daily) }
   sizes = json.object().put("litres", List.filled_by(100, at => 500 * (at + 1))).finish()
   _ = api.request("/tanks", web.Request { method: "PUT", body: :json(sizes) })
-  for at in 0..100 {
-    quote = json.object()
-      .put("customer", "Hemi")
-      .put("gauge", farm)
-      .put("roof_m2", 150 + at)
-      .put("daily_litres", 400)
-      .put("max_empty_days", at % 10)
-    _ = api.post_json<Made>("/quotes", quote.finish())
-  }
+  add_quotes(api, farm)
 
   _ = timed("quotes", () => api.get("/quotes?limit=200"))
   _ = timed("review", () => api.get("/review"))
@@ -99,6 +127,8 @@ fn main() {
   if proposed.size != 20 { panic("the weekend totals weren't found") }
   seen = json.object().put("preview", proposed[0].preview).finish()
   _ = timed("accept", () => api.post("/gauges/{farm}/repairs/{proposed[0].id}/accept", :json(seen)))
+
+  try_estimates(api)
 
   // The readings and the decision are really on the disk.
   _ = exec.stop(server, :kill, 0s)
