@@ -55,10 +55,18 @@ pub fn Weather.new(readings: Record, gaps: [Gap]) -> Weather {
 
 // The estimate that's in use on a day.
 pub fn Weather.estimate_on(self, day: Int) -> Reading {
+  claim result is none or record.reading_on(@readings, day) is none
+
   if @readings.on(day) is none { @filled.on(day) } else { none }
 }
 
 pub spec fn Weather.uses(self, gaps: [Gap]) -> Bool { is_filled(@filled, @readings, gaps) }
+
+// Only one weather meets that, for each record.
+pub proof fn one_weather(a: Weather, b: Weather, gaps: [Gap]) {
+  about a.uses(gaps), b.uses(gaps)
+  claim if a.readings == b.readings and a.uses(gaps) and b.uses(gaps) { a == b }
+}
 
 spec fn is_filled(filled: Record, readings: Record, gaps: [Gap]) -> Bool {
   filled.first == readings.first

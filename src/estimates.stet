@@ -123,6 +123,7 @@ fn accept_as_seen(edit state: State, tx: Tx, gauge: Str, token: Str) -> List<Cha
   }
 
   state.estimates.put(gauge, Estimates { gaps, by: accounts.name_in(tx), at: tx.now })
+  proof preview.estimates_come_true(old state, state, gauge, changes, baseline, found.readings)
   changes
 }
 
@@ -141,5 +142,6 @@ fn remove_estimates(edit state: State, gauge: Str) -> List<Change> {
   baseline = Baseline(state, gauge, readings)
   changes = baseline.changes_with([])
   state.estimates.remove(gauge)
+  proof preview.estimates_come_true(old state, state, gauge, changes, baseline, readings)
   changes
 }

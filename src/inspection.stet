@@ -26,6 +26,19 @@ pub fn inspect(state: State, gauge: Str) -> Inspection {
     state.can_replay(gauge) and state.is_repaired_as(gauge, result.readings)
   }
 
+  // The evidence is readings alone, so no proposal or offer rests on any gauge's estimates.
+  claim before nearby.consensus(records, _, _) {
+    every theirs in records {
+      any other: Text { state.is_repaired_as(other, theirs) }
+    }
+  }
+
+  claim before detect.propose(own, figures, _) {
+    state.is_repaired_as(gauge, own) and nearby.consensus returned figures
+  }
+
+  claim if succeeds { nearby.consensus returned result.nearby }
+
   readings = state.repaired(gauge)
   neighbours = neighbours_of(state, gauge, readings)
 

@@ -13,6 +13,7 @@ const percent_kept = 80
 // Returns the gaps that have an estimate, in the order of their dates, or none if there's too
 // little overlap to go by. `nearby` is the neighbours' consensus.
 pub fn for_gaps(own: Record, nearby: Record, proposals: [Repair]) -> List<Gap>? {
+  // Each is a whole gap, so its estimates are in use as soon as they're accepted.
   claim if result is some(offered) {
     every gap in offered { estimate.is_as_it_was(gap, own) }
   }
@@ -23,8 +24,17 @@ pub fn for_gaps(own: Record, nearby: Record, proposals: [Repair]) -> List<Gap>? 
   in_question = Set.of(proposals.flat_map(proposal => proposal.days()))
   var gaps = List<Gap>(), first = own.first
   while first < own.end() {
+    invariant first == own.first
+      or first > own.first + own.days.size
+      or record.reading_on(own, first - 1) is not none
+    invariant own.first <= first
+    invariant every gap in gaps { estimate.is_as_it_was(gap, own) }
+
     var end = first, is_in_question = false
     while end < own.end() and own.on(end) is none {
+      invariant first <= end <= own.first + own.days.size
+      invariant every day in first..end { record.reading_on(own, day) is none }
+
       if in_question.has(end) { is_in_question = true }
       end += 1
     }
@@ -64,6 +74,9 @@ fn Overlap.estimate_day(self, around: Reading) -> Reading {
 }
 
 fn Overlap.estimate_gap(self, own: Record, nearby: Record, first: Int, end: Int) -> Gap {
+  claim result.first == first and result.amounts.size == end - first
+  claim result.next_reading == record.reading_on(own, end)
+
   amounts = nearby.between(first, end).map(around => @estimate_day(around))
 
   // A gauge that wasn't emptied holds the gap's rain in its next reading.
@@ -74,8 +87,21 @@ fn Overlap.estimate_gap(self, own: Record, nearby: Record, first: Int, end: Int)
 
 // Takes this much rain off the estimates, from the latest day back.
 fn taking_off(amounts: [Reading], held: Int) -> List<Reading> {
+  require held >= 0
+
+  // The same rain is never counted both in the gap and in the reading after it.
+  claim total(result) == max(total(amounts) - held, 0)
+  claim result.size == amounts.size
+  claim every at, amount in amounts {
+    (result[at] is none) == (amount is none) and (result[at] else 0) <= (amount else 0)
+  }
+
   var lowered = copy amounts, left = held
   for at, amount in reverse amounts {
+    invariant lowered.size == amounts.size and lowered[..at] == amounts[..at]
+    invariant left == max(held - total(amounts[at..]), 0)
+    invariant total(lowered) == total(amounts) - (held - left)
+
     rain = Int(amount else continue)
     taken = min(rain, left)
     lowered[at] = Tenths(rain - taken)
@@ -84,3 +110,5 @@ fn taking_off(amounts: [Reading], held: Int) -> List<Reading> {
 
   lowered
 }
+
+spec fn total(amounts: [Reading]) -> Int { amounts.sum(amount => Int(amount else 0)) }

@@ -1,4 +1,4 @@
-// Why a preview comes true once its repair is accepted.
+// Why a preview comes true once its repair or its estimates are accepted.
 part of preview
 
 pub proof fn acceptance_comes_true(
@@ -45,6 +45,34 @@ proof fn quote_comes_true(
           before.decisions_on(gauge),
           decision,
         )
+      }
+    }
+  }
+}
+
+pub proof fn estimates_come_true(
+  before: State,
+  after: State,
+  gauge: Str,
+  changes: [Change],
+  baseline: Baseline,
+  readings: Record,
+) {
+  require sets_estimates(before, after, gauge)
+  require before.is_repaired_as(gauge, readings), baseline.is_of(before, gauge, readings)
+  require baseline.foresees_with(changes, after.gaps_of(gauge))
+  claim comes_true(changes, before, after)
+
+  prove every other: Text { after.decisions_on(other) == before.decisions_on(other) } by {
+    state.same_rows_same_decisions(before, after, other, before.decisions.count_in(:under(other)))
+  }
+
+  prove every id: Text { is_reported(changes, id, before, after) } by {
+    if before.quotes.row(id) is some(quote) {
+      if quote.closed_with is none and quote.gauge == gauge {
+        prove every later: Weather {
+          if after.has_weather(gauge, later) { baseline.differs_by(changes, later) }
+        }
       }
     }
   }
