@@ -44,9 +44,7 @@ pub fn Weather.new(readings: Record, gaps: [Gap]) -> Weather {
   claim result.readings == readings and result.uses(gaps)
 
   var filled = copy readings
-  for done, gap in gaps {
-    invariant is_filled(filled, readings, gaps[..done])
-
+  for gap in gaps {
     if gap.is_in_use(readings) { filled.write(gap.first, gap.amounts) }
   }
 

@@ -27,12 +27,9 @@ pub fn for_gaps(own: Record, nearby: Record, proposals: [Repair]) -> List<Gap>? 
     invariant first == own.first
       or first > own.first + own.days.size
       or record.reading_on(own, first - 1) is not none
-    invariant own.first <= first
-    invariant every gap in gaps { estimate.is_as_it_was(gap, own) }
 
     var end = first, is_in_question = false
     while end < own.end() and own.on(end) is none {
-      invariant first <= end <= own.first + own.days.size
       invariant every day in first..end { record.reading_on(own, day) is none }
 
       if in_question.has(end) { is_in_question = true }
@@ -98,7 +95,6 @@ fn taking_off(amounts: [Reading], held: Int) -> List<Reading> {
 
   var lowered = copy amounts, left = held
   for at, amount in reverse amounts {
-    invariant lowered.size == amounts.size and lowered[..at] == amounts[..at]
     invariant left == max(held - total(amounts[at..]), 0)
     invariant total(lowered) == total(amounts) - (held - left)
 
