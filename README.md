@@ -1,6 +1,6 @@
 # Rain Gauge Record Intake
 
-An HTTP service for one rainwater tank installer. Staff upload farmers' daily gauge records. The service compares nearby gauges to spot dates shifted by a day, blanks entered as zero and weekend totals recorded on Monday, and proposes repairs. For each one it shows which open quotes would get another tank size, and the owner accepts or rejects it. NOTES.md has the decisions that the spec left open.
+An HTTP service for one rainwater tank installer. Staff upload farmers' daily gauge records. The service compares nearby gauges to spot dates shifted by a day, blanks entered as zero and weekend totals recorded on Monday, and proposes repairs. For each one it shows which open quotes would get another tank size, and the owner accepts or rejects it. It also offers estimates for a gauge's missing days, which the owner can accept in one go. NOTES.md has the decisions that the spec left open.
 
 ## Running it
 
@@ -38,9 +38,9 @@ All but `POST /login` and `GET /healthz` need the token. An error is `{"error": 
 | `GET /staff`, `POST /staff`, `DELETE /staff/:id` | Owner | `{name, password}` adds someone |
 | `GET /gauges`, `POST /gauges`, `PUT /gauges/:id` | | `{name, latitude, longitude}` |
 | `POST /gauges/:id/readings` | | A CSV file with the columns `date` and `rain_mm`. A blank is a missing day, and each row is one line. Add `?replace=true` to overwrite earlier readings. If that would undo an accepted repair, it needs the owner |
-| `GET /gauges/:id/readings` | | Each day as uploaded and as repaired, with null if it's missing. It takes the dates `?from=` and `?to=` |
+| `GET /gauges/:id/readings` | | Each day as uploaded and as repaired, with null if it's missing, and its `estimated_mm` if an estimate is in use. It takes the dates `?from=` and `?to=` |
 | `GET /tanks`, `PUT /tanks` | Owner, to change it | The stocked sizes, as `{litres: […]}` |
-| `GET /quotes`, `GET /quotes/:id` | | Each has its `recommendation`, its `missing_days`, and the sizes `if_missing_days_were_left_out` and `if_missing_days_were_dry` |
+| `GET /quotes`, `GET /quotes/:id` | | Each has its `recommendation`, its `recorded_days`, `missing_days` and `estimated_days`, and the sizes `if_missing_days_were_left_out` and `if_missing_days_were_dry` |
 | `POST /quotes`, `PUT /quotes/:id` | | `{customer, gauge, roof_m2, daily_litres, max_empty_days}` |
 | `POST /quotes/:id/close` | | Fixes the quote and its recommendation for good |
 | `GET /review` | | For each gauge, how many repairs are proposed, and what would change if all were accepted |
@@ -49,10 +49,15 @@ All but `POST /login` and `GET /healthz` need the token. An error is `{"error": 
 | `POST /gauges/:id/repairs/:repair/accept` | Owner | `{preview}`. It gets 409 `stale_preview` if the changes are no longer those that were shown |
 | `POST /gauges/:id/repairs/:repair/reject` | Owner | |
 | `GET /gauges/:id/decisions` | | Who decided what, and which recommendations it changed |
+| `GET /gauges/:id/estimates` | | The `days` that are offered now, or `why_none`, the `changes` that accepting would make, a `preview` token, and who `accepted` the saved estimates and when |
+| `POST /gauges/:id/estimates/accept` | Owner | `{preview}`. It saves the offer in place of the earlier estimates, and answers with its `changes`. It gets 409 `nothing_to_estimate` if no days are offered, or `stale_preview` if the days, their estimates or the changes aren't those shown |
+| `DELETE /gauges/:id/estimates` | Owner | Takes back any saved estimates, and answers with the `changes` |
 
 A list that has `next` comes in pages: pass that as `?from=`, and a page's size as `?limit=`. A recommendation is `{"tank_litres": 10000, "why_none": null}`, or has no tank and the reason `no_size_is_enough`, `too_few_readings` or `too_many_missing_days`. The last means that the tank would have to be larger if the missing days were dry than if they're left out.
 
 A tank's starting level is an estimate, since nobody knows the weather before a record began. It's what a run from empty through the record's whole years leaves in the tank.
+
+**An estimate for a missing day is a guess, and it can make a tank too small.** It's 80% of what the neighbours' rain suggests, but the farm may have had less. Once the owner accepts it, both of a quote's sizes count it as that day's rain, and the promise about a recommended tank takes it as right. `estimated_days` says how many such days a quote rests on. A gap's estimates are in use only while it's the same run of missing days, with the same reading after it.
 
 ## How it's checked
 The proofs cover calls that return, and take the store's word for how its tables work.
@@ -66,25 +71,31 @@ The proofs cover calls that return, and take the store's word for how its tables
 - Given the days that an upload changed, the decisions to withdraw are exactly those about one of those days, and the accepted repairs that no longer fit. Those that are left still fit. That the upload passes on the right days is only tested.
 
 **Proved of a quote**
-- An open quote is worked out from its gauge's repaired record and today's stock. A closed one gives the advice that it was closed with. Reading one that an older version closed is only tested.
-- A recommended tank is stocked, and meets the limit on empty days whatever really fell on the missing days, if the other days' readings are right. Each smaller stocked size misses the limit if they were dry.
-- Each of the two sizes is the smallest stocked one that meets the limit, with the missing days left out or dry, and `no_size_is_enough` means that none does. The recommendation is the size if dry, or `too_many_missing_days` exactly when that's the larger. `too_few_readings` is given exactly when some calendar month has no year with 20 readings.
-- `recorded_days`, `missing_days` and `why_none` are right.
+- An open quote is worked out from its gauge's repaired record, the estimates in use and today's stock. A closed one gives the advice that it was closed with. Reading one that an older version closed is only tested.
+- A recommended tank is stocked, and meets the limit on empty days whatever really fell on the missing days, if the other days' readings and the estimates in use are right. Each smaller stocked size misses the limit if they were dry.
+- Each of the two sizes is the smallest stocked one that meets the limit, with the missing days left out or dry, and `no_size_is_enough` means that none does. The recommendation is the size if dry, or `too_many_missing_days` exactly when that's the larger. `too_few_readings` is given exactly when some calendar month has no year with 20 readings, which estimates don't count toward.
+- `recorded_days`, `missing_days`, `estimated_days` and `why_none` are right.
 - Both sizes take their starting level from the record's whole years, as NOTES.md defines them. "Meets the limit" is from that estimate. That it doesn't join a record's last drought to its first is only tested, in weather that's the same each year.
-- Over those whole years, a tank that's found never to be empty had at least as much rain on the roof as the household used. For the size with the missing days left out, that leaves out those days' water too.
+- Over those whole years, a tank that's found never to be empty had at least as much rain on the roof as the household used, counting the estimates in use. For the size with the missing days left out, that leaves out those days' water too.
 
 **Proved of a decision**
 - Whichever route saves an acceptance, each quote in its list of changes goes from its `before` to another recommendation, its `after`, and no other quote's recommendation changes, on any gauge. A rejection changes none. This is about `recommendation`: a repair can also alter a quote's counts of days and its two sizes, which a preview doesn't show.
-- Given a gauge's open quotes and repaired record, a preview lists each recommendation that the repair would change, once, and no others, with the token for that list. That the routes which show previews pass in the right gauge is only tested.
+- Given a gauge's open quotes and repaired record, a preview lists each recommendation that the repair would change, once, and no others, with the token for that list. That allows for the estimates that it puts out of use or back in. That the routes which show previews pass in the right gauge is only tested.
 - The accept route goes through only if its list has the token that the owner sent. Nothing would make a new route ask for one. The token is a 64-bit hash, and that other changes get another token is only tested.
 
+**Proved of estimates**
+- A quote uses just its gauge's saved estimates whose gap is as it was, and never in place of a reading.
+- Accepting estimates, or taking them back, changes exactly the recommendations that it answers with, and touches nothing but that gauge's estimates. Accepting goes through only if the saved estimates and those changes have the token that the owner sent. This covers those two routes, and not one that's added later. That the offer which is shown is the one that its token stands for, and that other offers get another token, are only tested.
+- Repairs are proposed from repaired readings alone, the gauge's own and its neighbours', with no estimates in them. That an offer is given those same readings and nearby figures is only tested.
+- Each offered gap is a whole run of missing days. Taking the rain that was left in a gauge off a gap's estimates lowers their total by that much, or to 0, and raises none. The amounts themselves, how much was left in the gauge, and which gaps are offered are only tested, against a plain version.
+
 **Proved for every route, and also checked at each change**
-- Only the owner decides on a repair, undoes an accepted one or changes the stock. Staff can still withdraw a rejection, by an upload.
+- Only the owner decides on a repair, undoes an accepted one, accepts estimates, takes them back or changes the stock. Staff can still withdraw a rejection, by an upload.
 - Deciding on a repair leaves the uploaded readings as they were.
 - A decision can be withdrawn, but not altered or removed, and a gauge's decisions are numbered without gaps.
 - A closed quote never changes.
-- No gauge or record is removed, though `?replace=true` can overwrite or blank any of its readings. Each record and quote has a gauge.
+- No gauge or record is removed, though `?replace=true` can overwrite or blank any of its readings. Each record, quote and set of estimates has a gauge.
 
 **Only checked at each change:** accepted repairs fit the readings under them, a decision is only withdrawn when its gauge's readings change, and the limits on gauges and open quotes.
 
-**Only tested:** which repairs are proposed (on made-up weather, and not yet on real records), that each route passes its request to the proved functions and writes their answer as JSON, that valid requests are accepted, who may call each route, and simultaneous requests, crashes and disk faults. test/run.stet runs the built server on 176 years of readings with 100 sizes and 100 open quotes, where a page of previews takes two or three seconds.
+**Only tested:** which repairs are proposed (on made-up weather, and not yet on real records), that a file of real readings gets in whatever has been estimated, that each route passes its request to the proved functions and writes their answer as JSON, that valid requests are accepted, who may call each route, and simultaneous requests, crashes and disk faults. test/run.stet runs the built server on 176 years of readings with 100 sizes and 100 open quotes, where a page of previews takes two or three seconds, and an offer of estimates about half a second. How close estimates come to the real rain hasn't been checked at all.
