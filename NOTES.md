@@ -15,6 +15,7 @@ None.
 9. A file that's taken in has had every one of its rows read.
 10. An estimate is used only once the owner has accepted it, and only on a day that has no reading.
 11. An estimate is never passed off as a reading: no proposed repair or other estimate, on any gauge, rests on one.
+12. Only the owner can accept weekend totals in one go. That accepts nothing but the gauge's proposed weekend totals, with the amounts that were proposed, and changes no recommendation.
 
 ## Other rules
 **Uploads**
@@ -34,6 +35,12 @@ None.
 - A zero is proposed as a blank if the neighbours had 5 mm or more, unless that rain shows up in the next wet reading or on the day before, as more than they're known to have had. It becomes missing, and the repair doesn't estimate it.
 - Proposals never share a day. A shift comes before a weekend total, and that before a blank, so deciding one can bring up another.
 - A repair isn't proposed if decisions of the same kind already cover all of its days.
+
+**Accepting weekend totals in one go**
+- It goes once through those that are proposed when it's called, earliest first. Each is judged as its preview would be once the earlier ones that the call accepts are made, allowing for estimates. So of two that change a recommendation only together, the later is left.
+- One that's left isn't tried again in that call, though later ones may have made it harmless. Another call can then accept it.
+- It looks at `recommendation` alone, so a quote's counts of days and its two sizes can change, and estimates can go out of use.
+- All of a call's decisions are saved together, or none are.
 
 **Estimates**
 - A gap is a whole run of missing days in the repaired record. Estimates are offered for every gap, even one that has them already, unless it shares a day with a proposed repair.
