@@ -1,4 +1,4 @@
-// The routes by which the owner accepts or rejects a repair, and the list of those decisions.
+// The routes by which the owner accepts or rejects repairs, and the list of those decisions.
 import error
 import json { Json }
 import time
@@ -18,6 +18,7 @@ import ./state { database, State }
 pub fn add_routes(edit router: http.Router<Text>) {
   router.write("POST /gauges/:gauge/repairs/:repair/accept", accept)
   router.write("POST /gauges/:gauge/repairs/:repair/reject", reject)
+  router.write("POST /gauges/:gauge/weekends/accept", accept_weekends)
   router.read("GET /gauges/:gauge/decisions", list)
 }
 
@@ -79,6 +80,23 @@ fn accept_as_seen(edit state: State, tx: Tx, gauge: Str, repair: Str, token: Str
   decision = decide(edit state, tx, gauge, proposal, :accepted, changes)
   proof preview.acceptance_comes_true(old state, state, gauge, decision, baseline, found.readings)
   decision
+}
+
+data Tally is Json { accepted: Int, left: Int }
+
+// This needs no preview token, since it changes no recommendation.
+fn accept_weekends(owner: Owner, request: Request, gauge: Str) -> Response {
+  database.write(request, owner, (state, tx) => {
+    http.json_of(200, accept_routine_weekends(edit state, tx, gauge))
+  })
+}
+
+fn accept_routine_weekends(edit state: State, tx: Tx, gauge: Str) -> Tally {
+  found = inspection.inspect(state, gauge)
+  weekends = found.proposals.filter(proposal => proposal.kind is :weekend_total)
+  routine = Baseline(state, gauge, found.readings).routine_among(weekends)
+  for weekend in routine { _ = decide(edit state, tx, gauge, weekend, :accepted, []) }
+  Tally { accepted: routine.size, left: weekends.size - routine.size }
 }
 
 fn reject(owner: Owner, request: Request, gauge: Str, repair: Str) -> Response {

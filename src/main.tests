@@ -1066,6 +1066,159 @@ test "a real reading that arrives while estimates are accepted always comes firs
   })
 }
 
+// The dates of the Saturday and Sunday before this Monday, which are blank, and of its total.
+fn unread_weekend(monday: Str, total: Str) -> List<(Text, Text)> {
+  day = (time.Date.parse(monday) else panic("that's not a date")).day_number()
+  [2, 1, 0].map(ago => {
+    ("{time.Date.from_day_number(day - ago)}", if ago == 0 { "{total}" } else { "" })
+  })
+}
+
+fn thirsty_quote(owner: TestClient, gauge: Str) -> Text {
+  form = json.object()
+    .put("customer", "Hemi")
+    .put("gauge", gauge)
+    .put("roof_m2", 200)
+    .put("daily_litres", 405)
+    .put("max_empty_days", 0)
+  owner.post("/quotes", form.finish()).text_at("id")
+}
+
+fn thirsty_district(owner: TestClient, farm_rows: Str, nearby_rows: Str) -> District {
+  _ = restock(owner, "[10000,15000,20000,25000,30000,50000]")
+  neighbours = [-39.49, -39.51].map(latitude => add_gauge(owner, "Neighbour", latitude))
+  for gauge in neighbours { expect upload(owner, gauge, nearby_rows).status() == 200 }
+  farm = add_gauge(owner, "Farm")
+  expect upload(owner, farm, farm_rows).status() == 200
+  District { farm, neighbours, quote: thirsty_quote(owner, farm) }
+}
+
+// The farm has 6 mm when the neighbours have 5 mm, apart from three weekend totals in June 2020 and
+// the `others`.
+fn weekend_district(owner: TestClient, others: [(Text, Text)] = []) -> District {
+  june = ["2020-06-08", "2020-06-15", "2020-06-22"].flat_map(monday => unread_weekend(monday, "18"))
+  cells = Map.of_pairs(june + others)
+  farm_rows = rows_until("2021-12-31", date => cells.get("{date}") else "{usual_mm(date) * 6 / 5}")
+  thirsty_district(owner, farm_rows, usual_rows_without(_ => false))
+}
+
+fn District.accept_weekends(self, client: TestClient) -> Reply {
+  client.post("/gauges/{@farm}/weekends/accept", "")
+}
+
+fn District.repairs(self, client: TestClient) -> Reply { client.get("/gauges/{@farm}/repairs") }
+
+fn District.decisions(self, client: TestClient) -> Reply { client.get("/gauges/{@farm}/decisions") }
+
+const june_weekends = [
+  "?from=2020-06-06&to=2020-06-08",
+  "?from=2020-06-13&to=2020-06-15",
+  "?from=2020-06-20&to=2020-06-22",
+]
+
+test "only the owner accepts weekend totals in one go, and each is an ordinary decision" {
+  with_server(() => {
+    owner = log_in("olive")
+    sam = new_staff(owner, "sam")
+    district = weekend_district(owner)
+    expect standing(sam, district.quote) == "25000 1090 6 0"
+    expect district.accept_weekends(sam).status() == 403
+    listed = district.repairs(sam)
+    expect listed.int_at("repairs.size") == 3
+    accepted = district.accept_weekends(owner)
+    expect accepted.status() == 200 and accepted.body == `{"accepted":3,"left":0}`
+
+    kill()
+    start([])
+    for days in june_weekends {
+      expect column(sam, district.farm, "repaired_mm", days) == "6.0 6.0 6.0"
+      expect column(sam, district.farm, "uploaded_mm", days) == "null null 18.0"
+    }
+
+    expect standing(sam, district.quote) == "25000 1096 0 0"
+    decided = district.decisions(sam)
+    expect decided.int_at("decisions.size") == 3
+    for at, saturday in ["2020-06-06", "2020-06-13", "2020-06-20"] {
+      expect decided.text_at("decisions.{at}.from") == saturday
+      expect decided.text_at("decisions.{at}.repair") == listed.text_at("repairs.{at}.id")
+      expect decided.text_at("decisions.{at}.verdict") == "accepted"
+      expect decided.text_at("decisions.{at}.by") == "olive"
+      expect decided.json_at("decisions.{at}.changes") == "[]"
+    }
+
+    expect district.accept_weekends(owner).body == `{"accepted":0,"left":0}`
+    expect district.decisions(sam).body == decided.body
+    expect District { ..district, farm: "other" }.accept_weekends(owner).status() == 404
+  })
+}
+
+// This weekend ends the summer's drought, so the tank depends on it.
+fn end_of_drought() -> List<(Text, Text)> { unread_weekend("2020-03-02", "12") }
+
+test "a weekend total that changes a recommendation is left for the owner" {
+  with_server(() => {
+    owner = log_in("olive")
+    district = weekend_district(owner, end_of_drought())
+    listed = district.repairs(owner)
+    expect changes_at(listed, "repairs.0.changes") == "too_many_missing_days to 25000"
+    expect district.accept_weekends(owner).body == `{"accepted":3,"left":1}`
+    expect standing(owner, district.quote) == "too_many_missing_days 1094 2 0"
+    expect accept(owner, district.farm, listed, 0).status() == 200
+    expect standing(owner, district.quote) == "25000 1096 0 0"
+  })
+}
+
+test "with no open quote, every weekend total is accepted" {
+  with_server(() => {
+    owner = log_in("olive")
+    district = weekend_district(owner, end_of_drought())
+    expect owner.post("/quotes/{district.quote}/close", "").status() == 200
+    expect district.accept_weekends(owner).body == `{"accepted":4,"left":0}`
+    expect standing(owner, district.quote) == "too_many_missing_days 1088 8 0"
+  })
+}
+
+test "a blank and a rejected weekend total aren't accepted with the others" {
+  with_server(() => {
+    owner = log_in("olive")
+    district = weekend_district(owner, [("2020-07-15", "0")])
+    listed = district.repairs(owner)
+    expect listed.text_at("repairs.3.kind") == "blanks_as_zero"
+    expect changes_at(listed, "repairs.3.changes") == ""
+    expect reject(owner, district.farm, listed, 1).text_at("from") == "2020-06-13"
+
+    expect district.accept_weekends(owner).body == `{"accepted":2,"left":0}`
+    expect district.repairs(owner).json_at("repairs") == "[{listed.json_at("repairs.3")}]"
+    expect column(owner, district.farm, "repaired_mm", june_weekends[1]) == "null null 18.0"
+  })
+}
+
+test "a shift isn't accepted with the weekend totals" {
+  with_server(() => {
+    owner = log_in("olive")
+    farm = add_early_gauge(owner)
+    expect owner.post("/gauges/{farm}/weekends/accept", "").body == `{"accepted":0,"left":0}`
+    expect owner.get("/gauges/{farm}/repairs").text_at("repairs.0.kind") == "dated_a_day_early"
+  })
+}
+
+test "an upload undoes just one of the weekend totals that were accepted together" {
+  with_server(() => {
+    owner = log_in("olive")
+    sam = new_staff(owner, "sam")
+    district = weekend_district(owner)
+    _ = district.accept_weekends(owner)
+    expect upload(sam, district.farm, "2020-06-15,21", "?replace=true").status() == 403
+    expect upload(owner, district.farm, "2020-06-15,21", "?replace=true").int_at("repairs_undone")
+      == 1
+    expect june_weekends.map(days => column(sam, district.farm, "repaired_mm", days))
+      == ["6.0 6.0 6.0", "null null 21.0", "6.0 6.0 6.0"]
+
+    expect district.accept_weekends(owner).body == `{"accepted":1,"left":0}`
+    expect column(sam, district.farm, "repaired_mm", june_weekends[1]) == "7.0 7.0 7.0"
+  })
+}
+
 // The next two tests find each route by themselves. This gives them people, and something to work
 // on.
 fn set_up(name: Str) -> Customer {
@@ -1083,7 +1236,8 @@ fn set_up(name: Str) -> Customer {
     .map(date => "{date},2")
     .join("\n")
 
-  // The last gauge has three false zeros, and a gap. It's far from the other set-ups' gauges.
+  // The last gauge has three false zeros and a gap, and gets a weekend total. It's far from the
+  // other set-ups' gauges.
   gauges = ["9", "9", "0"].map(rain => {
     gauge =
       add_gauge(staff, "{name}'s farm", -40.0 - F64(staff.get("/quotes").int_at("quotes.size")))
@@ -1094,6 +1248,8 @@ fn set_up(name: Str) -> Customer {
 
   farm = gauges[2]
   quote = add_quote(staff, farm)
+  _ = upload(staff, farm, "2025-10-04,\n2025-10-05,\n2025-10-06,6", "?replace=true")
+  expect owner.post("/gauges/{farm}/weekends/accept", "").int_at("accepted") == 1
   listed = owner.get("/gauges/{farm}/repairs")
   _ = accept(owner, farm, listed, 0)
   _ = reject(owner, farm, listed, 1)
@@ -1105,6 +1261,7 @@ fn set_up(name: Str) -> Customer {
       (staff, "/staff/*"),
       (staff, "PUT /tanks"),
       (staff, "POST /gauges/:gauge/repairs/*"),
+      (staff, "POST /gauges/:gauge/weekends/accept"),
       (staff, "POST /gauges/:gauge/estimates/accept"),
       (staff, "DELETE /gauges/:gauge/estimates"),
     ],

@@ -83,6 +83,26 @@ pub fn Baseline.changes_from(self, repairs: [Repair]) -> List<Change> {
   @changes_under(Weather(readings, @gaps))
 }
 
+// Picks out, in order, the proposals that change no recommendation. Each is tried on top of those
+// picked before it, since repairs that change nothing one at a time can change a tank together.
+pub fn Baseline.routine_among(self, proposals: [Repair]) -> List<Repair> {
+  if @quotes.is_empty() { return copy proposals }
+  var routine = List<Repair>(), readings = copy @weather.readings
+  for proposal in proposals {
+    var tried = copy readings
+    if not proposal.apply_to(edit tried) {
+      panic("a proposal fits the readings that it was made from")
+    }
+
+    if @changes_under(Weather(tried, @gaps)).is_empty() {
+      routine.push(proposal)
+      readings = tried
+    }
+  }
+
+  routine
+}
+
 // What these estimates would change, in place of the saved ones.
 pub fn Baseline.changes_with(self, gaps: [Gap]) -> List<Change> {
   claim @foresees_with(result, gaps)
