@@ -1219,6 +1219,88 @@ test "an upload undoes just one of the weekend totals that were accepted togethe
   })
 }
 
+// The dry spell takes 6,200 L, or 200 L less for each of its weekends that's left out.
+test "of two weekend totals that change a recommendation only together, the later is left" {
+  with_server(() => {
+    owner = log_in("olive")
+    for latitude in [-39.4, -39.7] { _ = gauge_with(owner, "Neighbour", latitude, []) }
+    blanks: [(Str, Str)] = [("06-14", ""), ("06-15", ""), ("07-12", ""), ("07-13", "")]
+    farm = gauge_with(owner, "Farm", -39.5, blanks)
+    _ = restock(owner, "[6000,6200]")
+    (_relaxed, quote) = (add_quote(owner, farm, 30), add_quote(owner, farm))
+    listed = owner.get("/gauges/{farm}/repairs")
+    for at in 0..2 { expect changes_at(listed, "repairs.{at}.changes") == "" }
+
+    expect owner.post("/gauges/{farm}/weekends/accept", "").body == `{"accepted":1,"left":1}`
+    expect recommended(owner, quote) == "too_many_missing_days"
+    left = owner.get("/gauges/{farm}/repairs")
+    expect left.text_at("repairs.0.from") == "2025-07-12"
+    expect changes_at(left, "repairs.0.changes") == "too_many_missing_days to 6200"
+  })
+}
+
+// Without its estimates, the quote would have too many missing days either way.
+test "weekend totals are judged with the estimates that are in use" {
+  with_server(() => {
+    owner = log_in("olive")
+    away = List.filled_by<(Text, Text)>(31, at => ("2021-03-{(at + 1).zero_pad(2)}", ""))
+    district = weekend_district(owner, end_of_drought() + away)
+    expect changes_at(district.repairs(owner), "repairs.0.changes") == ""
+    expect district.accept(owner, district.offer(owner)).status() == 200
+    expect district.accept_weekends(owner).body == `{"accepted":3,"left":1}`
+    expect standing(owner, district.quote) == "too_many_missing_days 1063 2 31"
+  })
+}
+
+test "two calls at once accept each weekend total once, and leave other gauges alone" {
+  with_server(() => {
+    owner = log_in("olive")
+    farm = add_district(owner)
+    other = gauge_with(owner, "Next farm", -39.51, farm_winter)
+    bodies = simulate(only: [], () => tasks.map_index(2, _ => {
+      owner.post("/gauges/{farm}/weekends/accept", "").body
+    }))
+
+    expect bodies.sorted() == [`{"accepted":0,"left":0}`, `{"accepted":1,"left":0}`]
+    expect owner.get("/gauges/{farm}/decisions").int_at("decisions.size") == 1
+    expect column(owner, other, "repaired_mm", that_weekend) == "null null 20.1"
+  })
+}
+
+test "a quote that's added while weekend totals are accepted is never changed unseen" {
+  with_server(() => {
+    owner = log_in("olive")
+    farm = add_district(owner)
+    _ = restock(owner, "[4000,4200]")
+    replies = simulate(only: [], () => tasks.map_index(2, at => {
+      if at == 0 {
+        owner.post("/gauges/{farm}/weekends/accept", "")
+      } else {
+        owner.post("/quotes", quote_form(farm))
+      }
+    }))
+
+    first_given = answer_at(replies[1], "recommendation")
+    expect recommended(owner, replies[1].text_at("id")) == first_given
+    expect (replies[0].int_at("accepted"), first_given) is (1, "4200")
+      | (0, "too_many_missing_days")
+  })
+}
+
+test "whatever fails, weekend totals are saved together, and a retry gets the same counts" {
+  with_server(() => {
+    owner = log_in("olive")
+    district = weekend_district(owner)
+    patient = owner.with_header("idempotency-key", "k")
+    reply = simulate(() => district.accept_weekends(patient))
+    saved = district.decisions(owner).int_at("decisions.size")
+    expect saved == 3 or saved == 0 and reply.end is not :status(200)
+
+    expect district.accept_weekends(patient).body == `{"accepted":3,"left":0}`
+    expect district.decisions(owner).int_at("decisions.size") == 3
+  })
+}
+
 // The next two tests find each route by themselves. This gives them people, and something to work
 // on.
 fn set_up(name: Str) -> Customer {

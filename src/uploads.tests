@@ -5,6 +5,7 @@ import ./offer
 import ./place { Place }
 import ./preview { Baseline }
 import ./record { Tenths }
+import ./repair { Repair }
 import ./sizing { Recommendation, Stock }
 import ./state { Estimates, Gauge, Quote }
 import ./tank { Household }
@@ -208,4 +209,43 @@ test "through any uploads, repairs and estimates, previews come true and no esti
       expect inspection.inspect(state, gauge) == inspection.inspect(bare, gauge)
     }
   }
+}
+
+// What the owner would do by hand: accept each in turn, unless the quotes would then differ.
+fn accepted_by_hand(take state: State, proposals: [Repair]) -> List<Repair> {
+  var accepted = List<Repair>(), kept = state
+  for repair in proposals {
+    var tried = copy kept
+    decision = Decision { repair, verdict: :accepted, by: "olive", at: Moment.epoch() }
+    tried.decisions.insert(("farm", tried.decisions.size()), decision)
+    if recommendations(tried) == recommendations(kept) {
+      accepted.push(repair)
+      kept = tried
+    }
+  }
+
+  accepted
+}
+
+test "the routine weekend totals are those that the owner would accept one at a time" (
+  files: [(Fault, u8); 2],
+  start: u8,
+  has_estimates: Bool,
+) {
+  var state = district_with_gaps()
+  early = inspection.inspect(state, "farm")
+  if has_estimates and offer.for_gaps(early.readings, early.nearby, early.proposals) is some(gaps) {
+    state.estimates.put("farm", Estimates { gaps, by: "olive", at: Moment.epoch() })
+  }
+
+  unread = file_with(:blank_weekends, first_day + Int(start), 240)
+  _ = take_in(edit state, "farm", unread, true, owner_role)
+  for (fault, at) in files {
+    _ = take_in(edit state, "farm", file_with(fault, first_day + Int(at), 30), true, owner_role)
+  }
+
+  found = inspection.inspect(state, "farm")
+  weekends = found.proposals.filter(proposal => proposal.kind is :weekend_total)
+  routine = Baseline(state, "farm", found.readings).routine_among(weekends)
+  expect routine == accepted_by_hand(state, weekends)
 }
