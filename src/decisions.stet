@@ -15,10 +15,16 @@ import ./repair { Kind, Repair }
 import ./repairs { ChangeView }
 import ./state { database, State }
 
+// A change usually gets a second, and one that tries many weekends on a long record takes more.
+const long_write = http.Options { cpu: 60s, time_limit: 60s }
+
 pub fn add_routes(edit router: http.Router<Text>) {
   router.write("POST /gauges/:gauge/repairs/:repair/accept", accept)
   router.write("POST /gauges/:gauge/repairs/:repair/reject", reject)
-  router.write("POST /gauges/:gauge/weekends/accept", accept_weekends)
+  router.with(
+    long_write,
+    group => group.write("POST /gauges/:gauge/weekends/accept", accept_weekends),
+  )
   router.read("GET /gauges/:gauge/decisions", list)
 }
 

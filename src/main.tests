@@ -1252,6 +1252,32 @@ test "weekend totals are judged with the estimates that are in use" {
   })
 }
 
+test "ten years of weekend totals, with five open quotes, take one call" {
+  set_time_limit(120s)
+  with_server(() => {
+    owner = log_in("olive")
+    dates = time.Date { year: 2012, month: 1, day: 3 }.through(time.Date {
+      year: 2021,
+      month: 12,
+      day: 31,
+    })
+
+    farm_rows = dates.map(date => match date.weekday() {
+      6 | 7 => "{date},"
+      1 => "{date},18"
+      else => "{date},6"
+    })
+
+    district =
+      thirsty_district(owner, farm_rows.join("\n"), dates.map(date => "{date},5").join("\n"))
+    var quotes: List<Text> = [district.quote]
+    for _ in 0..4 { quotes.push(thirsty_quote(owner, district.farm)) }
+    for quote in quotes { expect standing(owner, quote) == "10000 2609 1042 0" }
+    expect district.accept_weekends(owner).body == `{"accepted":521,"left":0}`
+    for quote in quotes { expect standing(owner, quote) == "10000 3651 0 0" }
+  })
+}
+
 test "two calls at once accept each weekend total once, and leave other gauges alone" {
   with_server(() => {
     owner = log_in("olive")

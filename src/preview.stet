@@ -83,12 +83,21 @@ pub fn Baseline.changes_from(self, repairs: [Repair]) -> List<Change> {
   @changes_under(Weather(readings, @gaps))
 }
 
+// Other changes wait while the routine repairs are picked out, so this keeps that to a few seconds.
+// It allows ten years of weekends with five quotes, even in a record that begins in 1850.
+const max_days_run = 250_000_000
+
 // Picks out, in order, the proposals that change no recommendation. Each is tried on top of those
 // picked before it, since repairs that change nothing one at a time can change a tank together.
+// It stops early if trying them all would take too long.
 pub fn Baseline.routine_among(self, proposals: [Repair]) -> List<Repair> {
   if @quotes.is_empty() { return copy proposals }
+
+  // Each try goes through the record once for each quote, and once to get its rainfall ready.
+  days_each = @weather.readings.days.size * (@quotes.size + 1)
   var routine = List<Repair>(), readings = copy @weather.readings
-  for proposal in proposals {
+  for at, proposal in proposals {
+    if (at + 1) * days_each > max_days_run { break }
     var tried = copy readings
     if not proposal.apply_to(edit tried) {
       panic("a proposal fits the readings that it was made from")

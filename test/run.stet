@@ -16,6 +16,7 @@ data Offer is Json { days: List<json.RawJson>, changes: List<json.RawJson>, prev
 data Quote is Json { estimated_days: Int }
 data Quotes is Json { quotes: List<Quote> }
 data Proposals is Json { repairs: List<Proposal> }
+data Tally is Json { accepted: Int, left: Int }
 
 const owner = Login { name: "olive", password: "a long password" }
 
@@ -66,8 +67,8 @@ fn add_gauge(api: web.Client, file: Str) -> Text {
   gauge
 }
 
-fn add_quotes(api: web.Client, gauge: Str) {
-  for at in 0..100 {
+fn add_quotes(api: web.Client, gauge: Str, count: Int = 100) {
+  for at in 0..count {
     quote = json.object()
       .put("customer", "Hemi")
       .put("gauge", gauge)
@@ -97,6 +98,33 @@ fn try_estimates(api: web.Client) {
   _ = timed("estimated readings", () => api.get("/gauges/{farm}/readings"))
   _ = timed("estimated review", () => api.get("/review"))
   _ = timed("take back", () => api.request(path, web.Request { method: "DELETE" }))
+}
+
+fn accept_weekends(api: web.Client, what: Str, gauge: Str) -> Tally {
+  post = web.Request { method: "POST" }
+  json.decode<Tally>(timed(what, () => api.request("/gauges/{gauge}/weekends/accept", post)).body)
+}
+
+// From 1850 to 2025.
+const all_weekends = 9_183
+
+// The busy gauge has 100 open quotes, and all but one of its weekends are still proposed.
+fn try_weekends(api: web.Client, busy: Str) {
+  cut_short = accept_weekends(api, "weekends, with 100 quotes", busy)
+  if cut_short != (Tally { accepted: 38, left: all_weekends - 39 }) {
+    panic("it didn't stop at the limit {cut_short}")
+  }
+
+  lately = add_gauge(api, longest_file(date => date.year < 2016 or date.weekday() <= 5))
+  add_quotes(api, lately, 5)
+  ten_years = accept_weekends(api, "ten years of weekends, with 5 quotes", lately)
+  if ten_years != (Tally { accepted: 522, left: 0 }) {
+    panic("ten years didn't take one call {ten_years}")
+  }
+
+  unquoted = add_gauge(api, longest_file(date => date.weekday() <= 5))
+  all = accept_weekends(api, "weekends, with no quotes", unquoted)
+  if all != (Tally { accepted: all_weekends, left: 0 }) { panic("they weren't all accepted {all}") }
 }
 
 fn timed<T: Owned, E>(what: Str, call: fn() -> T fails E) -> T fails E {
@@ -136,6 +164,8 @@ fn main() {
   if api.get_json<Proposals>("/gauges/{farm}/repairs?limit=1").repairs[0].id != proposed[1].id {
     panic("the decision is lost")
   }
+
+  try_weekends(api, farm)
 
   // On Windows, :term is a kill.
   stopped = exec.stop(server, :term, 10s)
