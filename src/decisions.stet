@@ -98,10 +98,41 @@ fn accept_weekends(owner: Owner, request: Request, gauge: Str) -> Response {
 }
 
 fn accept_routine_weekends(edit state: State, tx: Tx, gauge: Str) -> Tally {
+  claim if succeeds { preview.comes_true([], old state, state) }
+
+  // It accepts nothing but this gauge's proposed weekend totals, and does nothing else.
+  claim if succeeds {
+    any accepted: List<Repair> {
+      preview.accepts_all(old state, state, gauge, accepted)
+        and result.accepted == accepted.size
+        and any inspection.inspect(seen, inspected) returned found {
+          identical(seen, old state)
+            and inspected == gauge
+            and every made in accepted { made.kind is :weekend_total and found.proposals.has(made) }
+        }
+    }
+  }
+
   found = inspection.inspect(state, gauge)
   weekends = found.proposals.filter(proposal => proposal.kind is :weekend_total)
-  routine = Baseline(state, gauge, found.readings).routine_among(weekends)
-  for weekend in routine { _ = decide(edit state, tx, gauge, weekend, :accepted, []) }
+  baseline = Baseline(state, gauge, found.readings)
+  routine = baseline.routine_among(weekends)
+  for at, weekend in routine {
+    invariant state.has_decisions(gauge, state.decisions.count_in(:under(gauge)))
+    invariant preview.accepts_all(old state, state, gauge, routine[..at])
+    invariant every key: (Text, Int) {
+      state.decisions.row(key) == (old state).decisions.row(key)
+        or (old state).decisions.row(key) is none
+          and key.0 == gauge
+          and 0 <= key.1 < state.decisions.count_in(:under(gauge))
+          and state.decisions.row(key) is some(made)
+          and made.changes == []
+    }
+
+    _ = decide(edit state, tx, gauge, weekend, :accepted, [])
+  }
+
+  proof preview.routine_changes_nothing(old state, state, gauge, routine, baseline, found.readings)
   Tally { accepted: routine.size, left: weekends.size - routine.size }
 }
 
@@ -134,7 +165,7 @@ fn decide(
   verdict: Verdict,
   changes: [Change],
 ) -> Decision {
-  proved require state.can_replay(gauge)
+  proved require state.has_decisions(gauge, state.decisions.count_in(:under(gauge)))
   claim preview.adds_decision(old state, state, gauge, result)
   claim result.repair == proposal
     and result.verdict == verdict

@@ -87,10 +87,19 @@ pub spec fn reading_after(uploaded: Record, decisions: [Decision], day: Int) -> 
 }
 
 // A shift can make the record longer, and nothing makes it shorter.
-spec fn span_after(uploaded: Record, decisions: [Decision]) -> record.Span {
+pub spec fn span_after(uploaded: Record, decisions: [Decision]) -> record.Span {
   last = decisions.last() else return record.span_of(uploaded)
   earlier = span_after(uploaded, decisions[..decisions.size - 1])
   if counts(last) { earlier.widened(last.repair.first, last.repair.after.size) } else { earlier }
+}
+
+pub proof fn missing_outside_span(uploaded: Record, decisions: [Decision], day: Int) {
+  spec span = span_after(uploaded, decisions)
+  claim span.first <= day < span.end or reading_after(uploaded, decisions, day) is none
+
+  if decisions.size > 0 {
+    missing_outside_span(uploaded, decisions[..decisions.size - 1], day)
+  }
 }
 
 // Each accepted repair finds the readings that it was made for, once those before it are made.

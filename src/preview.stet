@@ -91,20 +91,35 @@ const max_days_run = 250_000_000
 // picked before it, since repairs that change nothing one at a time can change a tank together.
 // It stops early if trying them all would take too long.
 pub fn Baseline.routine_among(self, proposals: [Repair]) -> List<Repair> {
+  claim every picked in result { proposals.has(picked) }
+  claim @foresees([], result)
+
+  // No recommendation changes on the way either, so none is changed by one and put back by another.
+  claim every count in 0..result.size { @foresees([], result[..count]) }
+  claim if @quotes.is_empty() { result == proposals }
+
   if @quotes.is_empty() { return copy proposals }
 
   // Each try goes through the record once for each quote, and once to get its rainfall ready.
   days_each = @weather.readings.days.size * (@quotes.size + 1)
   var routine = List<Repair>(), readings = copy @weather.readings
   for at, proposal in proposals {
+    invariant history.is_replay(readings, @weather.readings, accepting(routine))
+    invariant every picked in routine { proposals.has(picked) }
+    invariant @foresees([], routine)
+    invariant every count in 0..routine.size { @foresees([], routine[..count]) }
+
     if (at + 1) * days_each > max_days_run { break }
     var tried = copy readings
     if not proposal.apply_to(edit tried) {
       panic("a proposal fits the readings that it was made from")
     }
 
-    if @changes_under(Weather(tried, @gaps)).is_empty() {
+    weather = Weather(tried, @gaps)
+    if @changes_under(weather).is_empty() {
       routine.push(proposal)
+      prove history.is_replay(tried, @weather.readings, accepting(routine))
+      proof one_weather_is_enough(self, routine, weather)
       readings = tried
     }
   }
@@ -227,6 +242,23 @@ pub spec fn adds_decision(before: State, after: State, gauge: Str, decision: Dec
     and after.decisions_on(gauge) == before.decisions_on(gauge) + [decision]
     and every other: Text {
       other == gauge or after.decisions_on(other) == before.decisions_on(other)
+    }
+}
+
+// The only difference is more decisions on this gauge, which accept these repairs in turn.
+pub spec fn accepts_all(before: State, after: State, gauge: Str, repairs: [Repair]) -> Bool {
+  identical(after, State { ..before, decisions: after.decisions })
+    and goes_on_with(before.decisions_on(gauge), after.decisions_on(gauge), repairs)
+    and every other: Text {
+      other == gauge or after.decisions_on(other) == before.decisions_on(other)
+    }
+}
+
+spec fn goes_on_with(earlier: [Decision], later: [Decision], repairs: [Repair]) -> Bool {
+  later.size == earlier.size + repairs.size
+    and later[..earlier.size] == earlier
+    and every at, made in repairs {
+      later[earlier.size + at].repair == made and history.counts(later[earlier.size + at])
     }
 }
 

@@ -50,6 +50,61 @@ proof fn quote_comes_true(
   }
 }
 
+// Repairs lead to just one weather, so trying that one is enough.
+proof fn one_weather_is_enough(baseline: Baseline, repairs: [Repair], weather: Weather) {
+  require history.is_replay(weather.readings, baseline.weather.readings, accepting(repairs))
+  require weather.uses(baseline.gaps), baseline.differs_by([], weather)
+  claim baseline.foresees([], repairs)
+
+  prove every later: Weather {
+    if history.is_replay(later.readings, baseline.weather.readings, accepting(repairs))
+        and later.uses(baseline.gaps) {
+      later == weather
+    }
+  } by {
+    history.one_replay(
+      later.readings,
+      weather.readings,
+      baseline.weather.readings,
+      accepting(repairs),
+    )
+    estimate.one_weather(later, weather, baseline.gaps)
+  }
+}
+
+pub proof fn routine_changes_nothing(
+  before: State,
+  after: State,
+  gauge: Str,
+  repairs: [Repair],
+  baseline: Baseline,
+  readings: Record,
+) {
+  require accepts_all(before, after, gauge, repairs)
+  require before.is_repaired_as(gauge, readings), baseline.is_of(before, gauge, readings)
+  require baseline.foresees([], repairs)
+  claim comes_true([], before, after)
+
+  prove every id: Text { is_reported([], id, before, after) } by {
+    if before.quotes.row(id) is some(quote) {
+      if quote.closed_with is none and quote.gauge == gauge {
+        prove every later: Weather {
+          if after.has_weather(gauge, later) { baseline.differs_by([], later) }
+        } by {
+          replay_goes_through(
+            readings,
+            later.readings,
+            before.upload_of(gauge),
+            before.decisions_on(gauge),
+            after.decisions_on(gauge),
+            repairs,
+          )
+        }
+      }
+    }
+  }
+}
+
 pub proof fn estimates_come_true(
   before: State,
   after: State,
@@ -102,11 +157,69 @@ proof fn replay_goes_on(
   }
 }
 
+// The same for several acceptances.
+proof fn replay_goes_through(
+  earlier: Record,
+  later: Record,
+  uploaded: Record,
+  decisions: [Decision],
+  all: [Decision],
+  repairs: [Repair],
+) {
+  require history.is_replay(earlier, uploaded, decisions), goes_on_with(decisions, all, repairs)
+  claim if history.is_replay(later, uploaded, all) {
+    history.is_replay(later, earlier, accepting(repairs))
+  }
+
+  replays_agree(earlier, later, uploaded, decisions, all, repairs)
+}
+
+proof fn replays_agree(
+  earlier: Record,
+  later: Record,
+  uploaded: Record,
+  decisions: [Decision],
+  all: [Decision],
+  repairs: [Repair],
+) {
+  require history.is_replay(earlier, uploaded, decisions), goes_on_with(decisions, all, repairs)
+  claim history.span_after(uploaded, all) == history.span_after(earlier, accepting(repairs))
+  claim every day: Int {
+    history.reading_after(uploaded, all, day)
+      == history.reading_after(earlier, accepting(repairs), day)
+  }
+
+  claim every at, _ in later.days {
+    history.reading_after(uploaded, all, later.first + at)
+      == history.reading_after(earlier, accepting(repairs), later.first + at)
+  }
+
+  if repairs.size > 0 {
+    replays_agree(
+      earlier,
+      later,
+      uploaded,
+      decisions,
+      all[..all.size - 1],
+      repairs[..repairs.size - 1],
+    )
+    prove accepting(repairs)[..repairs.size - 1] == accepting(repairs[..repairs.size - 1])
+  } else {
+    prove every at, _ in later.days {
+      history.reading_after(uploaded, decisions, later.first + at)
+        == record.reading_on(earlier, later.first + at)
+    } by {
+      history.missing_outside_span(uploaded, decisions, later.first + at)
+    }
+  }
+}
+
 pub proof fn next_row_adds_decision(before: State, after: State, gauge: Str, decision: Decision) {
   spec count = before.decisions.count_in(:under(gauge))
 
   require count <= 1 << 50
-  require before.can_replay(gauge), identical(after, State { ..before, decisions: after.decisions })
+  require before.has_decisions(gauge, count),
+    identical(after, State { ..before, decisions: after.decisions })
   require after.decisions.differs_only_at(before.decisions, (gauge, count))
   require before.decisions.row((gauge, count)) is none,
     after.decisions.row((gauge, count)) == decision
