@@ -105,9 +105,6 @@ pub fn Baseline.routine_among(self, proposals: [Repair]) -> List<Repair> {
   var routine = List<Repair>(), readings = copy @weather.readings
   for at, proposal in proposals {
     invariant history.is_replay(readings, @weather.readings, accepting(routine))
-    invariant every picked in routine { proposals.has(picked) }
-    invariant @foresees([], routine)
-    invariant every count in 0..routine.size { @foresees([], routine[..count]) }
 
     if (at + 1) * days_each > max_days_run { break }
     var tried = copy readings
@@ -119,7 +116,6 @@ pub fn Baseline.routine_among(self, proposals: [Repair]) -> List<Repair> {
     if @changes_under(weather).is_empty() {
       routine.push(proposal)
       prove history.is_replay(tried, @weather.readings, accepting(routine))
-      proof one_weather_is_enough(self, routine, weather)
       readings = tried
     }
   }

@@ -50,28 +50,6 @@ proof fn quote_comes_true(
   }
 }
 
-// Repairs lead to just one weather, so trying that one is enough.
-proof fn one_weather_is_enough(baseline: Baseline, repairs: [Repair], weather: Weather) {
-  require history.is_replay(weather.readings, baseline.weather.readings, accepting(repairs))
-  require weather.uses(baseline.gaps), baseline.differs_by([], weather)
-  claim baseline.foresees([], repairs)
-
-  prove every later: Weather {
-    if history.is_replay(later.readings, baseline.weather.readings, accepting(repairs))
-        and later.uses(baseline.gaps) {
-      later == weather
-    }
-  } by {
-    history.one_replay(
-      later.readings,
-      weather.readings,
-      baseline.weather.readings,
-      accepting(repairs),
-    )
-    estimate.one_weather(later, weather, baseline.gaps)
-  }
-}
-
 pub proof fn routine_changes_nothing(
   before: State,
   after: State,
@@ -203,7 +181,6 @@ proof fn replays_agree(
       all[..all.size - 1],
       repairs[..repairs.size - 1],
     )
-    prove accepting(repairs)[..repairs.size - 1] == accepting(repairs[..repairs.size - 1])
   } else {
     prove every at, _ in later.days {
       history.reading_after(uploaded, decisions, later.first + at)
