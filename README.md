@@ -1,6 +1,6 @@
 # Rain Gauge Record Intake
 
-An HTTP service for one rainwater tank installer. Staff upload farmers' daily gauge records. The service compares nearby gauges to spot dates shifted by a day, blanks entered as zero and weekend totals recorded on Monday, and proposes repairs. For each one it shows which open quotes would get another tank size, and the owner accepts or rejects it. It also offers estimates for a gauge's missing days, which the owner can accept in one go. NOTES.md has the decisions that the spec left open.
+An HTTP service for one rainwater tank installer. Staff upload farmers' daily gauge records. The service compares nearby gauges to spot dates shifted by a day, blanks entered as zero and weekend totals recorded on Monday, and proposes repairs. For each one it shows which open quotes would get another tank size, and the owner accepts or rejects it. The weekend totals that change no recommendation can be accepted together. It also offers estimates for a gauge's missing days, which the owner can accept in one go. NOTES.md has the decisions that the spec left open.
 
 ## Running it
 
@@ -48,12 +48,15 @@ All but `POST /login` and `GET /healthz` need the token. An error is `{"error": 
 | `GET /gauges/:id/repairs/:repair` | | One of them day by day, beside the neighbours' readings |
 | `POST /gauges/:id/repairs/:repair/accept` | Owner | `{preview}`. It gets 409 `stale_preview` if the changes are no longer those that were shown |
 | `POST /gauges/:id/repairs/:repair/reject` | Owner | |
+| `POST /gauges/:id/weekends/accept` | Owner | No body. It accepts the proposed weekend totals that change no open quote's recommendation, earliest first, and answers with how many it `accepted` and how many it `left` |
 | `GET /gauges/:id/decisions` | | Who decided what, and which recommendations it changed |
 | `GET /gauges/:id/estimates` | | The `days` that are offered now, or `why_none`, the `changes` that accepting would make, a `preview` token, and who `accepted` the saved estimates and when |
 | `POST /gauges/:id/estimates/accept` | Owner | `{preview}`. It saves the offer in place of the earlier estimates, and answers with its `changes`. It gets 409 `nothing_to_estimate` if no days are offered, or `stale_preview` if the days, their estimates or the changes aren't those shown |
 | `DELETE /gauges/:id/estimates` | Owner | Takes back any saved estimates, and answers with the `changes` |
 
 A list that has `next` comes in pages: pass that as `?from=`, and a page's size as `?limit=`. A recommendation is `{"tank_litres": 10000, "why_none": null}`, or has no tank and the reason `no_size_is_enough`, `too_few_readings` or `too_many_missing_days`. The last means that the tank would have to be larger if the missing days were dry than if they're left out.
+
+**One call to accept weekend totals has a limit.** It tries the earliest 250,000,000 ÷ (the days in the gauge's record × (its open quotes + 1)) of them, and counts any others as `left`. That's enough for a ten-year record with 100 open quotes, or for ten years of weekends with five open quotes in a record that begins in 1850. At worst, with such a record and 100 open quotes, it's 38. With no open quote there's no limit. Call it again to go on. It starts from the earliest each time, so if it accepts none, decide on those first. Ten years with five quotes takes about 0.2 s. A call that reaches the limit takes several seconds, and other changes wait for it.
 
 A tank's starting level is an estimate, since nobody knows the weather before a record began. It's what a run from empty through the record's whole years leaves in the tank.
 
@@ -81,7 +84,8 @@ The proofs cover calls that return, and take the store's word for how its tables
 **Proved of a decision**
 - Whichever route saves an acceptance, each quote in its list of changes goes from its `before` to another recommendation, its `after`, and no other quote's recommendation changes, on any gauge. A rejection changes none. This is about `recommendation`: a repair can also alter a quote's counts of days and its two sizes, which a preview doesn't show.
 - Given a gauge's open quotes and repaired record, a preview lists each recommendation that the repair would change, once, and no others, with the token for that list. That allows for the estimates that it puts out of use or back in. That the routes which show previews pass in the right gauge is only tested.
-- The accept route goes through only if its list has the token that the owner sent. Nothing would make a new route ask for one. The token is a 64-bit hash, and that other changes get another token is only tested.
+- Accepting a single repair goes through only if its list has the token that the owner sent. Nothing would make a new route ask for one. The token is a 64-bit hash, and that other changes get another token is only tested.
+- Accepting weekend totals in one go changes no quote's recommendation, on any gauge. All that it does is accept weekend totals that are proposed for that gauge when it's called, with the amounts that were proposed, and `accepted` is how many. That it accepts every one that it should, earliest first and under the owner's name, is only tested, as are `left` and the limit.
 
 **Proved of estimates**
 - A quote uses just its gauge's saved estimates whose gap is as it was, and never in place of a reading.
