@@ -69,23 +69,27 @@ The proofs cover calls that return, and take the store's word for how its tables
 - Spreading a total keeps it to the tenth of a millimeter. No repair of any kind adds or loses rain, and a repaired record has exactly as much as was uploaded.
 - No proposed repair reaches before its record's first day or after its last.
 - A blank cell is read as missing, and nothing else is. The rest of reading a CSV file is only tested, including that every line is read as a row or else the file is refused.
-- An upload saves every row that was read from the file, and touches no other day or gauge's readings. A refused one changes nothing. Without `?replace=true`, no reading is overwritten and no accepted repair is undone. With it, the rows that were read are never refused, except to staff on a gauge that has an accepted repair. That staff are refused only if they'd undo one, and that a file of new days gets in without it, are only tested.
+- An upload saves every row that was read from the file, and touches no other day or gauge's readings. A refused one changes nothing.
+- Without `?replace=true`, no reading is overwritten and no accepted repair is undone. That a file of new days gets in without it is only tested.
+- With `?replace=true`, a file that could be read is refused only to staff, and only on a gauge that has an accepted repair. That they get through when they'd undo none is only tested.
 - Each day of a repaired record has the reading from the last accepted repair that covers it, or else the uploaded one. So a missing day stays missing unless an upload or an accepted repair fills it.
-- Given the days that an upload changed, the decisions to withdraw are exactly those about one of those days, and the accepted repairs that no longer fit. Those that are left still fit. That the upload passes on the right days is only tested.
+- The decisions that are picked for an upload to withdraw are exactly those about a day that it changed, and the accepted repairs that no longer fit. The other repairs still fit. Finding the days that it changed is only tested.
 
 **Proved of a quote**
-- An open quote is worked out from its gauge's repaired record, the estimates in use and today's stock. A closed one gives the advice that it was closed with. Reading one that an older version closed is only tested.
-- A recommended tank is stocked, and meets the limit on empty days whatever really fell on the missing days, if the other days' readings and the estimates in use are right. Each smaller stocked size misses the limit if they were dry.
+- An open quote is worked out from its gauge's repaired record, the estimates in use and today's stock. A closed one gives the advice that was saved with it. That closing saves what the quote said at the time is only tested, as is reading one that an older version closed.
+- An open quote's recommended tank is stocked, and meets the limit on empty days over the record, whatever really fell on the missing days. Each smaller stocked size misses the limit if they were dry. This takes the readings, the accepted repairs and the estimates in use as right, so a blank that was typed as 0 counts as dry until it's repaired.
 - Each of the two sizes is the smallest stocked one that meets the limit, with the missing days left out or dry, and `no_size_is_enough` means that none does. The recommendation is the size if dry, or `too_many_missing_days` exactly when that's the larger. `too_few_readings` is given exactly when some calendar month has no year with 20 readings, which estimates don't count toward.
-- `recorded_days`, `missing_days`, `estimated_days` and `why_none` are right.
-- Both sizes take their starting level from the record's whole years, as NOTES.md defines them. "Meets the limit" is from that estimate. That it doesn't join a record's last drought to its first is only tested, in weather that's the same each year.
+- `recorded_days`, `missing_days`, `estimated_days` and `why_none` are right. A day that an accepted repair has filled counts as recorded.
+- Both sizes take their starting level from the record's whole years, as NOTES.md defines them. "Meets the limit" assumes that level. That it doesn't join a record's last drought to its first is only tested, in weather that's the same each year.
 - Over those whole years, a tank that's found never to be empty had at least as much rain on the roof as the household used, counting the estimates in use. For the size with the missing days left out, that leaves out those days' water too.
 
 **Proved of a decision**
-- Whichever route saves an acceptance, each quote in its list of changes goes from its `before` to another recommendation, its `after`, and no other quote's recommendation changes, on any gauge. A rejection changes none. This is about `recommendation`: a repair can also alter a quote's counts of days and its two sizes, which a preview doesn't show.
-- Given a gauge's open quotes and repaired record, a preview lists each recommendation that the repair would change, once, and no others, with the token for that list. That allows for the estimates that it puts out of use or back in. That the routes which show previews pass in the right gauge is only tested.
-- Accepting a single repair goes through only if its list has the token that the owner sent. Nothing would make a new route ask for one. The token is a 64-bit hash, and that other changes get another token is only tested.
-- Accepting weekend totals in one go changes no quote's recommendation, on any gauge. All that it does is accept weekend totals that are proposed for that gauge when it's called, with the amounts that were proposed, and `accepted` is how many. That it accepts every one that it should, earliest first and under the owner's name, is only tested, as are `left` and the limit.
+
+These are about a quote's `recommendation` alone. Without any preview showing it, an accepted repair can also alter a quote's counts of days and its two sizes, put estimates out of use, and add or remove other proposals.
+- Accepting a repair, by any route, changes exactly the recommendations that its decision lists, each from its `before` to its `after`. No other quote's changes, on any gauge. A rejection changes none.
+- A preview lists each recommendation that the repair would change, once, and no others, with the token for that list. It allows for the estimates that the repair puts out of use or back in. That the routes which show previews use the right gauge is only tested.
+- Accepting a single repair goes through only if its changes have the token that the owner sent. A route that's added later needn't ask for one. That other changes get another token, which is a 64-bit hash, is only tested. So is that the repair which is accepted or rejected is the one that the owner named.
+- Accepting weekend totals in one go changes no quote's recommendation, on any gauge. It saves nothing but acceptances of weekend totals that are proposed for that gauge when it's called, with the amounts that were proposed, and `accepted` is how many. That it accepts every one that it should, earliest first and under the owner's name, is only tested, as are `left` and the limit.
 
 **Proved of estimates**
 - A quote uses just its gauge's saved estimates whose gap is as it was, and never in place of a reading.
@@ -94,7 +98,7 @@ The proofs cover calls that return, and take the store's word for how its tables
 - Each offered gap is a whole run of missing days. Taking the rain that was left in a gauge off a gap's estimates lowers their total by that much, or to 0, and raises none. The amounts themselves, how much was left in the gauge, and which gaps are offered are only tested, against a plain version.
 
 **Proved for every route, and also checked at each change**
-- Only the owner decides on a repair, undoes an accepted one, accepts estimates, takes them back or changes the stock. Staff can still withdraw a rejection, by an upload.
+- Only the owner decides on a repair, undoes an accepted one, accepts estimates, takes them back or changes the stock. An upload by staff can still withdraw a rejection, or put estimates out of use. A weekend total whose rejection is withdrawn can be accepted in one go with the others.
 - Deciding on a repair leaves the uploaded readings as they were.
 - A decision can be withdrawn, but not altered or removed, and a gauge's decisions are numbered without gaps.
 - A closed quote never changes.
@@ -102,4 +106,4 @@ The proofs cover calls that return, and take the store's word for how its tables
 
 **Only checked at each change:** accepted repairs fit the readings under them, a decision is only withdrawn when its gauge's readings change, and the limits on gauges and open quotes.
 
-**Only tested:** which repairs are proposed (on made-up weather, and not yet on real records), that a file of real readings gets in whatever has been estimated, that each route passes its request to the proved functions and writes their answer as JSON, that valid requests are accepted, who may call each route, and simultaneous requests, crashes and disk faults. test/run.stet runs the built server on 176 years of readings with 100 sizes and 100 open quotes, where a page of previews takes two or three seconds, and an offer of estimates about half a second. How close estimates come to the real rain hasn't been checked at all.
+**Only tested:** which repairs are proposed (on made-up weather, and not yet on real records), that a rejected one isn't proposed again, that a file of real readings gets in whatever has been estimated, that each route passes its request to the proved functions and writes their answer as JSON, that valid requests are accepted, who counts as the owner and who may call each route, and simultaneous requests, crashes and disk faults. test/run.stet runs the built server on 176 years of readings with 100 sizes and 100 open quotes, where a page of previews takes two or three seconds, and an offer of estimates about half a second. How close estimates come to the real rain hasn't been checked at all.
