@@ -1074,23 +1074,28 @@ fn unread_weekend(monday: Str, total: Str) -> List<(Text, Text)> {
   })
 }
 
-fn thirsty_quote(owner: TestClient, gauge: Str) -> Text {
+fn thirsty_quote(owner: TestClient, gauge: Str, daily_litres: Int = 405) -> Text {
   form = json.object()
     .put("customer", "Hemi")
     .put("gauge", gauge)
     .put("roof_m2", 200)
-    .put("daily_litres", 405)
+    .put("daily_litres", daily_litres)
     .put("max_empty_days", 0)
   owner.post("/quotes", form.finish()).text_at("id")
 }
 
-fn thirsty_district(owner: TestClient, farm_rows: Str, nearby_rows: Str) -> District {
+fn thirsty_district(
+  owner: TestClient,
+  farm_rows: Str,
+  nearby_rows: Str,
+  daily_litres: Int = 405,
+) -> District {
   _ = restock(owner, "[10000,15000,20000,25000,30000,50000]")
   neighbours = [-39.49, -39.51].map(latitude => add_gauge(owner, "Neighbour", latitude))
   for gauge in neighbours { expect upload(owner, gauge, nearby_rows).status() == 200 }
   farm = add_gauge(owner, "Farm")
   expect upload(owner, farm, farm_rows).status() == 200
-  District { farm, neighbours, quote: thirsty_quote(owner, farm) }
+  District { farm, neighbours, quote: thirsty_quote(owner, farm, daily_litres) }
 }
 
 // The farm has 6 mm when the neighbours have 5 mm, apart from three weekend totals in June 2020 and
@@ -1324,6 +1329,88 @@ test "whatever fails, weekend totals are saved together, and a retry gets the sa
 
     expect district.accept_weekends(patient).body == `{"accepted":3,"left":0}`
     expect district.decisions(owner).int_at("decisions.size") == 3
+  })
+}
+
+// Rows for 2020, which is dry until March and then has `usual` each day. Each of the `others` has a
+// date and the readings from then on, with _ for a blank, as in ("02-08", "_ _ 12").
+fn rows_for_2020(usual: Str, others: [(Str, Str)]) -> Text {
+  var cells = Map<Int, Text>()
+  for (from, readings) in others {
+    first = time.Date.parse("2020-{from}") else panic("that's not a date")
+    for at, word in readings.words().list() {
+      cells[first.day_number() + at] = word.replace("_", "")
+    }
+  }
+
+  time.Date { year: 2020, month: 1, day: 1 }.through(time.Date { year: 2020, month: 12, day: 31 })
+    .map(date => {
+      "{date},{cells.get(date.day_number()) else if date.month <= 2 { "0" } else { "{usual}" }}"
+    })
+    .join("\n")
+}
+
+fn district_in_2020(
+  owner: TestClient,
+  nearby: [(Str, Str)],
+  farm: [(Str, Str)],
+  daily_litres: Int = 550,
+  usual_nearby: Str = "5",
+) -> District {
+  thirsty_district(
+    owner,
+    rows_for_2020("6", farm),
+    rows_for_2020(usual_nearby, nearby),
+    daily_litres,
+  )
+}
+
+// Each proposal with the readings that it would leave, as in "weekend_total 02-08 12.0 0.0 0.0".
+fn District.proposed(self, client: TestClient) -> List<Text> {
+  listed = @repairs(client)
+  List.filled_by(listed.int_at("repairs.size"), at => {
+    shown = client.get(repair_path(@farm, listed, at))
+    after = List.filled_by(shown.int_at("days.size"), day => shown.json_at("days.{day}.after_mm"))
+    from = shown.text_at("repair.from")
+    "{shown.text_at("repair.kind")} {from.trim_prefix("2020-")} {after.join(" ")}"
+  })
+}
+
+fn District.accept_first_repair(self, owner: TestClient) {
+  expect accept(owner, @farm, @repairs(owner), 0).status() == 200
+}
+
+const february_saturdays: [Str] = ["02-01", "02-08", "02-15", "02-22"]
+
+test "a drier farm's weekend totals are spread, and aren't estimated as well" {
+  (weekend, left) = each(("0 0 12", 0), ("_ _ 12", 2))
+  with_server(() => {
+    owner = log_in("olive")
+    nearby = february_saturdays.map<(Str, Str)>(saturday => (saturday, "30"))
+    farm = february_saturdays.map<(Str, Str)>(saturday => (saturday, weekend))
+    district = district_in_2020(owner, nearby, farm, 600, usual_nearby: "15")
+    expect district.proposed(owner)
+      == february_saturdays.map(saturday => "weekend_total {saturday} 12.0 0.0 0.0")
+
+    tally = district.accept_weekends(owner)
+    expect tally.int_at("accepted") == 4 - left and tally.int_at("left") == left
+    for _ in 0..left { district.accept_first_repair(owner) }
+    expect district.proposed(owner) == [] and runs_in(district.offer(owner)) == ""
+    expect standing(owner, district.quote) == "30000 366 0 0"
+  })
+}
+
+test "a small total has to be too much for Monday alone, and enough for the weekend" {
+  (nearby, farm, proposal) = each(
+    ("20 0 2", "0 0 7.1", "weekend_total 02-08 6.4 0.0 0.7"),
+    ("20 0 2", "0 0 7", "blanks_as_zero 02-08 null"),
+    ("20 0 0", "0 0 6.4", "weekend_total 02-08 6.4 0.0 0.0"),
+    ("20 0 0", "0 0 6.3", "blanks_as_zero 02-08 null"),
+  )
+  with_server(() => {
+    owner = log_in("olive")
+    expect district_in_2020(owner, [("02-08", nearby)], [("02-08", farm)]).proposed(owner)
+      == [proposal]
   })
 }
 
