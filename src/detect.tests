@@ -86,6 +86,36 @@ test "a weekend total is shared out as the neighbours' rain was" {
   expect kinds("0 0 0 0 1 0 0 22.1 0", around) == [:weekend_total]
 }
 
+type Fall = Int where 0 <= it <= 100  // in whole millimeters
+type WideFall = Int where 5 <= it <= 100
+
+// A record that starts on a Friday.
+fn from_friday(rain: [Int]) -> Record {
+  Record { first: monday + 4, days: rain.map<Reading>(tenths => Tenths(tenths)) }
+}
+
+// The farm has from 40% to 300% of its neighbours' rain, and little of that fell on Monday.
+test "a wet weekend's rain goes back on its days, however wet or dry the farm is" (
+  on_saturday: Fall,
+  on_sunday: WideFall,
+  is_reversed: Bool,
+) {
+  weekend = if is_reversed { [on_sunday, on_saturday] } else { [on_saturday, on_sunday] }
+  for on_monday in 0..=weekend.sum() / 20 {
+    weather = [1, weekend[0], weekend[1], on_monday, 0]
+    around = from_friday(weather.map(mm => mm * 10))
+    for tenths_per_mm in 4..=30 {
+      truth = weather.map(mm => mm * tenths_per_mm)
+      for unread in [none, some(Tenths(0))] {
+        var own = from_friday(truth)
+        own.write(own.first + 1, [unread, unread, Tenths(truth[1..4].sum())])
+        for fix in propose(own, around, []) { expect fix.apply_to(edit own) }
+        expect own == from_friday(truth)
+      }
+    }
+  }
+}
+
 test "a Saturday that was read is left alone" {
   expect repaired("0 0 0 0 1 9 0 12", "0 0 0 0 1 10 5 5") == days("0 0 0 0 1 9 6 6")
   expect repaired("0 0 0 0 1 0 _ 12", "0 0 0 0 1 1 5 5") == days("0 0 0 0 1 0 6 6")
