@@ -31,7 +31,8 @@ None.
 - A gauge's neighbours are the nearest eight within 25 km whose records overlap its own, with their accepted repairs. They're chosen once for the whole record, so nearer gauges that barely overlap it can crowd out others. A day is checked only if two of them have a reading, and `unchecked_days` counts the rest. A neighbour's Monday doesn't count if its Sunday is missing. What they had is the most that over half of them reached.
 - Of the readings that a shift moves, four have to be 2 mm or more and clearly fit the neighbours better one day over. It has to halve their mismatch, and fit at least as well as a move the other way. The day that it leaves behind becomes missing.
 - A shift never writes over rain, and never puts a reading before the record's first day or after its last. One that would is cut back and judged by what it then moves, and the other days stay as they were dated. A shift past either end that an older version accepted stays, so a file that has that day undoes it.
-- A weekend total is a Monday after a Sunday, or a Saturday and Sunday, that are all blank or all zero and follow a day with a reading. It has to be within a factor of three of the neighbours' total, and is shared out as their rain was. So a blank weekend can be proposed as dry, if they were dry and Monday agrees. Totals on other days, as after a holiday Monday, aren't spread.
+- A weekend total is a Monday after a Sunday, or a Saturday and Sunday, that are all blank or all zero and follow a day with a reading. It has to be within a factor of three of the neighbours' total, give or take 1 mm, and is shared out as their rain was. Totals on other days, as after a holiday Monday, aren't spread.
+- After a wet weekend, when the neighbours had 2 mm or more on the unread days, Monday also has to be nearer to their total than to their Monday, or else over three times their Monday, plus 1 mm. After a drier one, only blanks are filled. So a blank weekend can be proposed as dry, if they were dry and Monday agrees.
 - A zero is proposed as a blank if the neighbours had 5 mm or more, unless that rain shows up in the next wet reading or on the day before, as more than they're known to have had. It becomes missing, and the repair doesn't estimate it.
 - Proposals never share a day. A shift comes before a weekend total, and that before a blank, so deciding one can bring up another.
 - A repair isn't proposed if decisions of the same kind already cover all of its days.

@@ -59,13 +59,15 @@ fn weekend_total(own: Record, nearby: Record, monday: Int) -> Repair? {
 
   var weights: List<Tenths> = around.filter_map(reading => reading)
   expected = weights.sum(rain => Int(rain))
-  on_weekend = expected - Int(weights[weights.size - 1])
+  on_monday = Int(weights[weights.size - 1])
+  on_weekend = expected - on_monday
   if not is_roughly(Int(total), expected) { return none }
 
-  // After a wet weekend, Monday has to look more like the neighbours' total than like their Monday.
-  // After a dry one, zeros are right as they are, but blanks can be filled.
+  // After a wet weekend, Monday has to look more like the neighbours' total than like their Monday,
+  // or else be too much for one day's rain, as a drier farm's total can be. After a dry one, zeros
+  // are right as they are, but blanks can be filled.
   is_called_for = if on_weekend >= wet_weekend {
-    Int(total) * 2 > expected * 2 - on_weekend
+    Int(total) * 2 > expected * 2 - on_weekend or is_far_above(Int(total), on_monday)
   } else {
     own.on(first) is none
   }
@@ -86,8 +88,10 @@ fn first_unread_day(own: Record, monday: Int) -> Int? {
   if saturday is not none { monday - 1 } else { none }
 }
 
-// Within a factor of three, give or take a millimeter, as hill and valley gauges can be.
-fn is_roughly(a: Int, b: Int) -> Bool { a <= b * 3 + 10 and b <= a * 3 + 10 }
+// Hill and valley gauges can differ by a factor of three, give or take a millimeter.
+fn is_far_above(a: Int, b: Int) -> Bool { a > b * 3 + 10 }
+
+fn is_roughly(a: Int, b: Int) -> Bool { not is_far_above(a, b) and not is_far_above(b, a) }
 
 // A shower can miss one farm, but this much rain on most of its neighbours seldom does.
 const widespread_rain = 50
