@@ -1414,6 +1414,36 @@ test "a small total has to be too much for Monday alone, and enough for the week
   })
 }
 
+test "a fall that was written a day early doesn't settle a zero a fortnight later" {
+  (later_fall, estimate) = each(("30", "28.8"), ("20", "19.2"))
+  with_server(() => {
+    owner = log_in("olive")
+    district = district_in_2020(owner, [("02-05", "20"), ("02-19", later_fall)], [("02-04", "24")])
+    expect district.proposed(owner) == ["blanks_as_zero 02-19 null"]
+
+    district.accept_first_repair(owner)
+    expect district.proposed(owner) == []
+    offer = district.offer(owner)
+    expect runs_in(offer) == "2020-02-19 1x{estimate}"
+    expect district.accept(owner, offer).status() == 200
+    expect recommended(owner, district.quote) == "25000"
+  })
+}
+
+test "a late reading explains as many of the falls before it as it has the rain for" {
+  (late_reading, proposals) = each<(Str, List<Text>)>(
+    ("24", ["blanks_as_zero 02-05 null"]),
+    ("25", []),
+    ("9.9", ["blanks_as_zero 02-05 null {"0.0 ".repeat(13)}null"]),
+  )
+  with_server(() => {
+    owner = log_in("olive")
+    district =
+      district_in_2020(owner, [("02-05", "30"), ("02-19", "20")], [("02-21", late_reading)])
+    expect district.proposed(owner) == proposals
+  })
+}
+
 // The next two tests find each route by themselves. This gives them people, and something to work
 // on.
 fn set_up(name: Str) -> Customer {
