@@ -116,6 +116,19 @@ test "a wet weekend's rain goes back on its days, however wet or dry the farm is
   }
 }
 
+// In one run of zeros, the farmer may have written the first fall a day early and read the last a
+// day late. Those between were typed as 0, and one is larger than the last.
+test "only the falls that were lost become blanks, whatever happened to the others in their run" (
+  early: WideFall?,
+  lost: [WideFall; 2],
+  late: WideFall?,
+) {
+  (first, last) = (early else 0, late else 0)
+  around = from_friday([0, first, 0, lost[0], last + lost[1], last, 0].map(mm => mm * 10))
+  own = from_friday([first, 0, 0, 0, 0, 0, last].map(mm => mm * 10))
+  expect propose(own, around, []) == [Repair.restore_blanks(own.first + 3, [true, true])]
+}
+
 test "a Saturday that was read is left alone" {
   expect repaired("0 0 0 0 1 9 0 12", "0 0 0 0 1 10 5 5") == days("0 0 0 0 1 9 6 6")
   expect repaired("0 0 0 0 1 0 _ 12", "0 0 0 0 1 1 5 5") == days("0 0 0 0 1 0 6 6")
@@ -192,6 +205,72 @@ test "any readings give repairs that can all be made together" (pairs: List<(Rea
   var readings = copy own
   for fix in propose(own, Record { first: monday, days: pairs.map(pair => pair.1) }, []) {
     expect fix.fits(own) and fix.apply_to(edit readings) and fix.after != fix.before
+  }
+}
+
+// A few weeks of a gauge and its neighbours, with long runs of zeros, unread weekends, and amounts
+// that often tie.
+fn untidy_weeks(edit rng: random.Rng) -> (Record, Record) {
+  amounts: [Reading] = [none, 10, 25, 49, 50, 51, 100, 120, 150, 200, 240, 360]
+  (first, size) = (monday + rng.below(7), 4 + rng.below(24))
+  var own = Record {}, around = Record {}
+  for day in first..first + size {
+    own.write(day, [if rng.chance(0.7) { 0 } else { amounts[rng.below(amounts.size)] }])
+    around.write(day, [if rng.chance(0.5) { 0 } else { amounts[rng.below(amounts.size)] }])
+    if record.is_monday(day) and day - 2 > first and rng.chance(0.7) {
+      unread: Reading = if rng.chance(0.5) { 0 } else { none }
+      total = Tenths(around.between(day - 2 - rng.below(2), day + 1).sum(rain => Int(rain else 0)))
+      own.write(day - 2, [if rng.chance(0.2) { 0 } else { unread }, unread, total])
+    }
+  }
+
+  (own, around)
+}
+
+// What follows is NOTES.md's rule for blanks, a day at a time.
+
+fn end_of_zeros(own: Record, day: Int) -> Int {
+  if own.on(day) == some(0) { end_of_zeros(own, day + 1) } else { day }
+}
+
+fn is_on_the_day_before(own: Record, around: Record, day: Int) -> Bool {
+  (some(read), some(usual)) = (own.on(day - 1), around.on(day - 1)) else return false
+  (Int(read) - Int(usual)) * 2 >= Int(around.on(day) else 0)
+}
+
+fn is_in_the_next_wet_reading(own: Record, around: Record, day: Int) -> Bool {
+  end = end_of_zeros(own, day)
+  wait = own.between(end, own.end()).find_where(rain => (rain else 0) > 0) else return false
+  wet = end + wait
+  if around.between(end, wet + 1).has(none) { return false }
+  extra = Int(own.on(wet) else 0) - around.between(end, wet + 1).sum(rain => Int(rain else 0))
+  extra * 2 >= around.between(day, end).sum(rain => Int(rain else 0))
+}
+
+fn plain_blanks(own: Record, around: Record) -> List<Repair> {
+  blanks = List.filled_by(own.days.size, at => own.first + at).filter(day => {
+    own.on(day) == some(0)
+      and (around.on(day) else 0) >= 50
+      and not is_on_the_day_before(own, around, day)
+      and not is_in_the_next_wet_reading(own, around, day)
+  })
+
+  blanks.chunks_by(day => end_of_zeros(own, day)).map(run => {
+    size = run[run.size - 1] + 1 - run[0]
+    Repair.restore_blanks(run[0], List.filled_by(size, at => run.has(run[0] + at)))
+  })
+}
+
+fn share_a_day(a: Repair, b: Repair) -> Bool { a.first < b.end() and b.first < a.end() }
+
+test "each zero is proposed as a blank exactly when its own rain doesn't show up" (seed: Int) {
+  var rng = random.new(seed)
+  for _ in 0..200 {
+    (own, around) = untidy_weeks(edit rng)
+    proposed = propose(own, around, [])
+    others = proposed.filter(fix => fix.kind is not :blanks_as_zero)
+    expect proposed.filter(fix => fix.kind is :blanks_as_zero)
+      == plain_blanks(own, around).filter(fix => not others.any(other => share_a_day(fix, other)))
   }
 }
 
