@@ -16,6 +16,7 @@ None.
 10. An estimate is used only once the owner has accepted it, and only on a day that has no reading.
 11. An estimate is never passed off as a reading: no proposed repair or other estimate, on any gauge, rests on one.
 12. Only the owner can accept weekend totals in one go. That accepts nothing but the gauge's proposed weekend totals, with the amounts that were proposed, and changes no recommendation.
+13. A zero whose rain shows up, by the rule under Proposals, is never proposed as a blank.
 
 ## Other rules
 **Uploads**
@@ -33,7 +34,10 @@ None.
 - A shift never writes over rain, and never puts a reading before the record's first day or after its last. One that would is cut back and judged by what it then moves, and the other days stay as they were dated. A shift past either end that an older version accepted stays, so a file that has that day undoes it.
 - A weekend total is a Monday after a Sunday, or a Saturday and Sunday, that are all blank or all zero and follow a day with a reading. It has to be within a factor of three of the neighbours' total, give or take 1 mm, and is shared out as their rain was. Totals on other days, as after a holiday Monday, aren't spread.
 - After a wet weekend, when the neighbours had 2 mm or more on the unread days, Monday also has to be nearer to their total than to their Monday, or else over three times their Monday, plus 1 mm. After a drier one, only blanks are filled. So a blank weekend can be proposed as dry, if they were dry and Monday agrees.
-- A zero is proposed as a blank if the neighbours had 5 mm or more, unless that rain shows up in the next wet reading or on the day before, as more than they're known to have had. It becomes missing, and the repair doesn't estimate it.
+- Each zero on which the neighbours had 5 mm or more is judged by itself. It's proposed as a blank unless its rain shows up in one of two ways:
+  - The day before has a reading that's above its own nearby figure by at least half of this day's.
+  - The next wet reading's surplus is at least half of the neighbours' rain from this day to the end of its run of zeros. That surplus is the reading, less their rain from the day after the run up to its own day. There's none if one of those days has no nearby figure.
+- A run's blanks are one proposal, from the first of them to the last. They become missing, its other zeros stay, and the repair estimates nothing.
 - Proposals never share a day. A shift comes before a weekend total, and that before a blank, so deciding one can bring up another.
 - A repair isn't proposed if decisions of the same kind already cover all of its days.
 

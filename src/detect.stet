@@ -96,8 +96,8 @@ fn is_roughly(a: Int, b: Int) -> Bool { not is_far_above(a, b) and not is_far_ab
 // A shower can miss one farm, but this much rain on most of its neighbours seldom does.
 const widespread_rain = 50
 
-// Proposes one repair for each run of zeros that had widespread rain in it. The run's other zeros
-// stay, since making them missing could erase a real drought.
+// Proposes one repair for each run of zeros that has lost some widespread rain. The run's other
+// zeros stay, since making them missing could erase a real drought.
 fn blanks_as_zero(own: Record, nearby: Record) -> List<Repair> {
   claim every proposal in result { proposal.is_within(own) }
 
@@ -111,19 +111,36 @@ fn blanks_as_zero(own: Record, nearby: Record) -> List<Repair> {
     next = end
     if run[0] != some(0) { continue }
 
-    around = nearby.between(first, end)
-    was_wet = around.map(reading => reading is some(rain) and rain >= widespread_rain)
-    first_wet = was_wet.find(true) else continue
-    last_wet = was_wet.find_last_where(is_wet => is_wet) else continue
-
-    // The rain wasn't lost if it turns up in the next wet reading, or was written one day early.
-    unseen = around.filter_map(reading => reading).sum(rain => Int(rain))
-    elsewhere = max(later_surplus(own, nearby, end), surplus(own, nearby, first + first_wet - 1))
-    if elsewhere * 2 >= unseen { continue }
-    found.push(Repair.restore_blanks(first + first_wet, was_wet[first_wet..=last_wet]))
+    was_blank = lost_days(own, nearby, first, end)
+    first_blank = was_blank.find(true) else continue
+    last_blank = was_blank.find_last_where(is_blank => is_blank) else continue
+    found.push(Repair.restore_blanks(first + first_blank, was_blank[first_blank..=last_blank]))
   }
 
   found
+}
+
+// For each day of a run of zeros, whether it had widespread rain that shows up nowhere.
+fn lost_days(own: Record, nearby: Record, first: Int, end: Int) -> List<Bool> {
+  claim result.size == end - first
+
+  around = nearby.between(first, end)
+  var was_lost = around.map(reading => reading is some(rain) and rain >= widespread_rain)
+  if not was_lost.has(true) { return was_lost }
+
+  read_late = later_surplus(own, nearby, end)
+  var from_here_on = 0
+  for at, reading in reverse around {
+    rain = Int(reading else continue)
+    from_here_on += rain
+
+    // The rain wasn't lost if it was written one day early, or turns up in the next wet reading,
+    // which then has to hold the rest of the run's too.
+    written_early = surplus(own, nearby, first + at - 1)
+    if written_early * 2 >= rain or read_late * 2 >= from_here_on { was_lost[at] = false }
+  }
+
+  was_lost
 }
 
 // How much more than its neighbours a gauge is known to have caught on a day.
