@@ -1444,6 +1444,52 @@ test "a late reading explains as many of the falls before it as it has the rain 
   })
 }
 
+test "a zero whose rain was in a weekend total stays 0 once that's spread" {
+  with_server(() => {
+    owner = log_in("olive")
+    district = district_in_2020(owner, [("06-05", "15 5 5 5")], [("06-05", "0 _ _ 36")])
+    expect district.proposed(owner) == ["weekend_total 06-06 12.0 12.0 12.0"]
+    expect district.accept_weekends(owner).body == `{"accepted":1,"left":0}`
+    expect column(owner, district.farm, "repaired_mm", "?from=2020-06-05&to=2020-06-08")
+      == "0.0 12.0 12.0 12.0"
+    expect district.proposed(owner) == []
+
+    kill()
+    start([])
+    expect district.proposed(owner) == [] and runs_in(district.offer(owner)) == ""
+  })
+}
+
+test "a blank is still proposed once the weekend after it is accepted" {
+  with_server(() => {
+    owner = log_in("olive")
+    district =
+      district_in_2020(owner, [("02-21", "20 0 0 0 20 0")], [("02-21", "0 _ _ 0 0 24")], 460)
+    expect district.proposed(owner)
+      == ["blanks_as_zero 02-21 null", "weekend_total 02-22 0.0 0.0 0.0"]
+    blank = district.repairs(owner).text_at("repairs.0.id")
+    expect district.accept_weekends(owner).body == `{"accepted":1,"left":0}`
+    expect district.proposed(owner) == ["blanks_as_zero 02-21 null"]
+    expect district.repairs(owner).text_at("repairs.0.id") == blank
+    expect recommended(owner, district.quote) == "30000"
+
+    district.accept_first_repair(owner)
+    offer = district.offer(owner)
+    expect runs_in(offer) == "2020-02-21 1x19.2" and district.accept(owner, offer).status() == 200
+    expect recommended(owner, district.quote) == "25000"
+  })
+}
+
+test "a total that's been spread no longer explains the zeros on each side of it" {
+  with_server(() => {
+    owner = log_in("olive")
+    district = district_in_2020(owner, [("02-06", "20 0 30 0 0 20")], [("02-06", "0 0 0 0 36 0")])
+    expect district.proposed(owner) == ["weekend_total 02-08 36.0 0.0 0.0"]
+    district.accept_first_repair(owner)
+    expect district.proposed(owner) == ["blanks_as_zero 02-06 null", "blanks_as_zero 02-11 null"]
+  })
+}
+
 // The next two tests find each route by themselves. This gives them people, and something to work
 // on.
 fn set_up(name: Str) -> Customer {
