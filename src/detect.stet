@@ -1,17 +1,21 @@
 // Compares a gauge with its neighbours, and proposes repairs. These are judgments about weather, so
 // they can be wrong, which is why the owner decides. Amounts are in tenths of a millimeter.
+import ./history { Decision }
 import ./record { Record, Tenths }
 import ./repair { Kind, Repair }
 import ./shifts
 
 // Returns repairs in the order of their dates. They never share a day, so any of them can be made
-// with or without the others. `nearby` is the neighbours' consensus.
-pub fn propose(own: Record, nearby: Record, decided: [Repair]) -> List<Repair> {
+// with or without the others. `own` has the accepted repairs made, and `nearby` is the neighbours'
+// consensus.
+pub fn propose(own: Record, nearby: Record, decisions: [Decision]) -> List<Repair> {
   // A repair that reached past the record would be in the way of the farmer's next file.
   claim every proposal in result { proposal.is_within(own) }
 
   var settled = Set<(Kind, Int)>()
-  for earlier in decided {
+  for decision in decisions {
+    if decision.is_withdrawn { continue }
+    earlier = decision.repair
     for day in earlier.first..earlier.end() { settled.add((earlier.kind, day)) }
   }
 

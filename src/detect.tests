@@ -1,4 +1,5 @@
 import random
+import ./history { Verdict }
 import ./nearby
 import ./record { Millimeters, Reading, Tenths }
 
@@ -193,11 +194,15 @@ test "a shift isn't blamed on a gauge that agrees with one of its two neighbours
   expect propose(right, nearby.consensus([right, late], right.first, right.end()), []) == []
 }
 
+fn decided(fix: Repair, verdict: Verdict) -> Decision {
+  Decision { repair: fix, verdict, by: "olive", at: Moment.epoch() }
+}
+
 test "what the owner has decided isn't proposed again" {
   (own, around) = (days("0 0 1 0 0"), days("9 0 1 9 0"))
   proposed = propose(own, around, [])
   expect proposed.size == 2
-  expect propose(own, around, proposed[..1]) == proposed[1..]
+  expect propose(own, around, [decided(proposed[0], :rejected)]) == proposed[1..]
 }
 
 test "any readings give repairs that can all be made together" (pairs: List<(Reading, Reading)>) {

@@ -48,8 +48,7 @@ pub fn inspect(state: State, gauge: Str) -> Inspection {
     readings.first - 1,
     readings.end() + 1,
   )
-  decided = state.history(gauge).filter(decision => not decision.is_withdrawn)
-  proposals = detect.propose(readings, around, decided.map(decision => decision.repair))
+  proposals = detect.propose(readings, around, state.history(gauge))
   Inspection { readings, neighbours, nearby: around, proposals }
 }
 
