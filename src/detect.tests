@@ -223,6 +223,7 @@ fn untidy_weeks(edit rng: random.Rng) -> (Record, Record) {
     own.write(day, [if rng.chance(0.7) { 0 } else { amounts[rng.below(amounts.size)] }])
     around.write(day, [if rng.chance(0.5) { 0 } else { amounts[rng.below(amounts.size)] }])
     if record.is_monday(day) and day - 2 > first and rng.chance(0.7) {
+      if rng.chance(0.4) { around.write(day - 2, [0, 0, 0]) }
       unread: Reading = if rng.chance(0.5) { 0 } else { none }
       total = Tenths(around.between(day - 2 - rng.below(2), day + 1).sum(rain => Int(rain else 0)))
       own.write(day - 2, [if rng.chance(0.2) { 0 } else { unread }, unread, total])
@@ -276,6 +277,68 @@ test "each zero is proposed as a blank exactly when its own rain doesn't show up
     others = proposed.filter(fix => fix.kind is not :blanks_as_zero)
     expect proposed.filter(fix => fix.kind is :blanks_as_zero)
       == plain_blanks(own, around).filter(fix => not others.any(other => share_a_day(fix, other)))
+  }
+}
+
+// Nothing is read from Thursday to Sunday, and all of that rain is in Monday's reading.
+test "rain that was read on Monday is never proposed as lost, before or after it's spread" (
+  weekdays: [Fall; 2],
+  weekend: [WideFall; 3],
+  is_blank: Bool,
+) {
+  weather = [1, weekdays[0], weekdays[1], weekend[0], weekend[1], weekend[2]].map(mm => mm * 10)
+  around = Record { first: monday + 2, days: weather.map<Reading>(rain => Tenths(rain)) }
+  unread: Reading = if is_blank { none } else { 0 }
+  var own = Record {
+    first: around.first,
+    days: [10, 0, 0, unread, unread, Tenths(weather[1..].sum())],
+  }
+
+  proposed = propose(own, around, [])
+  for fix in proposed { expect fix.kind is :weekend_total and fix.apply_to(edit own) }
+  expect propose(own, around, proposed.map(fix => decided(fix, :accepted))) == []
+}
+
+fn Repair.blanks_day(self, day: Int) -> Bool {
+  @kind is :blanks_as_zero and @after.get(day - @first) is some(none)
+}
+
+// Each day that was proposed as a blank still is, unless another repair has come up on that blank.
+fn keeps_blanks(earlier: [Repair], later: [Repair]) -> Bool {
+  earlier.all(blank => {
+    later.any(other => other.kind is not :blanks_as_zero and share_a_day(blank, other))
+      or blank.days().all(day => not blank.blanks_day(day) or later.any(fix => fix.blanks_day(day)))
+  })
+}
+
+test "a proposed blank outlasts a weekend total, in any weather from Friday to Wednesday" {
+  weekend = each("_ _", "0 0", "0 _")
+  (on_monday, on_wednesday) = (each(0, 10, 40), each(0, 12, 24))
+  uploaded = Record { ..days("0 {weekend} {on_monday} 0 {on_wednesday}"), first: monday + 4 }
+  for choice in 0..3.pow(6) {
+    around = from_friday(List.filled_by(6, at => choice / 3.pow(at) % 3 * 100))
+    proposed = propose(uploaded, around, [])
+    spread = proposed.first_where(fix => fix.kind is :weekend_total) else continue
+    var own = copy uploaded
+    expect spread.apply_to(edit own)
+    expect keeps_blanks(proposed, propose(own, around, [decided(spread, :accepted)]))
+  }
+}
+
+test "a proposed blank outlasts a weekend total, whatever was decided before" (seed: Int) {
+  var rng = random.new(seed)
+  for _ in 0..200 {
+    (uploaded, around) = untidy_weeks(edit rng)
+    var own = uploaded, decisions = List<Decision>(), proposed = propose(own, around, [])
+    while not proposed.is_empty() {
+      fix = proposed[rng.below(proposed.size)]
+      verdict: Verdict = if rng.chance(0.8) { :accepted } else { :rejected }
+      decisions.push(decided(fix, verdict))
+      if verdict is :accepted { expect fix.apply_to(edit own) }
+      next = propose(own, around, decisions)
+      if fix.kind is :weekend_total and verdict is :accepted { expect keeps_blanks(proposed, next) }
+      proposed = next
+    }
   }
 }
 
