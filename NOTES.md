@@ -17,6 +17,7 @@ None.
 11. An estimate is never passed off as a reading: no proposed repair or other estimate, on any gauge, rests on one.
 12. Only the owner can accept weekend totals in one go. That accepts nothing but the gauge's proposed weekend totals, with the amounts that were proposed, and changes no recommendation.
 13. A zero whose rain shows up, by the rule under Proposals, is never proposed as a blank.
+14. Accepting a weekend total never makes one of that gauge's proposed blanks vanish, unless another repair comes up on its days.
 
 ## Other rules
 **Uploads**
@@ -37,6 +38,7 @@ None.
 - Each zero on which the neighbours had 5 mm or more is judged by itself. It's proposed as a blank unless its rain shows up in one of two ways:
   - The day before has a reading that's above its own nearby figure by at least half of this day's.
   - The next wet reading's surplus is at least half of the neighbours' rain from this day to the end of its run of zeros. That surplus is the reading, less their rain from the day after the run up to its own day. There's none if one of those days has no nearby figure.
+- In finding runs of zeros and the next wet reading, an accepted weekend total is taken as blank days with the whole total on Monday. "The day before" goes by the repaired reading. If a later shift has moved rain into or out of that weekend, its total is what its days now have, and if that's over 998.9 mm, they're taken as repaired.
 - A run's blanks are one proposal, from the first of them to the last. They become missing, its other zeros stay, and the repair estimates nothing.
 - Proposals never share a day. A shift comes before a weekend total, and that before a blank, so deciding one can bring up another.
 - A repair isn't proposed if decisions of the same kind already cover all of its days.

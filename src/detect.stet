@@ -24,7 +24,7 @@ pub fn propose(own: Record, nearby: Record, decisions: [Decision]) -> List<Repai
   // Where two explain the same day, the first wins, since each fault can look like the next.
   candidates = shifts.shifted_stretches(own, nearby)
     + weekend_totals(own, nearby)
-    + blanks_as_zero(own, nearby)
+    + blanks_as_zero(own, nearby, decisions)
   for candidate in candidates {
     days = candidate.days()
     if days.all(day => settled.has((candidate.kind, day))) or days.any(day => taken.has(day)) {
@@ -102,11 +102,12 @@ const widespread_rain = 50
 
 // Proposes one repair for each run of zeros that has lost some widespread rain. The run's other
 // zeros stay, since making them missing could erase a real drought.
-fn blanks_as_zero(own: Record, nearby: Record) -> List<Repair> {
+fn blanks_as_zero(own: Record, nearby: Record, decisions: [Decision]) -> List<Repair> {
   claim every proposal in result { proposal.is_within(own) }
 
+  as_read = with_totals_on_monday(own, decisions)
   var found = List<Repair>(), next = own.first
-  runs = own.days.chunks_by(reading => reading == some(0))
+  runs = as_read.days.chunks_by(reading => reading == some(0))
   for at, run in runs {
     invariant next == own.first + runs[..at].sum(each => each.size)
     invariant every proposal in found { proposal.is_within(own) }
@@ -115,7 +116,7 @@ fn blanks_as_zero(own: Record, nearby: Record) -> List<Repair> {
     next = end
     if run[0] != some(0) { continue }
 
-    was_blank = lost_days(own, nearby, first, end)
+    was_blank = lost_days(own, as_read, nearby, first, end)
     first_blank = was_blank.find(true) else continue
     last_blank = was_blank.find_last_where(is_blank => is_blank) else continue
     found.push(Repair.restore_blanks(first + first_blank, was_blank[first_blank..=last_blank]))
@@ -124,15 +125,37 @@ fn blanks_as_zero(own: Record, nearby: Record) -> List<Repair> {
   found
 }
 
+// The record with each accepted weekend total as blank days, and all of its rain on Monday. Its
+// shares were never read from the gauge, so they don't say when that was last emptied.
+fn with_totals_on_monday(own: Record, decisions: [Decision]) -> Record {
+  claim result.first == own.first and result.days.size == own.days.size
+
+  var days = copy own.days
+  for decision in decisions {
+    spread = decision.repair
+    if spread.kind is not :weekend_total or not decision.is_in_effect() { continue }
+    (first, monday) = (spread.first - own.first, spread.end() - 1 - own.first)
+
+    // A later shift may have moved rain in or out, and even left more than a reading can hold.
+    total = Tenths.of(days[first..=monday].sum(share => Int(share else 0))) else continue
+    days[first..monday].fill(none)
+
+    // With no rain to gather, Monday is 0 already, unless a later repair has made it missing.
+    if total > 0 { days[monday] = total }
+  }
+
+  Record { first: own.first, days }
+}
+
 // For each day of a run of zeros, whether it had widespread rain that shows up nowhere.
-fn lost_days(own: Record, nearby: Record, first: Int, end: Int) -> List<Bool> {
+fn lost_days(own: Record, as_read: Record, nearby: Record, first: Int, end: Int) -> List<Bool> {
   claim result.size == end - first
 
   around = nearby.between(first, end)
   var was_lost = around.map(reading => reading is some(rain) and rain >= widespread_rain)
   if not was_lost.has(true) { return was_lost }
 
-  read_late = later_surplus(own, nearby, end)
+  read_late = later_surplus(as_read, nearby, end)
   var from_here_on = 0
   for at, reading in reverse around {
     rain = Int(reading else continue)

@@ -253,15 +253,16 @@ fn is_in_the_next_wet_reading(own: Record, around: Record, day: Int) -> Bool {
   extra * 2 >= around.between(day, end).sum(rain => Int(rain else 0))
 }
 
-fn plain_blanks(own: Record, around: Record) -> List<Repair> {
+// In `as_read`, each accepted weekend total is blank days, with the whole total on Monday.
+fn plain_blanks(own: Record, as_read: Record, around: Record) -> List<Repair> {
   blanks = List.filled_by(own.days.size, at => own.first + at).filter(day => {
-    own.on(day) == some(0)
+    as_read.on(day) == some(0)
       and (around.on(day) else 0) >= 50
       and not is_on_the_day_before(own, around, day)
-      and not is_in_the_next_wet_reading(own, around, day)
+      and not is_in_the_next_wet_reading(as_read, around, day)
   })
 
-  blanks.chunks_by(day => end_of_zeros(own, day)).map(run => {
+  blanks.chunks_by(day => end_of_zeros(as_read, day)).map(run => {
     size = run[run.size - 1] + 1 - run[0]
     Repair.restore_blanks(run[0], List.filled_by(size, at => run.has(run[0] + at)))
   })
@@ -272,11 +273,25 @@ fn share_a_day(a: Repair, b: Repair) -> Bool { a.first < b.end() and b.first < a
 test "each zero is proposed as a blank exactly when its own rain doesn't show up" (seed: Int) {
   var rng = random.new(seed)
   for _ in 0..200 {
-    (own, around) = untidy_weeks(edit rng)
-    proposed = propose(own, around, [])
-    others = proposed.filter(fix => fix.kind is not :blanks_as_zero)
-    expect proposed.filter(fix => fix.kind is :blanks_as_zero)
-      == plain_blanks(own, around).filter(fix => not others.any(other => share_a_day(fix, other)))
+    (uploaded, around) = untidy_weeks(edit rng)
+    var own = copy uploaded, as_read = copy uploaded, decisions = List<Decision>()
+    loop {
+      proposed = propose(own, around, decisions)
+      others = proposed.filter(fix => fix.kind is not :blanks_as_zero)
+      expect proposed.filter(fix => fix.kind is :blanks_as_zero)
+        == plain_blanks(own, as_read, around)
+          .filter(fix => not others.any(other => share_a_day(fix, other)))
+
+      // The owner decides on the next weekend total, and an upload may then withdraw that.
+      spread = proposed.first_where(fix => fix.kind is :weekend_total) else break
+      verdict: Verdict = if rng.chance(0.8) { :accepted } else { :rejected }
+      decision = Decision { ..decided(spread, verdict), is_withdrawn: rng.chance(0.2) }
+      decisions.push(decision)
+      if verdict is :accepted and not decision.is_withdrawn {
+        expect spread.apply_to(edit own)
+        as_read.write(spread.first, List.filled<Reading>(spread.before.size - 1, none))
+      }
+    }
   }
 }
 
@@ -297,6 +312,39 @@ test "rain that was read on Monday is never proposed as lost, before or after it
   proposed = propose(own, around, [])
   for fix in proposed { expect fix.kind is :weekend_total and fix.apply_to(edit own) }
   expect propose(own, around, proposed.map(fix => decided(fix, :accepted))) == []
+}
+
+// What's proposed for a record that starts on a Friday, once these repairs are accepted in turn.
+fn proposed_after(uploaded: Str, accepted: [Repair], around: Str) -> List<Repair> {
+  var own = Record { ..days(uploaded), first: monday + 4 }
+  for fix in accepted { expect fix.apply_to(edit own) }
+  decisions = accepted.map(fix => decided(fix, :accepted))
+  propose(own, Record { ..days(around), first: own.first }, decisions)
+}
+
+test "an accepted weekend total is taken with the later repairs that were made on its days" {
+  saturday = monday + 5
+  blanked = [
+    Repair.spread(saturday, [none, none], 0, [0, 0, 1]),
+    Repair.restore_blanks(saturday + 2, [true]),
+  ]
+  expect proposed_after("1 _ _ 0 0", blanked, "1 9 0 9 9")
+    == [Repair.restore_blanks(saturday + 3, [true])]
+
+  // Friday's rain is still in the total, which now has Tuesday's reading in it too.
+  shifted = [
+    Repair.spread(saturday, [none, none], 300, [1, 1, 0]),
+    Repair.move_earlier(saturday + 2, [0, 100]),
+  ]
+  expect proposed_after("0 _ _ 30 10", shifted, "20 5 5 10 0") == []
+  expect proposed_after("0 _ _ 30 10", shifted, "20 15 15 10 0")
+    == [Repair.restore_blanks(saturday - 1, [true])]
+
+  flooded = [
+    Repair.spread(saturday, [none, none], 9_000, [1, 1, 0]),
+    Repair.move_earlier(saturday + 2, [0, 9_000]),
+  ]
+  expect proposed_after("0 _ _ 900 900", flooded, "20 400 400 900 0") == []
 }
 
 fn Repair.blanks_day(self, day: Int) -> Bool {
