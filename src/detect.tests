@@ -390,6 +390,18 @@ test "a proposed blank outlasts a weekend total, whatever was decided before" (s
   }
 }
 
+// Once it's spread, the weekend is evidence of a shift, and no longer explains Tuesday's zero.
+test "a blank is still proposed when a spread brings up a shift that stops short of it" {
+  var own = days("0 0 30 0 2 _ _ 28 0 0 0 0 0 0")
+  around = days("0 0 0 30 0 2 4 8 20 0 0 10 0 0")
+  proposed = propose(own, around, [])
+  expect proposed.map(fix => fix.kind) == [:weekend_total, :blanks_as_zero]
+
+  expect proposed[0].apply_to(edit own)
+  next = propose(own, around, [decided(proposed[0], :accepted)])
+  expect next[0].kind is :dated_a_day_early and next[1..] == proposed[1..]
+}
+
 // Made-up weather for four gauges, with wet and dry spells. Each gauge has its own exposure,
 // catches its own share of each storm, and misses some showers.
 fn district(seed: Int, size: Size) -> List<Record> {
