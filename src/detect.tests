@@ -390,6 +390,35 @@ test "a proposed blank outlasts a weekend total, whatever was decided before" (s
   }
 }
 
+// For the week on one side of an unread weekend, the farm's dates are a day out. On the other side
+// it has zeros. It has the neighbours' weather, which is wetter each day of the weekend, or drier.
+test "a proposed blank outlasts a weekend total at either end of a shift" (seed: Int) {
+  var rng = random.new(seed)
+  for _ in 0..200 {
+    step = if rng.chance(0.5) { 1 } else { -1 }
+    var weather = List.filled_by(17, _ => if rng.chance(0.4) { 20 + rng.below(300) } else { 0 })
+    for at in 7..=11 {
+      weather[at] = 20 + rng.below(40) + 40 * (2 + step * (at - 9)).pow(2)
+    }
+
+    around = Record { first: monday - 3, days: weather.map<Reading>(rain => Tenths(rain)) }
+    var own = Record {
+      first: around.first,
+      days: List.filled_by<Reading>(17, at => {
+        if (at - 9) * step > 1 { 0 } else { around.on(around.first + at + step) }
+      }),
+    }
+
+    unread: Reading = if rng.chance(0.5) { 0 } else { none }
+    total = Tenths(own.days[8..=10].sum(rain => Int(rain else 0)))
+    own.write(monday + 5, [unread, unread, total])
+    proposed = propose(own, around, [])
+    spread = proposed.first_where(fix => fix.kind is :weekend_total) else continue
+    expect spread.apply_to(edit own)
+    expect keeps_blanks(proposed, propose(own, around, [decided(spread, :accepted)]))
+  }
+}
+
 // Once it's spread, the weekend is evidence of a shift, and no longer explains Tuesday's zero.
 test "a blank is still proposed when a spread brings up a shift that stops short of it" {
   var own = days("0 0 30 0 2 _ _ 28 0 0 0 0 0 0")
