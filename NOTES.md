@@ -40,7 +40,7 @@ None.
   - The next wet reading's surplus is at least half of the neighbours' rain from this day to the end of its run of zeros. That surplus is the reading, less their rain from the day after the run up to its own day. There's none if one of those days has no nearby figure.
 - In finding runs of zeros and the next wet reading, an accepted weekend total is taken as blank days with the whole total on Monday. "The day before" goes by the repaired reading. If a later shift has moved rain into or out of that weekend, its total is what its days now have, and if that's over 998.9 mm, they're taken as repaired.
 - A run's blanks are one proposal, from the first of them to the last. They become missing, its other zeros stay, and the repair estimates nothing.
-- Proposals never share a day. A shift comes before a weekend total, and that before a blank, so deciding one can bring up another.
+- Proposals never share a day. A shift comes before a weekend total, and that before a blank, so deciding one can bring up another. A run's blanks wait together, except that a shift which shares a day with an accepted weekend total holds back only the blanks on its own days.
 - A repair isn't proposed if decisions of the same kind already cover all of its days.
 
 **Accepting weekend totals in one go**

@@ -12,25 +12,32 @@ pub fn propose(own: Record, nearby: Record, decisions: [Decision]) -> List<Repai
   // A repair that reached past the record would be in the way of the farmer's next file.
   claim every proposal in result { proposal.is_within(own) }
 
-  var settled = Set<(Kind, Int)>()
+  var settled = Set<(Kind, Int)>(), spreads = List<Repair>()
   for decision in decisions {
     if decision.is_withdrawn { continue }
     earlier = decision.repair
     for day in earlier.first..earlier.end() { settled.add((earlier.kind, day)) }
+    if decision.verdict is :accepted and earlier.kind is :weekend_total { spreads.push(earlier) }
   }
 
-  var proposed = List<Repair>(), taken = Set<Int>()
+  spread_days = Set.of(spreads.flat_map(spread => spread.days()))
+  var proposed = List<Repair>(), taken = Set<Int>(), shifted_with_spreads = Set<Int>()
 
   // Where two explain the same day, the first wins, since each fault can look like the next.
   candidates = shifts.shifted_stretches(own, nearby)
     + weekend_totals(own, nearby)
-    + blanks_as_zero(own, nearby, decisions)
-  for candidate in candidates {
+    + blanks_as_zero(own, nearby, spreads)
+  for found in candidates {
+    // A spread can bring up a shift, and with it a new blank on one of the shift's days. That blank
+    // waits for the shift, but mustn't hold back the rest of its run, which was proposed before.
+    candidate = without_blanks_on(found, shifted_with_spreads) else continue
     days = candidate.days()
     if days.all(day => settled.has((candidate.kind, day))) or days.any(day => taken.has(day)) {
       continue
     }
 
+    is_shift = candidate.kind is :dated_a_day_late | :dated_a_day_early
+    if is_shift and days.any(day => spread_days.has(day)) { shifted_with_spreads.extend(days) }
     taken.extend(days)
     proposed.push(candidate)
   }
@@ -102,10 +109,10 @@ const widespread_rain = 50
 
 // Proposes one repair for each run of zeros that has lost some widespread rain. The run's other
 // zeros stay, since making them missing could erase a real drought.
-fn blanks_as_zero(own: Record, nearby: Record, decisions: [Decision]) -> List<Repair> {
+fn blanks_as_zero(own: Record, nearby: Record, spreads: [Repair]) -> List<Repair> {
   claim every proposal in result { proposal.is_within(own) }
 
-  as_read = with_totals_on_monday(own, decisions)
+  as_read = with_totals_on_monday(own, spreads)
   var found = List<Repair>(), next = own.first
   runs = as_read.days.chunks_by(reading => reading == some(0))
   for at, run in runs {
@@ -116,24 +123,34 @@ fn blanks_as_zero(own: Record, nearby: Record, decisions: [Decision]) -> List<Re
     next = end
     if run[0] != some(0) { continue }
 
-    was_blank = lost_days(own, as_read, nearby, first, end)
-    first_blank = was_blank.find(true) else continue
-    last_blank = was_blank.find_last_where(is_blank => is_blank) else continue
-    found.push(Repair.restore_blanks(first + first_blank, was_blank[first_blank..=last_blank]))
+    found.push(first_to_last(first, lost_days(own, as_read, nearby, first, end)) else continue)
   }
 
   found
 }
 
+// One repair for the blanks among these zeros, if there are any.
+fn first_to_last(first: Int, was_blank: [Bool]) -> Repair? {
+  start = try was_blank.find(true)
+  last = try was_blank.find_last_where(is_blank => is_blank)
+  Repair.restore_blanks(first + start, was_blank[start..=last])
+}
+
+// Returns none if that leaves no blanks. A repair of another kind stays as it is.
+fn without_blanks_on(found: Repair, days: Set<Int>) -> Repair? {
+  if found.kind is not :blanks_as_zero { return found }
+  first_to_last(found.first, List.filled_by(found.after.size, at => {
+    found.after[at] is none and not days.has(found.first + at)
+  }))
+}
+
 // The record with each accepted weekend total as blank days, and all of its rain on Monday. Its
 // shares were never read from the gauge, so they don't say when that was last emptied.
-fn with_totals_on_monday(own: Record, decisions: [Decision]) -> Record {
+fn with_totals_on_monday(own: Record, spreads: [Repair]) -> Record {
   claim result.first == own.first and result.days.size == own.days.size
 
   var days = copy own.days
-  for decision in decisions {
-    spread = decision.repair
-    if spread.kind is not :weekend_total or not decision.is_in_effect() { continue }
+  for spread in spreads {
     (first, monday) = (spread.first - own.first, spread.end() - 1 - own.first)
 
     // A later shift may have moved rain in or out, and even left more than a reading can hold.

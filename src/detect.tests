@@ -253,11 +253,13 @@ fn is_in_the_next_wet_reading(own: Record, around: Record, day: Int) -> Bool {
   extra * 2 >= around.between(day, end).sum(rain => Int(rain else 0))
 }
 
-// In `as_read`, each accepted weekend total is blank days, with the whole total on Monday.
-fn plain_blanks(own: Record, as_read: Record, around: Record) -> List<Repair> {
+// In `as_read`, each accepted weekend total is blank days, with the whole total on Monday. The
+// `waiting` days are in a proposed shift that shares a day with one of those.
+fn plain_blanks(own: Record, as_read: Record, around: Record, waiting: [Int]) -> List<Repair> {
   blanks = List.filled_by(own.days.size, at => own.first + at).filter(day => {
     as_read.on(day) == some(0)
       and (around.on(day) else 0) >= 50
+      and not waiting.has(day)
       and not is_on_the_day_before(own, around, day)
       and not is_in_the_next_wet_reading(as_read, around, day)
   })
@@ -278,8 +280,14 @@ test "each zero is proposed as a blank exactly when its own rain doesn't show up
     loop {
       proposed = propose(own, around, decisions)
       others = proposed.filter(fix => fix.kind is not :blanks_as_zero)
+      waiting = others
+        .filter(fix => fix.kind is not :weekend_total)
+        .filter(
+          shift => decisions.any(made => made.is_in_effect() and share_a_day(shift, made.repair))
+        )
+        .flat_map(shift => shift.days())
       expect proposed.filter(fix => fix.kind is :blanks_as_zero)
-        == plain_blanks(own, as_read, around)
+        == plain_blanks(own, as_read, around, waiting)
           .filter(fix => not others.any(other => share_a_day(fix, other)))
 
       // The owner decides on the next weekend total, and an upload may then withdraw that.
