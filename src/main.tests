@@ -1490,6 +1490,59 @@ test "a total that's been spread no longer explains the zeros on each side of it
   })
 }
 
+test "a weekend total whose rejection staff withdrew is only accepted by itself" {
+  with_server(() => {
+    owner = log_in("olive")
+    sam = new_staff(owner, "sam")
+    district = district_in_2020(owner, [], [("06-06", "_ _ 18"), ("06-13", "_ _ 18")], 405)
+    expect reject(owner, district.farm, district.repairs(owner), 0).status() == 200
+    for total in [19, 18] {
+      expect upload(sam, district.farm, "2020-06-08,{total}", "?replace=true").status() == 200
+    }
+
+    kill()
+    start([])
+    expect district.proposed(owner)
+      == ["weekend_total 06-06 6.0 6.0 6.0", "weekend_total 06-13 6.0 6.0 6.0"]
+    expect district.accept_weekends(owner).body == `{"accepted":1,"left":1}`
+    expect column(owner, district.farm, "repaired_mm", june_weekends[0]) == "null null 18.0"
+    expect district.accept_weekends(owner).body == `{"accepted":0,"left":1}`
+
+    district.accept_first_repair(owner)
+    expect column(owner, district.farm, "repaired_mm", june_weekends[0]) == "6.0 6.0 6.0"
+  })
+}
+
+test "a rejected weekend total is left even if it comes back with other days and amounts" {
+  (rejected, later) = each(("_ _ 18", "6 _ 12"), ("6 _ 12", "_ _ 18"))
+  with_server(() => {
+    owner = log_in("olive")
+    district = district_in_2020(owner, [], [("06-06", rejected)], 405)
+    expect reject(owner, district.farm, district.repairs(owner), 0).status() == 200
+    rows = rows_for_2020("6", [("06-06", later)])
+    expect upload(owner, district.farm, rows, "?replace=true").status() == 200
+    expect district.accept_weekends(owner).body == `{"accepted":0,"left":1}`
+  })
+}
+
+test "a rejected blank, or another gauge's rejected total, doesn't hold a weekend total back" {
+  with_server(() => {
+    owner = log_in("olive")
+    district = district_in_2020(owner, [], [("06-06", "0 0 6")], 405)
+    expect district.proposed(owner) == ["blanks_as_zero 06-06 null null"]
+    expect reject(owner, district.farm, district.repairs(owner), 0).status() == 200
+    rows = rows_for_2020("6", [("06-06", "0 0 18")])
+    other = add_gauge(owner, "Next farm")
+    for gauge in [district.farm, other] {
+      expect upload(owner, gauge, rows, "?replace=true").status() == 200
+    }
+
+    expect reject(owner, other, owner.get("/gauges/{other}/repairs"), 0).text_at("kind")
+      == "weekend_total"
+    expect district.accept_weekends(owner).body == `{"accepted":1,"left":0}`
+  })
+}
+
 // The next two tests find each route by themselves. This gives them people, and something to work
 // on.
 fn set_up(name: Str) -> Customer {
