@@ -113,6 +113,14 @@ fn accept_routine_weekends(edit state: State, tx: Tx, gauge: Str) -> Tally {
     }
   }
 
+  // Whatever has happened since, the owner has to look at a weekend that they once rejected.
+  claim if succeeds {
+    every at, decision in state.decisions_on(gauge) {
+      at < (old state).decisions_on(gauge).size
+        or not history.meets_rejected_weekend(decision.repair, (old state).decisions_on(gauge))
+    }
+  }
+
   found = inspection.inspect(state, gauge)
   weekends = found.proposals.filter(proposal => proposal.kind is :weekend_total)
   baseline = Baseline(state, gauge, found.readings)

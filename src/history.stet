@@ -27,6 +27,17 @@ pub data Decision {
 
 pub fn Decision.is_in_effect(self) -> Bool { @verdict is :accepted and not @is_withdrawn }
 
+// The owner has at some time rejected a weekend total on one of this repair's days.
+pub spec fn meets_rejected_weekend(made: Repair, decisions: [Decision]) -> Bool {
+  any decision in decisions {
+    decision.verdict is :rejected
+      and decision.repair.kind is :weekend_total
+      and any day in made.first..made.first + made.before.size {
+        decision.repair.first <= day < decision.repair.first + decision.repair.before.size
+      }
+  }
+}
+
 // Returns none if an accepted repair doesn't fit, which `State.rules` never lets be saved.
 pub fn replay(take uploaded: Record, decisions: [Decision]) -> Record? {
   claim (result is not none) == all_fit(old uploaded, decisions)
