@@ -18,6 +18,7 @@ None.
 12. Only the owner can accept weekend totals in one go. That accepts nothing but the gauge's proposed weekend totals, with the amounts that were proposed, and changes no recommendation.
 13. A zero whose rain shows up, by the rule under Proposals, is never proposed as a blank.
 14. Accepting a weekend total never makes one of that gauge's proposed blanks vanish, unless another repair comes up on its days.
+15. A weekend total that the owner has rejected is only ever accepted by itself.
 
 ## Other rules
 **Uploads**
@@ -45,6 +46,7 @@ None.
 
 **Accepting weekend totals in one go**
 - It goes once through those that are proposed when it's called, earliest first. Each is judged as its preview would be once the earlier ones that the call accepts are made, allowing for estimates. So of two that change a recommendation only together, the later is left.
+- It leaves any that shares a day with a weekend total that the owner has ever rejected on that gauge, even if an upload has withdrawn that rejection. Each that's proposed counts as `left`, and the owner can accept it by itself.
 - One that's left isn't tried again in that call, though later ones may have made it harmless. Another call can then accept it.
 - It looks at `recommendation` alone, so a quote's counts of days and its two sizes can change, and estimates can go out of use.
 - All of a call's decisions are saved together, or none are.

@@ -48,7 +48,7 @@ All but `POST /login` and `GET /healthz` need the token. An error is `{"error": 
 | `GET /gauges/:id/repairs/:repair` | | One of them day by day, beside the neighbours' readings |
 | `POST /gauges/:id/repairs/:repair/accept` | Owner | `{preview}`. It gets 409 `stale_preview` if the changes are no longer those that were shown |
 | `POST /gauges/:id/repairs/:repair/reject` | Owner | |
-| `POST /gauges/:id/weekends/accept` | Owner | No body. It accepts the proposed weekend totals that change no open quote's recommendation, earliest first, and answers with how many it `accepted` and how many it `left` |
+| `POST /gauges/:id/weekends/accept` | Owner | No body. It accepts the proposed weekend totals that change no open quote's recommendation, earliest first, and answers with how many it `accepted` and how many it `left`. It leaves any that shares a day with a weekend total that was ever rejected on that gauge |
 | `GET /gauges/:id/decisions` | | Who decided what, and which recommendations it changed |
 | `GET /gauges/:id/estimates` | | The `days` that are offered now, or `why_none`, the `changes` that accepting would make, a `preview` token, and who `accepted` the saved estimates and when |
 | `POST /gauges/:id/estimates/accept` | Owner | `{preview}`. It saves the offer in place of the earlier estimates, and answers with its `changes`. It gets 409 `nothing_to_estimate` if no days are offered, or `stale_preview` if the days, their estimates or the changes aren't those shown |
@@ -56,7 +56,7 @@ All but `POST /login` and `GET /healthz` need the token. An error is `{"error": 
 
 A list that has `next` comes in pages: pass that as `?from=`, and a page's size as `?limit=`. A recommendation is `{"tank_litres": 10000, "why_none": null}`, or has no tank and the reason `no_size_is_enough`, `too_few_readings` or `too_many_missing_days`. The last means that the tank would have to be larger if the missing days were dry than if they're left out.
 
-**One call to accept weekend totals has a limit.** It tries the earliest 250,000,000 ÷ (the days in the gauge's record × (its open quotes + 1)) of them, and counts any others as `left`. That's enough for a ten-year record with 100 open quotes, or for ten years of weekends with five open quotes in a record that begins in 1850. At worst, with such a record and 100 open quotes, it's 38. With no open quote there's no limit. Call it again to go on. It starts from the earliest each time, so if it accepts none, decide on those first. Ten years with five quotes takes about 0.2 s. A call that reaches the limit takes several seconds, and other changes wait for it.
+**One call to accept weekend totals has a limit.** It tries the earliest 250,000,000 ÷ (the days in the gauge's record × (its open quotes + 1)) of them, not counting those that it leaves for a rejection, and counts any others as `left`. That's enough for a ten-year record with 100 open quotes, or for ten years of weekends with five open quotes in a record that begins in 1850. At worst, with such a record and 100 open quotes, it's 38. With no open quote there's no limit. Call it again to go on. It starts from the earliest each time, so if it accepts none, decide on those first. Ten years with five quotes takes about 0.2 s. A call that reaches the limit takes several seconds, and other changes wait for it.
 
 A tank's starting level is an estimate, since nobody knows the weather before a record began. It's what a run from empty through the record's whole years leaves in the tank.
 
@@ -89,7 +89,7 @@ These are about a quote's `recommendation` alone. Without any preview showing it
 - Accepting a repair, by any route, changes exactly the recommendations that its decision lists, each from its `before` to its `after`. No other quote's changes, on any gauge. A rejection changes none.
 - A preview lists each recommendation that the repair would change, once, and no others, with the token for that list. It allows for the estimates that the repair puts out of use or back in. That the routes which show previews use the right gauge is only tested.
 - Accepting a single repair goes through only if its changes have the token that the owner sent. A route that's added later needn't ask for one. That other changes get another token, which is a 64-bit hash, is only tested. So is that the repair which is accepted or rejected is the one that the owner named.
-- Accepting weekend totals in one go changes no quote's recommendation, on any gauge. It saves nothing but acceptances of weekend totals that are proposed for that gauge when it's called, with the amounts that were proposed, and `accepted` is how many. That it accepts every one that it should, earliest first and under the owner's name, is only tested, as are `left` and the limit.
+- Accepting weekend totals in one go changes no quote's recommendation, on any gauge. It saves nothing but acceptances of weekend totals that are proposed for that gauge when it's called, with the amounts that were proposed, and `accepted` is how many. None of those shares a day with a weekend total that was ever rejected on that gauge, even if the rejection was withdrawn. This covers that route, and not one that's added later. That it accepts every one that it should, earliest first and under the owner's name, is only tested, as are `left` and the limit.
 
 **Proved of estimates**
 - A quote uses just its gauge's saved estimates whose gap is as it was, and never in place of a reading.
@@ -98,7 +98,7 @@ These are about a quote's `recommendation` alone. Without any preview showing it
 - Each offered gap is a whole run of missing days. Taking the rain that was left in a gauge off a gap's estimates lowers their total by that much, or to 0, and raises none. The amounts themselves, how much was left in the gauge, and which gaps are offered are only tested, against a plain version.
 
 **Proved for every route, and also checked at each change**
-- Only the owner decides on a repair, undoes an accepted one, accepts estimates, takes them back or changes the stock. An upload by staff can still withdraw a rejection, or put estimates out of use. A weekend total whose rejection is withdrawn can be accepted in one go with the others.
+- Only the owner decides on a repair, undoes an accepted one, accepts estimates, takes them back or changes the stock. An upload by staff can still withdraw a rejection, or put estimates out of use.
 - Deciding on a repair leaves the uploaded readings as they were.
 - A decision can be withdrawn, but not altered or removed, and a gauge's decisions are numbered without gaps.
 - A closed quote never changes.

@@ -124,7 +124,8 @@ fn accept_routine_weekends(edit state: State, tx: Tx, gauge: Str) -> Tally {
   found = inspection.inspect(state, gauge)
   weekends = found.proposals.filter(proposal => proposal.kind is :weekend_total)
   baseline = Baseline(state, gauge, found.readings)
-  routine = baseline.routine_among(weekends)
+  never_rejected = history.without_rejected_weekends(weekends, state.history(gauge))
+  routine = baseline.routine_among(never_rejected)
   for at, weekend in routine {
     invariant state.has_decisions(gauge, state.decisions.count_in(:under(gauge)))
     invariant preview.accepts_all(old state, state, gauge, routine[..at])

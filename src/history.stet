@@ -29,13 +29,37 @@ pub fn Decision.is_in_effect(self) -> Bool { @verdict is :accepted and not @is_w
 
 // The owner has at some time rejected a weekend total on one of this repair's days.
 pub spec fn meets_rejected_weekend(made: Repair, decisions: [Decision]) -> Bool {
+  any day in made.first..made.first + made.before.size { is_in_rejected_weekend(day, decisions) }
+}
+
+spec fn is_in_rejected_weekend(day: Int, decisions: [Decision]) -> Bool {
   any decision in decisions {
     decision.verdict is :rejected
       and decision.repair.kind is :weekend_total
-      and any day in made.first..made.first + made.before.size {
-        decision.repair.first <= day < decision.repair.first + decision.repair.before.size
-      }
+      and decision.repair.first <= day < decision.repair.first + decision.repair.before.size
   }
+}
+
+// A withdrawn rejection counts too, since any upload to its days withdraws it.
+pub fn without_rejected_weekends(proposals: [Repair], decisions: [Decision]) -> List<Repair> {
+  claim every kept in result {
+    proposals.has(kept) and not meets_rejected_weekend(kept, decisions)
+  }
+
+  claim every made in proposals { result.has(made) or meets_rejected_weekend(made, decisions) }
+
+  var rejected_days = Set<Int>()
+  for at, decision in decisions {
+    invariant every day: Int {
+      rejected_days.has(day) == is_in_rejected_weekend(day, decisions[..at])
+    }
+
+    if decision.verdict is :rejected and decision.repair.kind is :weekend_total {
+      rejected_days.extend(decision.repair.days())
+    }
+  }
+
+  proposals.filter(proposal => not proposal.days().any(day => rejected_days.has(day)))
 }
 
 // Returns none if an accepted repair doesn't fit, which `State.rules` never lets be saved.
