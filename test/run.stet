@@ -125,6 +125,17 @@ fn try_weekends(api: web.Client, busy: Str) {
   unquoted = add_gauge(api, longest_file(date => date.weekday() <= 5))
   all = accept_weekends(api, "weekends, with no quotes", unquoted)
   if all != (Tally { accepted: all_weekends, left: 0 }) { panic("they weren't all accepted {all}") }
+  left =
+    timed("repairs, after them all", () => api.get_json<Proposals>("/gauges/{unquoted}/repairs"))
+  if not left.repairs.is_empty() { panic("the spreads brought up other repairs") }
+}
+
+// This gauge has 0 for every day, so its record is one run of zeros.
+fn try_blanks(api: web.Client, daily: Str) {
+  zeros = daily.lines()[1..].map(row => "{row.cut(',').0},0").join("\n")
+  farm = add_gauge(api, "date,rain_mm\n{zeros}")
+  found = timed("one run of zeros", () => api.get_json<Proposals>("/gauges/{farm}/repairs"))
+  if found.repairs.size != 1 { panic("the run's blanks aren't one proposal") }
 }
 
 fn timed<T: Owned, E>(what: Str, call: fn() -> T fails E) -> T fails E {
@@ -166,6 +177,7 @@ fn main() {
   }
 
   try_weekends(api, farm)
+  try_blanks(api, daily)
 
   // On Windows, :term is a kill.
   stopped = exec.stop(server, :term, 10s)
