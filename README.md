@@ -58,6 +58,8 @@ A list that has `next` comes in pages: pass that as `?from=`, and a page's size 
 
 **One call to accept weekend totals has a limit.** It tries the earliest 250,000,000 ÷ (the days in the gauge's record × (its open quotes + 1)) of them, not counting those that it leaves for a rejection, and counts any others as `left`. That's enough for a ten-year record with 100 open quotes, or for ten years of weekends with five open quotes in a record that begins in 1850. At worst, with such a record and 100 open quotes, it's 38. With no open quote there's no limit. Call it again to go on. It starts from the earliest each time, so if it accepts none, decide on those first. Ten years with five quotes takes about 0.2 s. A call that reaches the limit takes several seconds, and other changes wait for it.
 
+**The readings can't always settle which repair is right.** A much drier farm's late reading can still be missed, if it's too small to pass for a weekend total or for the earlier day's rain. That day can then be proposed as a blank, and its rain estimated again, which can make a tank too small. And a large reading, even weeks later, can hide a typed zero, which then counts as dry.
+
 A tank's starting level is an estimate, since nobody knows the weather before a record began. It's what a run from empty through the record's whole years leaves in the tank.
 
 **An estimate for a missing day is a guess, and it can make a tank too small.** It's 80% of what the neighbours' rain suggests, but the farm may have had less. Once the owner accepts it, both of a quote's sizes count it as that day's rain, and the promise about a recommended tank takes it as right. `estimated_days` says how many such days a quote rests on. A gap's estimates are in use only while it's the same run of missing days, with the same reading after it.
@@ -94,7 +96,7 @@ These are about a quote's `recommendation` alone. Without any preview showing it
 **Proved of estimates**
 - A quote uses just its gauge's saved estimates whose gap is as it was, and never in place of a reading.
 - Accepting estimates, or taking them back, changes exactly the recommendations that it answers with, and touches nothing but that gauge's estimates. Accepting goes through only if the saved estimates and those changes have the token that the owner sent. This covers those two routes, and not one that's added later. That the offer which is shown is the one that its token stands for, and that other offers get another token, are only tested.
-- Repairs are proposed from repaired readings alone, the gauge's own and its neighbours', with no estimates in them. That an offer is given those same readings and nearby figures is only tested.
+- Repairs are proposed only from repaired readings, the gauge's own and its neighbours', with no estimates in them, and from the gauge's decisions. That an offer is given those same readings and nearby figures is only tested.
 - Each offered gap is a whole run of missing days. Taking the rain that was left in a gauge off a gap's estimates lowers their total by that much, or to 0, and raises none. The amounts themselves, how much was left in the gauge, and which gaps are offered are only tested, against a plain version.
 
 **Proved for every route, and also checked at each change**
@@ -106,4 +108,4 @@ These are about a quote's `recommendation` alone. Without any preview showing it
 
 **Only checked at each change:** accepted repairs fit the readings under them, a decision is only withdrawn when its gauge's readings change, and the limits on gauges and open quotes.
 
-**Only tested:** which repairs are proposed (on made-up weather, and not yet on real records), that a rejected one isn't proposed again, that a file of real readings gets in whatever has been estimated, that each route passes its request to the proved functions and writes their answer as JSON, that valid requests are accepted, who counts as the owner and who may call each route, and simultaneous requests, crashes and disk faults. test/run.stet runs the built server on 176 years of readings with 100 sizes and 100 open quotes, where a page of previews takes two or three seconds, and an offer of estimates about half a second. How close estimates come to the real rain hasn't been checked at all.
+**Only tested:** which repairs are proposed (on made-up weather, and not yet on real records), that a zero whose rain shows up isn't proposed as a blank, that accepting a weekend total doesn't make one of the gauge's blanks vanish, that a rejected repair isn't proposed again, that a file of real readings gets in whatever has been estimated, that each route passes its request to the proved functions and writes their answer as JSON, that valid requests are accepted, who counts as the owner and who may call each route, and simultaneous requests, crashes and disk faults. test/run.stet runs the built server on 176 years of readings with 100 sizes and 100 open quotes, where a page of previews takes two or three seconds, and an offer of estimates about half a second. How close estimates come to the real rain hasn't been checked at all.
