@@ -99,6 +99,7 @@ fn accept(owner: Owner, request: Request, gauge: Str, seen: Acceptance) -> Respo
 }
 
 fn accept_as_seen(edit state: State, tx: Tx, gauge: Str, token: Str) -> List<Change> {
+  claim if succeeds { state.gauges.has(gauge) }
   claim if succeeds {
     preview.sets_estimates(old state, state, gauge) and preview.comes_true(result, old state, state)
   }

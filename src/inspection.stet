@@ -22,6 +22,7 @@ pub data Inspection {
 }
 
 pub fn inspect(state: State, gauge: Str) -> Inspection {
+  claim if succeeds { state.gauges.has(gauge) }
   claim if succeeds {
     state.can_replay(gauge) and state.is_repaired_as(gauge, result.readings)
   }
