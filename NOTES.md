@@ -25,7 +25,7 @@
 **Uploads**
 - Dates are `2026-03-31` or, day first, `31/3/2026`, from 1850 up to today in New Zealand. Rain is from 0 to 998.9 mm, to the tenth, since 999 is a common code for "no reading". Other columns are ignored.
 - One bad or repeated row refuses the whole file, and the error gives its line. So does a cell that runs over more than one line, in any column, with the line where it begins.
-- A date that a file leaves out isn't touched. A record runs from its first reading to its last, so blank rows before or after those aren't missing days, and `missing_days` counts the gaps in that, and a day that a repair has left empty, which is still part of the record even if it's the first or last. It leaves out the days that have an estimate in use.
+- A date that a file leaves out isn't touched. A record runs from its first reading to its last, so blank rows before or after those aren't missing days. `missing_days` counts the record's gaps, and a day that a repair has left empty, which is still part of the record even if it's the first or last. It leaves out the days that have an estimate in use.
 - A file is compared with the earlier uploads and not with the repairs, so it can be sent again as it grows.
 - Changing a day that a decision was about withdraws the whole decision, and any accepted repair on top of it that no longer fits. If that would undo an accepted repair, it needs `?replace=true` and the owner: staff who send that get 403, and nothing changes. There's no other way to take a decision back.
 - Staff may use `?replace=true` on other readings. It changes recommendations with no preview, and the readings that it replaces aren't kept.
@@ -38,7 +38,7 @@
 - Of the readings that a shift moves, four have to be 2 mm or more and clearly fit the neighbours better one day over. It has to halve their mismatch, and fit at least as well as a move the other way. The day that it leaves behind becomes missing.
 - A shift never writes over rain, and never puts a reading before the record's first day or after its last. One that would is cut back and judged by what it then moves, and the other days stay as they were dated. A shift past either end that an older version accepted stays, so a file that has that day undoes it.
 - A weekend total is a Monday after a Sunday, or a Saturday and Sunday, that are all blank or all zero and follow a day with a reading. It has to be within a factor of three of the neighbours' total, give or take 1 mm, and is shared out as their rain was. Totals on other days, as after a holiday Monday, aren't spread.
-- After a wet weekend, when the neighbours had 2 mm or more on the unread days, Monday also has to be nearer to their total than to their Monday, or else over three times their Monday, plus 1 mm. So in steady rain, a farm with 60% of its neighbours' rain gets no weekend totals. After a drier weekend, only blanks are filled. So a blank weekend can be proposed as dry, if they were dry and Monday agrees.
+- After a wet weekend, when the neighbours had 2 mm or more on the unread days, Monday also has to be nearer to their total than to their Monday, or else over three times their Monday, plus 1 mm. So in steady rain, a farm with 60% of its neighbours' rain gets no weekend totals. After any other weekend, zeros stay and only blanks are filled. A blank weekend can be proposed as dry, if the neighbours were dry and Monday agrees.
 - Each zero on which the neighbours had 5 mm or more is judged by itself. It's proposed as a blank unless its rain shows up in one of two ways:
   - The day before has a reading that's above its own nearby figure by at least half of this day's.
   - The next wet reading's surplus is at least half of the neighbours' rain from this day to the end of its run of zeros. That surplus is the reading, less their rain from the day after the run up to its own day. There's none if one of those days has no nearby figure.
