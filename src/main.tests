@@ -5,184 +5,11 @@ import time
 import server/access_test { Customer }
 import server/request_search
 import server/scenarios { Reply, TestClient, anonymous, as_user, kill, start }
+import ./scenes/helpers/api {
+  add_gauge, column, gauge_form, log_in, new_staff, upload, with_server,
+}
 
 with scenarios
-
-fn with_server(scene: fn()) {
-  scenarios.run(main, settings: ["OWNER_NAME=olive", "OWNER_PASSWORD=olive password"], scene)
-}
-
-fn log_in(name: Str) -> TestClient {
-  as_user(name)
-    .with_login(anonymous().post("/login", "name={name}&password={name}+password", :form))
-}
-
-fn hire(owner: TestClient, name: Str) -> Reply {
-  owner.post("/staff", json.object().put("name", name).put("password", "{name} password").finish())
-}
-
-fn new_staff(owner: TestClient, name: Str) -> TestClient {
-  expect hire(owner, name).status() == 201
-  log_in(name)
-}
-
-fn gauge_form(name: Str, latitude: F64) -> Text {
-  json.object().put("name", name).put("latitude", latitude).put("longitude", 176.8).finish()
-}
-
-fn add_gauge(client: TestClient, name: Str, latitude: F64 = -39.5) -> Text {
-  client.post("/gauges", gauge_form(name, latitude)).text_at("id")
-}
-
-test "a gauge can be added and corrected, and survives a crash" {
-  with_server(() => {
-    owner = log_in("olive")
-    id = add_gauge(owner, "Top padock")
-    expect owner.put("/gauges/{id}", gauge_form("Top paddock", -39.6)).status() == 200
-    expect owner.put("/gauges/other", gauge_form("Top paddock", -39.6)).status() == 404
-    expect owner.post("/gauges", gauge_form("Nowhere", 176.8)).status() == 400
-
-    kill()
-    start([])
-    expect owner.get("/gauges").int_at("gauges.size") == 1
-    expect owner.get("/gauges").text_at("gauges.0.name") == "Top paddock"
-    expect anonymous().get("/gauges").status() == 401
-  })
-}
-
-test "only the owner adds and removes staff" {
-  with_server(() => {
-    owner = log_in("olive")
-    sam_id = hire(owner, "sam").text_at("id")
-    sam = log_in("sam")
-    expect sam.get("/gauges").status() == 200
-    expect hire(sam, "tui").status() == 403
-    expect hire(owner, "sam").status() == 409
-    expect owner.get("/staff").int_at("staff.size") == 2
-
-    expect sam.delete("/staff/{sam_id}").status() == 403
-    expect owner.delete("/staff/{sam_id}").status() == 204
-    expect owner.delete("/staff/{sam_id}").status() == 404
-    expect sam.get("/gauges").status() == 401
-    expect owner.delete("/staff/{owner.get("/staff").text_at("staff.0.id")}").status() == 409
-  })
-}
-
-test "staff can replace the password that the owner gave them" {
-  with_server(() => {
-    sam = new_staff(log_in("olive"), "sam")
-    expect sam.post("/password", `{"old_password":"sam password","password":"known only to sam"}`)
-        .status()
-      == 200
-    expect anonymous().post("/login", "name=sam&password=sam+password", :form).status() == 401
-    expect anonymous().post("/login", "name=sam&password=known+only+to+sam", :form).status() == 200
-  })
-}
-
-test "once the owner's password is changed, the last owner is locked out, even after a restart" {
-  with_server(() => {
-    (seller, buyer) = (log_in("olive"), log_in("olive"))
-    expect buyer.post(
-      "/password",
-      `{"old_password":"olive password","password":"under new owners"}`,
-    ).status() == 200
-    kill()
-    start([])
-    expect seller.get("/staff").status() == 401
-    expect anonymous().post("/login", "name=olive&password=olive+password", :form).status() == 401
-    expect anonymous().post("/login", "name=olive&password=under+new+owners", :form).status() == 200
-  })
-}
-
-fn upload(client: TestClient, gauge: Str, rows: Str, query: Str = "") -> Reply {
-  client.post("/gauges/{gauge}/readings{query}", "date,rain_mm\n{rows}", :text)
-}
-
-// One column of a gauge's readings, such as "1.5 null 0.0".
-fn column(client: TestClient, gauge: Str, name: Str, query: Str = "") -> Text {
-  reply = client.get("/gauges/{gauge}/readings{query}")
-  List.filled_by(reply.int_at("days.size"), at => reply.json_at("days.{at}.{name}")).join(" ")
-}
-
-test "blank days and days that a file skips are missing" {
-  with_server(() => {
-    sam = new_staff(log_in("olive"), "sam")
-    gauge = add_gauge(sam, "Top paddock")
-    expect column(sam, gauge, "uploaded_mm") == ""
-    expect upload(sam, gauge, "2026-01-03,1.5\n2026-01-04,\n2026-01-06,0").body
-      == `{"rows":3,"blank_rows":1,"days_added":2,"days_replaced":0,"repairs_undone":0}`
-    expect upload(sam, gauge, "2026-01-01,7").status() == 200
-    expect column(sam, gauge, "uploaded_mm") == "7.0 null 1.5 null null 0.0"
-    expect column(sam, gauge, "uploaded_mm", "?from=2026-01-02&to=2026-01-03") == "null 1.5"
-    expect column(sam, gauge, "uploaded_mm", "?from=2026-01-03&to=2026-01-01") == ""
-    expect upload(sam, "other", "2026-01-01,7").status() == 404
-  })
-}
-
-test "a file that's wrong, or that differs from an earlier one, saves nothing" {
-  with_server(() => {
-    owner = log_in("olive")
-    gauge = add_gauge(owner, "Top paddock")
-    expect upload(owner, gauge, "2026-01-01,1\n2026-01-02,2").status() == 200
-    expect upload(owner, gauge, "2026-01-02,2\n2026-01-03,3").int_at("days_added") == 1
-
-    expect upload(owner, gauge, "2026-01-04,4\n2026-01-05,wet").status() == 400
-    correction = "2026-01-01,\n2026-01-02,2.5\n2026-01-04,4"
-    expect upload(owner, gauge, correction)
-      .contains("2 of the readings already uploaded, first on 1/1/2026")
-    expect column(owner, gauge, "uploaded_mm") == "1.0 2.0 3.0"
-
-    expect upload(owner, gauge, correction, "?replace=true").int_at("days_replaced") == 2
-    expect column(owner, gauge, "uploaded_mm") == "2.5 3.0 4.0"
-  })
-}
-
-fn file_with_notes(note: Str) -> Text {
-  """
-    date,rain_mm,notes
-    1/6/2025,4,showers
-    2/6/2025,6,{note}
-    3/6/2025,25,storm
-    4/6/2025,9,{note}
-    5/6/2025,0,
-    """
-}
-
-test "ditto marks refuse a file, and don't swallow the rows between them" {
-  with_server(() => {
-    owner = log_in("olive")
-    gauge = add_gauge(owner, "Top paddock")
-    refused = owner.post("/gauges/{gauge}/readings", file_with_notes(`"`), :text)
-    expect refused.status() == 400 and refused.text_at("message").starts_with("line 3 ")
-    expect column(owner, gauge, "uploaded_mm") == ""
-
-    quoted = file_with_notes(`"same, ""more"" showers"`)
-    expect owner.post("/gauges/{gauge}/readings", quoted, :text).int_at("rows") == 5
-    expect column(owner, gauge, "uploaded_mm") == "4.0 6.0 25.0 9.0 0.0"
-  })
-}
-
-test "this morning's reading is accepted while it's still yesterday in UTC" {
-  with_server(() => {
-    scenarios.wait(10h)  // It's now 8 a.m. on 2 March in New Zealand.
-    owner = log_in("olive")
-    gauge = add_gauge(owner, "Top paddock")
-    expect upload(owner, gauge, "2027-03-02,1").status() == 200
-    expect upload(owner, gauge, "2027-03-03,1").status() == 400
-  })
-}
-
-test "two files that are uploaded at once are both kept" {
-  with_server(() => {
-    owner = log_in("olive")
-    gauge = add_gauge(owner, "Top paddock")
-    simulate(only: [], () => {
-      _ = tasks.map_index(2, at => upload(owner, gauge, "2026-01-0{at + 1},{at}").status())
-    })
-
-    expect column(owner, gauge, "uploaded_mm") == "0.0 1.0"
-  })
-}
 
 // Rows for 2025, in which it rains 20 mm a day until June and from August. Those two months are
 // dry, apart from `winter`, which has the cell for some of their dates.
