@@ -6,7 +6,8 @@ import server/access_test { Customer }
 import server/request_search
 import server/scenarios { Reply, TestClient, anonymous, as_user, kill, start }
 import ./scenes/helpers/api {
-  add_gauge, column, gauge_form, log_in, new_staff, upload, with_server,
+  add_gauge, answer_at, answers, column, gauge_form, log_in, new_staff, recommended, upload,
+  with_server,
 }
 
 with scenarios
@@ -39,72 +40,8 @@ fn add_quote(client: TestClient, gauge: Str, max_empty_days: Int = 0) -> Text {
   client.post("/quotes", quote_form(gauge, max_empty_days)).text_at("id")
 }
 
-// The litres of the recommendation at this path, or the reason why it has none.
-fn answer_at(reply: Reply, path: Str) -> Text {
-  litres = reply.json_at("{path}.tank_litres")
-  if litres == "null" { reply.text_at("{path}.why_none") } else { litres }
-}
-
-fn recommended(client: TestClient, quote: Str) -> Text {
-  answer_at(client.get("/quotes/{quote}"), "recommendation")
-}
-
 fn restock(owner: TestClient, litres: Str = "[3000,5000,6200,9000]") -> Reply {
   owner.put("/tanks", "\{\"litres\":{litres}}")
-}
-
-test "only the owner sets the stocked sizes" {
-  with_server(() => {
-    owner = log_in("olive")
-    sam = new_staff(owner, "sam")
-    expect restock(owner, "[5000,1000,5000]").status() == 200
-    expect restock(owner, "[0]").status() == 400
-    expect restock(sam).status() == 403
-    expect sam.get("/tanks").body == `{"litres":[1000,5000]}`
-  })
-}
-
-test "an open quote follows the readings and the stock, and a closed one doesn't" {
-  with_server(() => {
-    owner = log_in("olive")
-    gauge = add_gauge(owner, "Top paddock")
-    (open, closed) = (add_quote(owner, gauge), add_quote(owner, gauge))
-    expect owner.get("/quotes/{open}").text_at("recommendation.why_none") == "too_few_readings"
-    _ = upload(owner, gauge, year_of_rows())
-    _ = restock(owner, "[6199]")
-    expect owner.get("/quotes/{open}").text_at("recommendation.why_none") == "no_size_is_enough"
-    _ = restock(owner)
-    expect recommended(owner, open) == "6200"
-
-    expect owner.post("/quotes/{closed}/close", "").status() == 200
-    _ = restock(owner, "[5000,9000]")
-    expect recommended(owner, open) == "9000" and recommended(owner, closed) == "6200"
-    expect owner.put("/quotes/{open}", quote_form(gauge, 12)).int_at("recommendation.tank_litres")
-      == 5000
-    expect owner.put("/quotes/{closed}", quote_form(gauge, 12)).status() == 409
-    expect owner.post("/quotes/{closed}/close", "").status() == 409
-    expect owner.post("/quotes", quote_form("other")).status() == 400
-    expect owner.get("/quotes").int_at("quotes.size") == 2
-  })
-}
-
-test "a quote says how many days are missing, and what they would mean if they were dry" {
-  with_server(() => {
-    owner = log_in("olive")
-    gauge = add_gauge(owner, "Top paddock")
-    _ = restock(owner, "[6000,6200]")
-    _ = upload(owner, gauge, year_of_rows([("06-10", ""), ("06-11", "")]))
-    quote = owner.post("/quotes", quote_form(gauge))
-    expect quote.int_at("recorded_days") == 363 and quote.int_at("missing_days") == 2
-    expect answers(quote) == "too_many_missing_days 6000 6200"
-
-    // A closed quote keeps all three.
-    _ = owner.post("/quotes/{quote.text_at("id")}/close", "")
-    _ = restock(owner, "[9000]")
-    kill()
-    start([])
-    expect answers(owner.get("/quotes/{quote.text_at("id")}")) == "too_many_missing_days 6000 6200"
-  })
 }
 
 // In the usual weather, January and February are dry, and every other day has 5 mm.
@@ -141,56 +78,6 @@ fn household_quote(owner: TestClient, gauge: Str, max_empty_days: Int = 0) -> Re
     .put("daily_litres", 400)
     .put("max_empty_days", max_empty_days)
   owner.post("/quotes", form.finish())
-}
-
-// A quote's recommendation, its size if the missing days are left out, and its size if they're dry.
-fn answers(quote: Reply) -> Text {
-  ["recommendation", "if_missing_days_were_left_out", "if_missing_days_were_dry"]
-    .map(field => answer_at(quote, field))
-    .join(" ")
-}
-
-test "a gauge that isn't read at weekends doesn't get too small a tank" {
-  with_server(() => {
-    owner = log_in("olive")
-    quote = quote_on(owner, rows_until("2021-12-31", date => match date.weekday() {
-      6 | 7 => ""
-      1 => "{[0, 1, 2].sum(ago => usual_mm(time.Date.from_day_number(date.day_number() - ago)))}"
-      else => "{usual_mm(date)}"
-    }))
-
-    expect quote.int_at("missing_days") == 312
-    expect quote.json_at("recommendation")
-      == `{"tank_litres":null,"why_none":"too_many_missing_days"}`
-    expect answers(quote) == "too_many_missing_days 20000 25000"
-    expect answers(quote_on(owner, usual_rows_without(_ => false))) == "25000 25000 25000"
-  })
-}
-
-test "ten blank days in winter don't get too large a tank" {
-  with_server(() => {
-    owner = log_in("olive")
-    rows = usual_rows_without(date => date.year == 2020 and date.month == 7 and date.day <= 10)
-    quote = quote_on(owner, rows, 11)
-    expect quote.int_at("recommendation.tank_litres") == 20_000
-    expect answers(quote) == "20000 25000 20000"
-    expect answers(quote_on(owner, rows)) == "25000 25000 25000"
-  })
-}
-
-test "no tank is recommended if a blank year could have emptied them all" {
-  with_server(() => {
-    quote = quote_on(log_in("olive"), usual_rows_without(date => date.year == 2020))
-    expect quote.json_at("recommendation.tank_litres") == "null"
-    expect answers(quote) == "too_many_missing_days 25000 no_size_is_enough"
-  })
-}
-
-test "a record that ends in summer doesn't have its last drought joined to its first" {
-  with_server(() => {
-    rows = rows_until("2022-02-28", date => "{usual_mm(date)}")
-    expect answers(quote_on(log_in("olive"), rows)) == "25000 25000 25000"
-  })
 }
 
 // Two neighbours had 20 mm on Saturday 28 June, and 10 mm on Wednesday 16 July.

@@ -43,3 +43,50 @@ pub fn column(client: TestClient, gauge: Str, name: Str, query: Str = "") -> Tex
   reply = client.get("/gauges/{gauge}/readings{query}")
   List.filled_by(reply.int_at("days.size"), at => reply.json_at("days.{at}.{name}")).join(" ")
 }
+
+// Stock and quotes
+
+pub fn restock(owner: TestClient, litres: List<Int>) -> Reply {
+  owner.put("/tanks", json.object().put("litres", litres).finish())
+}
+
+pub data Home { roof_m2: Int = 200, daily_litres: Int = 405, max_empty_days: Int = 0 }
+
+pub fn quote_form(gauge: Str, home: Home) -> Text {
+  json.object()
+    .put("customer", "Hemi")
+    .put("gauge", gauge)
+    .put("roof_m2", home.roof_m2)
+    .put("daily_litres", home.daily_litres)
+    .put("max_empty_days", home.max_empty_days)
+    .finish()
+}
+
+pub fn post_quote(client: TestClient, gauge: Str, home: Home) -> Reply {
+  client.post("/quotes", quote_form(gauge, home))
+}
+
+pub fn add_quote(client: TestClient, gauge: Str, home: Home) -> Text {
+  post_quote(client, gauge, home).text_at("id")
+}
+
+pub fn close_quote(client: TestClient, quote: Str) -> Reply {
+  client.post("/quotes/{quote}/close", "")
+}
+
+// The litres of the recommendation at this path, or the reason why it has none.
+pub fn answer_at(reply: Reply, path: Str) -> Text {
+  litres = reply.json_at("{path}.tank_litres")
+  if litres == "null" { reply.text_at("{path}.why_none") } else { litres }
+}
+
+pub fn recommended(client: TestClient, quote: Str) -> Text {
+  answer_at(client.get("/quotes/{quote}"), "recommendation")
+}
+
+// A quote's recommendation, its size if the missing days are left out, and its size if they're dry.
+pub fn answers(quote: Reply) -> Text {
+  ["recommendation", "if_missing_days_were_left_out", "if_missing_days_were_dry"]
+    .map(field => answer_at(quote, field))
+    .join(" ")
+}
