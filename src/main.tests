@@ -6,9 +6,10 @@ import server/access_test { Customer }
 import server/request_search
 import server/scenarios { Reply, TestClient, anonymous, as_user, kill, start }
 import ./scenes/helpers/api {
-  add_gauge, answer_at, answers, column, gauge_form, log_in, new_staff, recommended, upload,
-  with_server,
+  add_gauge, repair_path, answer_at, answers, column, gauge_form, log_in, new_staff, recommended,
+  upload, with_server,
 }
+import ./scenes/helpers/cases { that_weekend }
 
 with scenarios
 
@@ -99,10 +100,6 @@ fn add_district(client: TestClient) -> Text {
   gauge_with(client, "Farm", -39.5, farm_winter)
 }
 
-fn repair_path(gauge: Str, listed: Reply, at: Int) -> Text {
-  "/gauges/{gauge}/repairs/{listed.text_at("repairs.{at}.id")}"
-}
-
 test "repairs are proposed with their evidence, and change nothing by themselves" {
   with_server(() => {
     sam = new_staff(log_in("olive"), "sam")
@@ -143,78 +140,6 @@ test "a gauge is checked once two gauges within 25 km have readings for the same
   })
 }
 
-// The farm's dry spell is 59 readings, with 20.1 mm after the first 27. That takes 3,990 L. With
-// the weekend's two days back it takes 4,190 L, and without the false zero, 100 L less. With the
-// missing days dry, it always takes 4,190 L.
-test "a preview shows the open quotes whose tank would change, and no others" {
-  with_server(() => {
-    owner = log_in("olive")
-    farm = add_district(owner)
-    _ = restock(owner, "[3900,4000,4200]")
-    (affected, _relaxed, closed) =
-      (add_quote(owner, farm), add_quote(owner, farm, 30), add_quote(owner, farm))
-    _ = owner.post("/quotes/{closed}/close", "")
-
-    listed = owner.get("/gauges/{farm}/repairs")
-    expect listed.int_at("repairs.0.changes.size") == 1
-    expect listed.text_at("repairs.0.changes.0.quote") == affected
-    expect answer_at(listed, "repairs.0.changes.0.before") == "too_many_missing_days"
-    expect answer_at(listed, "repairs.0.changes.0.after") == "4200"
-    expect listed.int_at("repairs.1.changes.size") == 0
-    expect recommended(owner, affected) == "too_many_missing_days"
-
-    // A change of reason is a change.
-    _ = restock(owner, "[4000]")
-    listed_again = owner.get("/gauges/{farm}/repairs")
-    expect listed_again.text_at("repairs.0.changes.0.before.why_none") == "too_many_missing_days"
-    expect listed_again.text_at("repairs.0.changes.0.after.why_none") == "no_size_is_enough"
-    expect listed_again.int_at("repairs.1.changes.size") == 0
-
-    _ = restock(owner, "[3900,4200]")
-    listed_last = owner.get("/gauges/{farm}/repairs")
-    expect listed_last.int_at("repairs.0.changes.size") == 0
-    expect answer_at(listed_last, "repairs.1.changes.0.before") == "4200"
-    expect answer_at(listed_last, "repairs.1.changes.0.after") == "too_many_missing_days"
-  })
-}
-
-// The last rain before the dry spell fell on Saturday 31 May, and was written on Monday.
-test "a repair can take a quote from one tank to another" {
-  with_server(() => {
-    owner = log_in("olive")
-    for latitude in [-39.4, -39.7] { _ = gauge_with(owner, "Neighbour", latitude, []) }
-    farm = gauge_with(owner, "Farm", -39.5, [("05-31", "0"), ("06-02", "20")])
-    _ = restock(owner, "[6000,6200]")
-    quote = add_quote(owner, farm)
-    listed = owner.get("/gauges/{farm}/repairs")
-    expect answer_at(listed, "repairs.0.changes.0.before") == "6000"
-    expect answer_at(listed, "repairs.0.changes.0.after") == "6200"
-    expect accept(owner, farm, listed, 0).status() == 200 and recommended(owner, quote) == "6200"
-  })
-}
-
-test "the overview shows what each gauge's repairs would do together" {
-  with_server(() => {
-    owner = log_in("olive")
-    farm = add_district(owner)
-    _ = restock(owner, "[3900,4000,4200]")
-    _ = add_quote(owner, farm)
-    overview = owner.get("/review")
-    expect overview.int_at("gauges.0.proposed_repairs") == 0
-    expect overview.text_at("gauges.2.id") == farm
-      and overview.int_at("gauges.2.proposed_repairs") == 2
-    expect answer_at(overview, "gauges.2.changes_if_all_accepted.0.before")
-      == "too_many_missing_days"
-    expect answer_at(overview, "gauges.2.changes_if_all_accepted.0.after") == "4200"
-
-    // With each of these, one repair would change the quote, but the other takes that back.
-    for litres in ["[4100,4200]", "[3900,4200]"] {
-      _ = restock(owner, litres)
-      expect owner.get("/review").int_at("gauges.2.changes_if_all_accepted.size") == 0
-    }
-  })
-}
-
 fn accept(client: TestClient, gauge: Str, listed: Reply, at: Int) -> Reply {
   seen = json.object().put("preview", listed.text_at("repairs.{at}.preview")).finish()
   client.post("{repair_path(gauge, listed, at)}/accept", seen)
@@ -222,87 +147,6 @@ fn accept(client: TestClient, gauge: Str, listed: Reply, at: Int) -> Reply {
 
 fn reject(client: TestClient, gauge: Str, listed: Reply, at: Int) -> Reply {
   client.post("{repair_path(gauge, listed, at)}/reject", "")
-}
-
-const that_weekend = "?from=2025-06-28&to=2025-06-30"
-
-test "an accepted repair does what its preview showed, and a rejected one does nothing" {
-  with_server(() => {
-    owner = log_in("olive")
-    sam = new_staff(owner, "sam")
-    farm = add_district(sam)
-    _ = restock(owner, "[3900,4000,4100,4200]")
-    quote = add_quote(sam, farm)
-    listed = owner.get("/gauges/{farm}/repairs")
-    expect accept(sam, farm, listed, 0).status() == 403
-      and reject(sam, farm, listed, 1).status() == 403
-
-    expect reject(owner, farm, listed, 1).text_at("verdict") == "rejected"
-    expect recommended(sam, quote) == "too_many_missing_days"
-    expect accept(owner, farm, listed, 0).json_at("changes") == listed.json_at("repairs.0.changes")
-    expect recommended(sam, quote) == "4200"
-    expect column(sam, farm, "repaired_mm", that_weekend) == "20.1 0.0 0.0"
-    expect column(sam, farm, "uploaded_mm", that_weekend) == "null null 20.1"
-
-    expect sam.get("/gauges/{farm}/repairs").int_at("repairs.size") == 0
-    expect accept(owner, farm, listed, 0).status() == 404
-      and accept(owner, farm, listed, 1).status() == 404
-    decided = sam.get("/gauges/{farm}/decisions")
-    expect decided.int_at("decisions.size") == 2 and decided.text_at("decisions.1.by") == "olive"
-  })
-}
-
-test "a repair whose effect has changed since its preview has to be looked at again" {
-  with_server(() => {
-    owner = log_in("olive")
-    farm = add_district(owner)
-    _ = restock(owner, "[4100,4200]")
-    quote = add_quote(owner, farm)
-    listed = owner.get("/gauges/{farm}/repairs")
-    expect listed.int_at("repairs.1.changes.size") == 0
-    expect accept(owner, farm, listed, 0).status() == 200
-
-    expect accept(owner, farm, listed, 1).text_at("error") == "stale_preview"
-    expect recommended(owner, quote) == "4200"
-    expect accept(owner, farm, owner.get("/gauges/{farm}/repairs"), 0).status() == 200
-    expect recommended(owner, quote) == "too_many_missing_days"
-  })
-}
-
-test "when a repair is accepted and rejected at once, only one of those happens" {
-  with_server(() => {
-    owner = log_in("olive")
-    farm = add_district(owner)
-    listed = owner.get("/gauges/{farm}/repairs")
-    statuses = simulate(only: [], () => tasks.map_index(2, at => {
-      if at == 0 {
-        accept(owner, farm, listed, 0).status()
-      } else {
-        reject(owner, farm, listed, 0).status()
-      }
-    }))
-
-    expect statuses.has(200) and statuses.has(404)
-    expect column(owner, farm, "repaired_mm", that_weekend)
-      == if statuses[0] == 200 { "20.1 0.0 0.0" } else { "null null 20.1" }
-  })
-}
-
-test "a quote that's added during an acceptance is never changed unseen" {
-  with_server(() => {
-    owner = log_in("olive")
-    farm = add_district(owner)
-    _ = restock(owner, "[4000,4200]")
-    listed = owner.get("/gauges/{farm}/repairs")
-    replies = simulate(only: [], () => tasks.map_index(2, at => {
-      if at == 0 { accept(owner, farm, listed, 0) } else { owner.post("/quotes", quote_form(farm)) }
-    }))
-
-    // The owner was shown no changes, so the quote has to keep the answer that it was first given.
-    first_given = answer_at(replies[1], "recommendation")
-    expect recommended(owner, replies[1].text_at("id")) == first_given
-    expect (replies[0].status(), first_given) is (200, "4200") | (409, "too_many_missing_days")
-  })
 }
 
 test "when a repair is accepted as a real reading for it arrives, only one of those is saved" {
@@ -445,23 +289,6 @@ test "a repair that's accepted while staff replace its readings is never undone"
     expect statuses == [200, 403] or statuses == [404, 200]
     expect column(owner, farm, "repaired_mm", that_weekend)
       == if statuses[0] == 200 { "20.1 0.0 0.0" } else { "null null 19.0" }
-  })
-}
-
-// This runs many times, with a crash, a power loss, a full disk or a failed sync at each step.
-test "whatever fails, an acknowledged decision is kept and a retry doesn't make it twice" {
-  with_server(() => {
-    owner = log_in("olive")
-    farm = add_district(owner)
-    listed = owner.get("/gauges/{farm}/repairs")
-    patient = owner.with_header("idempotency-key", "k")
-    reply = simulate(() => accept(patient, farm, listed, 0))
-    if reply.end is :status(200) {
-      expect column(owner, farm, "repaired_mm", that_weekend) == "20.1 0.0 0.0"
-    }
-
-    expect accept(patient, farm, listed, 0).status() == 200
-    expect owner.get("/gauges/{farm}/decisions").int_at("decisions.size") == 1
   })
 }
 

@@ -90,3 +90,24 @@ pub fn answers(quote: Reply) -> Text {
     .map(field => answer_at(quote, field))
     .join(" ")
 }
+
+// Repairs and decisions
+
+pub fn repairs_of(client: TestClient, gauge: Str) -> Reply { client.get("/gauges/{gauge}/repairs") }
+
+pub fn repair_path(gauge: Str, listed: Reply, at: Int) -> Text {
+  "/gauges/{gauge}/repairs/{listed.text_at("repairs.{at}.id")}"
+}
+
+pub fn accept_repair(client: TestClient, gauge: Str, listed: Reply, at: Int) -> Reply {
+  seen = json.object().put("preview", listed.text_at("repairs.{at}.preview")).finish()
+  client.post("{repair_path(gauge, listed, at)}/accept", seen)
+}
+
+pub fn reject_repair(client: TestClient, gauge: Str, listed: Reply, at: Int) -> Reply {
+  client.post("{repair_path(gauge, listed, at)}/reject", "")
+}
+
+pub fn decisions_of(client: TestClient, gauge: Str) -> Reply {
+  client.get("/gauges/{gauge}/decisions")
+}

@@ -2,7 +2,7 @@
 // `set_up(owner, Case { farm: in_2020(6).on("2020-06-10", "0") })`.
 import server/scenarios { TestClient }
 import ./api { add_gauge, add_quote, Home, restock, upload }
-import ./rain { in_2020, Rain }
+import ./rain { dry_winter, in_2020, Rain }
 
 // A farm at latitude -39.5, with its neighbours, the stocked sizes and the farm's open quotes.
 pub data Case {
@@ -37,3 +37,17 @@ pub fn gauge_with(client: TestClient, name: Str, latitude: F64, rain: Rain) -> T
 pub const cottage = Home { roof_m2: 100, daily_litres: 100 }
 
 pub const house = Home { daily_litres: 400 }
+pub const relaxed_cottage = Home { ..cottage, max_empty_days: 30 }
+
+// The neighbours had 20 mm on Saturday 28 June, and 10 mm on Wednesday 16 July. The farmer wrote
+// the first on Monday, and has a zero for the second.
+pub const two_faults = Case {
+  farm: dry_winter.on("2025-06-28", "_ _ 20.1"),
+  nearby: dry_winter.on("2025-06-28", "20").on("2025-07-16", "10"),
+  neighbours_at: [-39.4, -39.7],
+  stock: [],
+  quotes: [],
+}
+
+// The query for that weekend's readings.
+pub const that_weekend = "?from=2025-06-28&to=2025-06-30"
