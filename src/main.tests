@@ -149,57 +149,6 @@ fn reject(client: TestClient, gauge: Str, listed: Reply, at: Int) -> Reply {
   client.post("{repair_path(gauge, listed, at)}/reject", "")
 }
 
-test "when a repair is accepted as a real reading for it arrives, only one of those is saved" {
-  with_server(() => {
-    owner = log_in("olive")
-    farm = add_district(owner)
-    listed = owner.get("/gauges/{farm}/repairs")
-    statuses = simulate(only: [], () => tasks.map_index(2, at => {
-      if at == 0 {
-        accept(owner, farm, listed, 0).status()
-      } else {
-        upload(owner, farm, "2025-06-28,19").status()
-      }
-    }))
-
-    expect statuses == [200, 409] or statuses == [404, 200]
-    expect column(owner, farm, "repaired_mm", that_weekend)
-      == if statuses[0] == 200 { "20.1 0.0 0.0" } else { "19.0 null 20.1" }
-  })
-}
-
-test "sending the farmer's file again, with more days, keeps the owner's decisions" {
-  with_server(() => {
-    owner = log_in("olive")
-    farm = add_district(owner)
-    listed = owner.get("/gauges/{farm}/repairs")
-    _ = (accept(owner, farm, listed, 0), reject(owner, farm, listed, 1))
-    expect upload(owner, farm, "{year_of_rows(farm_winter)}\n2026-01-01,4").int_at("days_added")
-      == 1
-    expect column(owner, farm, "repaired_mm", that_weekend) == "20.1 0.0 0.0"
-    expect owner.get("/gauges/{farm}/repairs").int_at("repairs.size") == 0
-  })
-}
-
-test "a real reading for a repaired day undoes the whole repair, but only if that's allowed" {
-  with_server(() => {
-    owner = log_in("olive")
-    farm = add_district(owner)
-    _ = accept(owner, farm, owner.get("/gauges/{farm}/repairs"), 0)
-    expect upload(owner, farm, "2025-06-28,19").text_at("error") == "undoes_repairs"
-    expect column(owner, farm, "repaired_mm", that_weekend) == "20.1 0.0 0.0"
-
-    expect upload(owner, farm, "2025-06-28,19", "?replace=true").int_at("repairs_undone") == 1
-    expect column(owner, farm, "repaired_mm", that_weekend) == "19.0 null 20.1"
-    expect owner.get("/gauges/{farm}/decisions").json_at("decisions.0.is_withdrawn") == "true"
-
-    // With the first readings back, the repair is proposed again, and waits for the owner.
-    _ = upload(owner, farm, "2025-06-28,", "?replace=true")
-    expect column(owner, farm, "repaired_mm", that_weekend) == "null null 20.1"
-    expect owner.get("/gauges/{farm}/repairs").text_at("repairs.0.kind") == "weekend_total"
-  })
-}
-
 // Rows for June 2025 up to the day `last`, with five falls that are dated this many days early.
 fn june_rows(last: Size, days_early: Int) -> Text {
   falls = Map.of_pairs([(4, 10), (7, 20), (11, 15), (14, 30), (18, 12)])
@@ -216,80 +165,6 @@ fn add_early_gauge(client: TestClient) -> Text {
   farm = add_gauge(client, "Farm")
   expect upload(client, farm, june_rows(17, 1)).status() == 200
   farm
-}
-
-test "an accepted shift doesn't block the farmer's next file" {
-  with_server(() => {
-    owner = log_in("olive")
-    sam = new_staff(owner, "sam")
-    farm = add_early_gauge(sam)
-    listed = owner.get("/gauges/{farm}/repairs")
-    expect listed.int_at("repairs.size") == 1 and accept(owner, farm, listed, 0).status() == 200
-
-    next = upload(sam, farm, "{june_rows(17, 1)}\n18/6/2025,0\n19/6/2025,0\n20/6/2025,0")
-    expect next.status() == 200
-    expect next.int_at("days_added") == 3 and next.int_at("repairs_undone") == 0
-    expect column(sam, farm, "repaired_mm")
-      == "0.0 0.0 null 10.0 0.0 0.0 20.0 0.0 0.0 0.0 15.0 0.0 0.0 30.0 0.0 0.0 12.0 0.0 0.0 0.0"
-  })
-}
-
-test "staff can replace readings, but only the owner can undo an accepted repair" {
-  with_server(() => {
-    owner = log_in("olive")
-    sam = new_staff(owner, "sam")
-    farm = add_early_gauge(sam)
-    expect accept(owner, farm, owner.get("/gauges/{farm}/repairs"), 0).status() == 200
-    expect upload(sam, farm, "1/6/2025,1", "?replace=true").int_at("days_replaced") == 1
-
-    correction = "1/6/2025,2\n6/6/2025,21"
-    readings = sam.get("/gauges/{farm}/readings").body
-    refused = upload(sam, farm, correction, "?replace=true")
-    expect refused.status() == 403 and refused.text_at("error") == "forbidden"
-    expect refused.text_at("message").contains("needs the owner")
-    expect upload(sam, farm, correction).text_at("error") == "readings_differ"
-    expect sam.get("/gauges/{farm}/readings").body == readings
-    expect sam.get("/gauges/{farm}/decisions").json_at("decisions.0.is_withdrawn") == "false"
-
-    allowed = upload(owner, farm, correction, "?replace=true")
-    expect allowed.int_at("days_replaced") == 2 and allowed.int_at("repairs_undone") == 1
-  })
-}
-
-test "staff's upload withdraws a rejection, unless it's refused for undoing a repair" {
-  with_server(() => {
-    owner = log_in("olive")
-    sam = new_staff(owner, "sam")
-    farm = add_district(sam)
-    listed = owner.get("/gauges/{farm}/repairs")
-    _ = (accept(owner, farm, listed, 0), reject(owner, farm, listed, 1))
-    expect upload(sam, farm, "2025-06-28,19").text_at("error") == "undoes_repairs"
-    expect upload(sam, farm, "2025-06-28,19\n2025-07-16,9", "?replace=true").status() == 403
-    expect sam.get("/gauges/{farm}/decisions").json_at("decisions.1.is_withdrawn") == "false"
-
-    expect upload(sam, farm, "2025-07-16,9", "?replace=true").int_at("days_replaced") == 1
-    expect sam.get("/gauges/{farm}/decisions").json_at("decisions.1.is_withdrawn") == "true"
-  })
-}
-
-test "a repair that's accepted while staff replace its readings is never undone" {
-  with_server(() => {
-    owner = log_in("olive")
-    sam = new_staff(owner, "sam")
-    farm = add_district(sam)
-    listed = owner.get("/gauges/{farm}/repairs")
-    statuses = simulate(only: [], () => tasks.map_index(2, at => {
-      if at == 0 {
-        accept(owner, farm, listed, 0).status()
-      } else {
-        upload(sam, farm, "2025-06-30,19", "?replace=true").status()
-      }
-    }))
-
-    expect statuses == [200, 403] or statuses == [404, 200]
-    expect column(owner, farm, "repaired_mm", that_weekend)
-      == if statuses[0] == 200 { "20.1 0.0 0.0" } else { "null null 19.0" }
-  })
 }
 
 // The farmer was away for March 2020, and otherwise had 6 mm when the neighbours had 5 mm.

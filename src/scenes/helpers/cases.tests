@@ -51,3 +51,13 @@ pub const two_faults = Case {
 
 // The query for that weekend's readings.
 pub const that_weekend = "?from=2025-06-28&to=2025-06-30"
+
+const june_falls = "10 0 0 20 0 0 0 15 0 0 30 0 0 0 12"
+
+// The farm's dates are a day ahead of its neighbours', and its record ends on a wet day.
+pub const a_day_early = Case {
+  farm: Rain("2025-06-01", "2025-06-17", 0).on("2025-06-03", june_falls),
+  nearby: Rain("2025-06-01", "2025-06-21", 0).on("2025-06-04", june_falls),
+  stock: [],
+  quotes: [],
+}
