@@ -6,8 +6,8 @@ import server/access_test { Customer }
 import server/request_search
 import server/scenarios { Reply, TestClient, anonymous, as_user, kill, start }
 import ./scenes/helpers/api {
-  add_gauge, repair_path, answer_at, answers, column, gauge_form, log_in, new_staff, recommended,
-  upload, with_server,
+  add_gauge, changes_at, runs_in, standing, repair_path, answer_at, answers, column, gauge_form,
+  log_in, new_staff, recommended, upload, with_server,
 }
 import ./scenes/helpers/cases { that_weekend }
 
@@ -61,24 +61,6 @@ fn rows_until(last: Str, cell: fn(time.Date) -> Text) -> Text {
 
 fn usual_rows_without(is_blank: fn(time.Date) -> Bool) -> Text {
   rows_until("2021-12-31", date => if is_blank(date) { "" } else { "{usual_mm(date)}" })
-}
-
-// Quotes for a 200 m² roof and 400 L a day, on a new gauge that has these rows.
-fn quote_on(owner: TestClient, rows: Str, max_empty_days: Int = 0) -> Reply {
-  _ = restock(owner, "[10000,15000,20000,25000,30000,50000]")
-  gauge = add_gauge(owner, "Top paddock")
-  expect upload(owner, gauge, rows).status() == 200
-  household_quote(owner, gauge, max_empty_days)
-}
-
-fn household_quote(owner: TestClient, gauge: Str, max_empty_days: Int = 0) -> Reply {
-  form = json.object()
-    .put("customer", "Hemi")
-    .put("gauge", gauge)
-    .put("roof_m2", 200)
-    .put("daily_litres", 400)
-    .put("max_empty_days", max_empty_days)
-  owner.post("/quotes", form.finish())
 }
 
 // Two neighbours had 20 mm on Saturday 28 June, and 10 mm on Wednesday 16 July.
@@ -167,319 +149,13 @@ fn add_early_gauge(client: TestClient) -> Text {
   farm
 }
 
-// The farmer was away for March 2020, and otherwise had 6 mm when the neighbours had 5 mm.
-fn away_in_march(date: time.Date) -> Text {
-  if date.year == 2020 and date.month == 3 { "" } else { "{usual_mm(date) * 6 / 5}" }
-}
-
 data District { farm: Text, neighbours: List<Text>, quote: Text }
-
-fn district_of(owner: TestClient, farm_rows: Str, nearby_rows: Str) -> District {
-  neighbours = [-39.49, -39.51].map(latitude => add_gauge(owner, "Neighbour", latitude))
-  for gauge in neighbours { expect upload(owner, gauge, nearby_rows).status() == 200 }
-  quote = quote_on(owner, farm_rows)
-  District { farm: quote.text_at("gauge"), neighbours, quote: quote.text_at("id") }
-}
-
-// `cells` has what the farmer wrote instead on some dates.
-fn away_district(owner: TestClient, cells: [(Str, Str)] = []) -> District {
-  farm_rows = rows_until("2021-12-31", date => {
-    if cells.first_where(((day, _)) => day == "{date}") is some((_, cell)) {
-      cell
-    } else {
-      away_in_march(date)
-    }
-  })
-
-  district_of(owner, farm_rows, usual_rows_without(_ => false))
-}
 
 fn District.offer(self, client: TestClient) -> Reply { client.get("/gauges/{@farm}/estimates") }
 
 fn District.accept(self, client: TestClient, offer: Reply) -> Reply {
   seen = json.object().put("preview", offer.text_at("preview")).finish()
   client.post("/gauges/{@farm}/estimates/accept", seen)
-}
-
-// A district whose offer the owner has accepted.
-fn estimated_district(owner: TestClient) -> District {
-  district = away_district(owner)
-  expect district.accept(owner, district.offer(owner)).status() == 200
-  district
-}
-
-fn District.estimated_on(self, client: TestClient, date: Str) -> Text {
-  column(client, @farm, "estimated_mm", "?from={date}&to={date}")
-}
-
-// An offer's days in runs of the same estimate, such as "2020-03-01 30x4.8, 2020-03-31 1x3.6".
-fn runs_in(offer: Reply) -> Text {
-  days = List.filled_by(offer.int_at("days.size"), at => {
-    date = time.Date.parse(offer.text_at("days.{at}.date")) else panic("that's not a date")
-    (date, offer.json_at("days.{at}.estimate_mm"), date.day_number() - at)
-  })
-
-  days.chunks_by(day => (day.1, day.2)).map(run => "{run[0].0} {run.size}x{run[0].1}").join(", ")
-}
-
-fn changes_at(reply: Reply, path: Str = "changes") -> Text {
-  List
-    .filled_by(reply.int_at("{path}.size"), at => {
-      "{answer_at(reply, "{path}.{at}.before")} to {answer_at(reply, "{path}.{at}.after")}"
-    })
-    .join(", ")
-}
-
-// A quote's recommendation, and its recorded, missing and estimated days.
-fn standing(client: TestClient, quote: Str) -> Text {
-  reply = client.get("/quotes/{quote}")
-  days = ["recorded_days", "missing_days", "estimated_days"].map(field => reply.json_at(field))
-  "{answer_at(reply, "recommendation")} {days.join(" ")}"
-}
-
-const usual_offer = "2020-03-01 30x4.8, 2020-03-31 1x3.6"
-
-test "estimates are offered for a gap, and change nothing by themselves" {
-  with_server(() => {
-    owner = log_in("olive")
-    sam = new_staff(owner, "sam")
-    district = away_district(owner)
-    offer = district.offer(sam)
-    expect runs_in(offer) == usual_offer
-    expect offer.json_at("days.0") == `{"date":"2020-03-01","nearby_mm":5.0,"estimate_mm":4.8}`
-    for at in 0..31 { expect offer.json_at("days.{at}.nearby_mm") == "5.0" }
-    expect offer.json_at("why_none") == "null" and offer.json_at("accepted") == "null"
-    expect changes_at(offer) == "too_many_missing_days to 25000"
-    expect offer.text_at("changes.0.quote") == district.quote
-    expect standing(sam, district.quote) == "too_many_missing_days 1065 31 0"
-    expect sam.get("/gauges/other/estimates").status() == 404
-  })
-}
-
-test "rain that was left in the gauge isn't estimated as well" {
-  with_server(() => {
-    owner = log_in("olive")
-    offer = away_district(owner, [("2020-04-01", "100")]).offer(owner)
-    expect runs_in(offer) == "2020-03-01 11x4.8, 2020-03-12 1x0.8, 2020-03-13 19x0.0"
-    expect changes_at(offer) == "too_many_missing_days to 30000"
-  })
-}
-
-test "a gap isn't offered until the repair that's proposed for it is decided" {
-  with_server(() => {
-    owner = log_in("olive")
-    district = away_district(owner, [("2020-06-06", ""), ("2020-06-07", ""), ("2020-06-08", "18")])
-    listed = owner.get("/gauges/{district.farm}/repairs")
-    expect listed.text_at("repairs.0.kind") == "weekend_total"
-    expect runs_in(district.offer(owner)) == usual_offer
-    expect reject(owner, district.farm, listed, 0).status() == 200
-    expect runs_in(district.offer(owner)) == "{usual_offer}, 2020-06-06 2x0.0"
-  })
-}
-
-test "nothing is offered with 179 days to compare" {
-  with_server(() => {
-    owner = log_in("olive")
-    nearby_rows =
-      rows_until("2020-09-27", date => if date.year == 2020 and date.month >= 3 { "5" } else { "" })
-    district = district_of(owner, rows_until("2021-12-31", away_in_march), nearby_rows)
-    offer = district.offer(owner)
-    expect offer.text_at("why_none") == "too_little_overlap"
-    expect runs_in(offer) == "" and changes_at(offer) == ""
-    refused = district.accept(owner, offer)
-    expect refused.status() == 409 and refused.text_at("error") == "nothing_to_estimate"
-
-    for gauge in district.neighbours { _ = upload(owner, gauge, "2020-09-28,5") }
-    expect runs_in(district.offer(owner)) == usual_offer
-    expect changes_at(district.offer(owner)) == "too_many_missing_days to 25000"
-  })
-}
-
-test "only the owner accepts estimates, which then do what was shown and survive a crash" {
-  with_server(() => {
-    owner = log_in("olive")
-    sam = new_staff(owner, "sam")
-    district = away_district(owner)
-    offer = district.offer(sam)
-    expect district.accept(sam, offer).status() == 403
-    expect district.estimated_on(sam, "2020-03-01") == "null"
-    expect District { ..district, farm: "other" }.accept(owner, offer).status() == 404
-    accepted = district.accept(owner, offer)
-    expect accepted.status() == 200 and accepted.json_at("changes") == offer.json_at("changes")
-
-    kill()
-    start([])
-    expect standing(sam, district.quote) == "25000 1065 0 31"
-    expect answers(sam.get("/quotes/{district.quote}")) == "25000 25000 25000"
-    expect sam.get("/gauges/{district.farm}/readings?from=2020-03-01").json_at("days.0")
-      == `{"date":"2020-03-01","uploaded_mm":null,"repaired_mm":null,"estimated_mm":4.8}`
-    expect column(sam, district.farm, "estimated_mm", "?from=2020-03-30&to=2020-04-01")
-      == "4.8 3.6 null"
-
-    again = district.offer(sam)
-    expect runs_in(again) == usual_offer and changes_at(again) == ""
-    expect again.text_at("accepted.by") == "olive"
-    expect again.text_at("accepted.at").starts_with("2027-03-01T09:")
-  })
-}
-
-fn District.replace_nearby(self, client: TestClient, rows: Str) {
-  for gauge in @neighbours {
-    expect upload(client, gauge, rows, "?replace=true").status() == 200
-  }
-}
-
-test "other estimates have to be looked at again, and accepted ones stay as they are" {
-  with_server(() => {
-    owner = log_in("olive")
-    district = away_district(owner)
-    first = district.offer(owner)
-    district.replace_nearby(owner, "2020-03-10,10")
-    refused = district.accept(owner, first)
-    expect refused.status() == 409 and refused.text_at("error") == "stale_preview"
-
-    second = district.offer(owner)
-    expect second.json_at("changes") == first.json_at("changes")
-    expect second.json_at("days.9") == `{"date":"2020-03-10","nearby_mm":10.0,"estimate_mm":9.6}`
-    expect district.accept(owner, second).status() == 200
-
-    district.replace_nearby(owner, "2020-03-10,5")
-    expect district.estimated_on(owner, "2020-03-10") == "9.6"
-    expect district.accept(owner, district.offer(owner)).status() == 200
-    expect district.estimated_on(owner, "2020-03-10") == "4.8"
-  })
-}
-
-test "the same estimates have to be looked at again if they would now change something else" {
-  with_server(() => {
-    owner = log_in("olive")
-    district = away_district(owner)
-    offer = district.offer(owner)
-    _ = restock(owner, "[24500,30000]")
-    expect district.accept(owner, offer).text_at("error") == "stale_preview"
-    expect standing(owner, district.quote) == "too_many_missing_days 1065 31 0"
-  })
-}
-
-test "an empty offer leaves the earlier estimates in use" {
-  with_server(() => {
-    owner = log_in("olive")
-    district = estimated_district(owner)
-    _ = owner.put("/gauges/{district.neighbours[0]}", gauge_form("Far away", -45.0))
-    offer = district.offer(owner)
-    expect runs_in(offer) == "" and changes_at(offer) == ""
-    expect district.accept(owner, offer).text_at("error") == "nothing_to_estimate"
-    expect standing(owner, district.quote) == "25000 1065 0 31"
-  })
-}
-
-test "staff can send a real reading for an estimated day, which puts the gap's estimates out of use" {
-  with_server(() => {
-    owner = log_in("olive")
-    sam = new_staff(owner, "sam")
-    district = estimated_district(owner)
-    sent = upload(sam, district.farm, "2020-03-15,6")
-    expect sent.status() == 200
-    expect sent.int_at("days_added") == 1 and sent.int_at("repairs_undone") == 0
-    expect standing(sam, district.quote) == "too_many_missing_days 1066 30 0"
-    expect runs_in(district.offer(sam))
-      == "2020-03-01 13x4.8, 2020-03-14 1x3.6, 2020-03-16 15x4.8, 2020-03-31 1x3.6"
-
-    // They're in use again once the gap is as it was.
-    _ = upload(sam, district.farm, "2020-03-15,", "?replace=true")
-    expect standing(sam, district.quote) == "25000 1065 0 31"
-  })
-}
-
-test "a repair's preview allows for the estimates that it puts out of use" {
-  with_server(() => {
-    owner = log_in("olive")
-    district = away_district(owner, [("2020-04-01", "0")])
-    offer = district.offer(owner)
-    expect runs_in(offer) == "2020-03-01 31x4.8" and district.accept(owner, offer).status() == 200
-
-    listed = owner.get("/gauges/{district.farm}/repairs")
-    expect listed.text_at("repairs.0.kind") == "blanks_as_zero"
-    loses_tank = "25000 to too_many_missing_days"
-    expect changes_at(listed, "repairs.0.changes") == loses_tank
-    expect changes_at(owner.get("/review"), "gauges.2.changes_if_all_accepted") == loses_tank
-    expect changes_at(accept(owner, district.farm, listed, 0)) == loses_tank
-    expect standing(owner, district.quote) == "too_many_missing_days 1064 32 0"
-    expect runs_in(district.offer(owner)) == "2020-03-01 31x4.8, 2020-04-01 1x3.6"
-  })
-}
-
-test "estimates don't make up for a month that's never been read" {
-  with_server(() => {
-    owner = log_in("olive")
-    farm_rows =
-      rows_until("2021-12-31", date => if date.month == 3 { "" } else { away_in_march(date) })
-    district = district_of(owner, farm_rows, usual_rows_without(_ => false))
-    offer = district.offer(owner)
-    expect offer.int_at("days.size") == 93 and changes_at(offer) == ""
-    expect district.accept(owner, offer).status() == 200
-    expect standing(owner, district.quote) == "too_few_readings 1003 0 93"
-  })
-}
-
-test "only the owner takes estimates back, and a closed quote keeps them" {
-  with_server(() => {
-    owner = log_in("olive")
-    sam = new_staff(owner, "sam")
-    district = estimated_district(owner)
-    closed = household_quote(owner, district.farm).text_at("id")
-    expect owner.post("/quotes/{closed}/close", "").status() == 200
-
-    path = "/gauges/{district.farm}/estimates"
-    expect sam.delete(path).status() == 403
-    taken_back = owner.delete(path)
-    expect taken_back.status() == 200 and taken_back.text_at("changes.0.quote") == district.quote
-    expect changes_at(taken_back) == "25000 to too_many_missing_days"
-
-    kill()
-    start([])
-    expect standing(sam, district.quote) == "too_many_missing_days 1065 31 0"
-    expect standing(sam, closed) == "25000 1065 0 31"
-    expect district.offer(sam).json_at("accepted") == "null"
-
-    again = owner.delete(path)
-    expect again.status() == 200 and again.body == `{"changes":[]}`
-    expect owner.delete("/gauges/other/estimates").status() == 404
-  })
-}
-
-test "a quote that's added while estimates are accepted is never changed unseen" {
-  with_server(() => {
-    owner = log_in("olive")
-    district = away_district(owner)
-    offer = district.offer(owner)
-    replies = simulate(only: [], () => tasks.map_index(2, at => {
-      if at == 0 { district.accept(owner, offer) } else { household_quote(owner, district.farm) }
-    }))
-
-    first_given = answer_at(replies[1], "recommendation")
-    expect recommended(owner, replies[1].text_at("id")) == first_given
-    expect (replies[0].status(), first_given) is (200, "25000") | (409, "too_many_missing_days")
-  })
-}
-
-test "a real reading that arrives while estimates are accepted always comes first" {
-  with_server(() => {
-    owner = log_in("olive")
-    sam = new_staff(owner, "sam")
-    district = away_district(owner)
-    offer = district.offer(owner)
-    statuses = simulate(only: [], () => tasks.map_index(2, at => {
-      if at == 0 {
-        district.accept(owner, offer).status()
-      } else {
-        upload(sam, district.farm, "2020-03-15,6").status()
-      }
-    }))
-
-    expect statuses == [200, 200] or statuses == [409, 200]
-    expect standing(owner, district.quote) == "too_many_missing_days 1066 30 0"
-  })
 }
 
 // The dates of the Saturday and Sunday before this Monday, which are blank, and of its total.

@@ -3,6 +3,7 @@
 import json
 import server/scenarios { Reply, TestClient, anonymous, as_user }
 import /src/main
+import ./rain { day_of }
 
 pub fn with_server(scene: fn()) {
   scenarios.run(main.main, settings: ["OWNER_NAME=olive", "OWNER_PASSWORD=olive password"], scene)
@@ -91,6 +92,22 @@ pub fn answers(quote: Reply) -> Text {
     .join(" ")
 }
 
+// A quote's recommendation, and its recorded, missing and estimated days.
+pub fn standing(client: TestClient, quote: Str) -> Text {
+  reply = client.get("/quotes/{quote}")
+  days = ["recorded_days", "missing_days", "estimated_days"].map(field => reply.json_at(field))
+  "{answer_at(reply, "recommendation")} {days.join(" ")}"
+}
+
+// The changes in a preview or a decision, such as "too_many_missing_days to 25000".
+pub fn changes_at(reply: Reply, path: Str = "changes") -> Text {
+  List
+    .filled_by(reply.int_at("{path}.size"), at => {
+      "{answer_at(reply, "{path}.{at}.before")} to {answer_at(reply, "{path}.{at}.after")}"
+    })
+    .join(", ")
+}
+
 // Repairs and decisions
 
 pub fn repairs_of(client: TestClient, gauge: Str) -> Reply { client.get("/gauges/{gauge}/repairs") }
@@ -110,4 +127,25 @@ pub fn reject_repair(client: TestClient, gauge: Str, listed: Reply, at: Int) -> 
 
 pub fn decisions_of(client: TestClient, gauge: Str) -> Reply {
   client.get("/gauges/{gauge}/decisions")
+}
+
+// Estimates
+
+pub fn offer_for(client: TestClient, gauge: Str) -> Reply {
+  client.get("/gauges/{gauge}/estimates")
+}
+
+pub fn accept_estimates(client: TestClient, gauge: Str, offer: Reply) -> Reply {
+  seen = json.object().put("preview", offer.text_at("preview")).finish()
+  client.post("/gauges/{gauge}/estimates/accept", seen)
+}
+
+// An offer's days in runs of the same estimate, such as "2020-03-01 30x4.8, 2020-03-31 1x3.6".
+pub fn runs_in(offer: Reply) -> Text {
+  days = List.filled_by(offer.int_at("days.size"), at => {
+    date = offer.text_at("days.{at}.date")
+    (date, offer.json_at("days.{at}.estimate_mm"), day_of(date) - at)
+  })
+
+  days.chunks_by(day => (day.1, day.2)).map(run => "{run[0].0} {run.size}x{run[0].1}").join(", ")
 }
