@@ -82,46 +82,6 @@ fn add_district(client: TestClient) -> Text {
   gauge_with(client, "Farm", -39.5, farm_winter)
 }
 
-test "repairs are proposed with their evidence, and change nothing by themselves" {
-  with_server(() => {
-    sam = new_staff(log_in("olive"), "sam")
-    farm = add_district(sam)
-    listed = sam.get("/gauges/{farm}/repairs")
-    expect listed.int_at("repairs.size") == 2 and listed.json_at("neighbours.0.km") == "11.1"
-    expect listed.text_at("repairs.0.kind") == "weekend_total"
-    expect listed.text_at("repairs.0.from") == "2025-06-28"
-      and listed.text_at("repairs.0.to") == "2025-06-30"
-    expect listed.text_at("repairs.1.kind") == "blanks_as_zero"
-    expect sam.get(repair_path(farm, listed, 0)).json_at("days.0")
-      == `{"date":"2025-06-28","before_mm":null,"after_mm":20.1,"nearby_mm":20.0}`
-    expect column(sam, farm, "repaired_mm", that_weekend) == "null null 20.1"
-
-    next = sam.get("/gauges/{farm}/repairs?limit=1").text_at("next")
-    last_page = sam.get("/gauges/{farm}/repairs?limit=1&from={next}")
-    expect last_page.text_at("repairs.0.kind") == "blanks_as_zero"
-      and last_page.json_at("next") == "null"
-    expect sam.get("/gauges/{farm}/repairs/other").status() == 404
-    expect sam.get("/gauges/other/repairs").status() == 404
-  })
-}
-
-test "a gauge is checked once two gauges within 25 km have readings for the same days" {
-  with_server(() => {
-    owner = log_in("olive")
-    farm = gauge_with(owner, "Farm", -39.5, farm_winter)
-    _ = gauge_with(owner, "North", -39.4, neighbours_winter)
-    far = gauge_with(owner, "South", -39.73, neighbours_winter)
-    _ = upload(owner, add_gauge(owner, "Old"), "1990-01-01,5")
-    listed = owner.get("/gauges/{farm}/repairs")
-    expect listed.int_at("neighbours.size") == 1 and listed.int_at("repairs.size") == 0
-    expect listed.int_at("unchecked_days") == 363
-
-    _ = owner.put("/gauges/{far}", gauge_form("South", -39.72))
-    expect owner.get("/gauges/{farm}/repairs").int_at("repairs.size") == 2
-    expect owner.get("/gauges/{farm}/repairs").int_at("unchecked_days") == 0
-  })
-}
-
 fn accept(client: TestClient, gauge: Str, listed: Reply, at: Int) -> Reply {
   seen = json.object().put("preview", listed.text_at("repairs.{at}.preview")).finish()
   client.post("{repair_path(gauge, listed, at)}/accept", seen)
@@ -470,116 +430,6 @@ fn District.proposed(self, client: TestClient) -> List<Text> {
 
 fn District.accept_first_repair(self, owner: TestClient) {
   expect accept(owner, @farm, @repairs(owner), 0).status() == 200
-}
-
-const february_saturdays: [Str] = ["02-01", "02-08", "02-15", "02-22"]
-
-test "a drier farm's weekend totals are spread, and aren't estimated as well" {
-  (weekend, left) = each(("0 0 12", 0), ("_ _ 12", 2))
-  with_server(() => {
-    owner = log_in("olive")
-    nearby = february_saturdays.map<(Str, Str)>(saturday => (saturday, "30"))
-    farm = february_saturdays.map<(Str, Str)>(saturday => (saturday, weekend))
-    district = district_in_2020(owner, nearby, farm, 600, usual_nearby: "15")
-    expect district.proposed(owner)
-      == february_saturdays.map(saturday => "weekend_total {saturday} 12.0 0.0 0.0")
-
-    tally = district.accept_weekends(owner)
-    expect tally.int_at("accepted") == 4 - left and tally.int_at("left") == left
-    for _ in 0..left { district.accept_first_repair(owner) }
-    expect district.proposed(owner) == [] and runs_in(district.offer(owner)) == ""
-    expect standing(owner, district.quote) == "30000 366 0 0"
-  })
-}
-
-test "a small total has to be too much for Monday alone, and enough for the weekend" {
-  (nearby, farm, proposal) = each(
-    ("20 0 2", "0 0 7.1", "weekend_total 02-08 6.4 0.0 0.7"),
-    ("20 0 2", "0 0 7", "blanks_as_zero 02-08 null"),
-    ("20 0 0", "0 0 6.4", "weekend_total 02-08 6.4 0.0 0.0"),
-    ("20 0 0", "0 0 6.3", "blanks_as_zero 02-08 null"),
-  )
-  with_server(() => {
-    owner = log_in("olive")
-    expect district_in_2020(owner, [("02-08", nearby)], [("02-08", farm)]).proposed(owner)
-      == [proposal]
-  })
-}
-
-test "a fall that was written a day early doesn't settle a zero a fortnight later" {
-  (later_fall, estimate) = each(("30", "28.8"), ("20", "19.2"))
-  with_server(() => {
-    owner = log_in("olive")
-    district = district_in_2020(owner, [("02-05", "20"), ("02-19", later_fall)], [("02-04", "24")])
-    expect district.proposed(owner) == ["blanks_as_zero 02-19 null"]
-
-    district.accept_first_repair(owner)
-    expect district.proposed(owner) == []
-    offer = district.offer(owner)
-    expect runs_in(offer) == "2020-02-19 1x{estimate}"
-    expect district.accept(owner, offer).status() == 200
-    expect recommended(owner, district.quote) == "25000"
-  })
-}
-
-test "a late reading explains as many of the falls before it as it has the rain for" {
-  (late_reading, proposals) = each<(Str, List<Text>)>(
-    ("24", ["blanks_as_zero 02-05 null"]),
-    ("25", []),
-    ("9.9", ["blanks_as_zero 02-05 null {"0.0 ".repeat(13)}null"]),
-  )
-  with_server(() => {
-    owner = log_in("olive")
-    district =
-      district_in_2020(owner, [("02-05", "30"), ("02-19", "20")], [("02-21", late_reading)])
-    expect district.proposed(owner) == proposals
-  })
-}
-
-test "a zero whose rain was in a weekend total stays 0 once that's spread" {
-  with_server(() => {
-    owner = log_in("olive")
-    district = district_in_2020(owner, [("06-05", "15 5 5 5")], [("06-05", "0 _ _ 36")])
-    expect district.proposed(owner) == ["weekend_total 06-06 12.0 12.0 12.0"]
-    expect district.accept_weekends(owner).body == `{"accepted":1,"left":0}`
-    expect column(owner, district.farm, "repaired_mm", "?from=2020-06-05&to=2020-06-08")
-      == "0.0 12.0 12.0 12.0"
-    expect district.proposed(owner) == []
-
-    kill()
-    start([])
-    expect district.proposed(owner) == [] and runs_in(district.offer(owner)) == ""
-  })
-}
-
-test "a blank is still proposed once the weekend after it is accepted" {
-  with_server(() => {
-    owner = log_in("olive")
-    district =
-      district_in_2020(owner, [("02-21", "20 0 0 0 20 0")], [("02-21", "0 _ _ 0 0 24")], 460)
-    expect district.proposed(owner)
-      == ["blanks_as_zero 02-21 null", "weekend_total 02-22 0.0 0.0 0.0"]
-    blank = district.repairs(owner).text_at("repairs.0.id")
-    expect district.accept_weekends(owner).body == `{"accepted":1,"left":0}`
-    expect district.proposed(owner) == ["blanks_as_zero 02-21 null"]
-    expect district.repairs(owner).text_at("repairs.0.id") == blank
-    expect recommended(owner, district.quote) == "30000"
-
-    district.accept_first_repair(owner)
-    offer = district.offer(owner)
-    expect runs_in(offer) == "2020-02-21 1x19.2" and district.accept(owner, offer).status() == 200
-    expect recommended(owner, district.quote) == "25000"
-  })
-}
-
-test "a total that's been spread no longer explains the zeros on each side of it" {
-  with_server(() => {
-    owner = log_in("olive")
-    district = district_in_2020(owner, [("02-06", "20 0 30 0 0 20")], [("02-06", "0 0 0 0 36 0")])
-    expect district.proposed(owner) == ["weekend_total 02-08 36.0 0.0 0.0"]
-    district.accept_first_repair(owner)
-    expect district.proposed(owner) == ["blanks_as_zero 02-06 null", "blanks_as_zero 02-11 null"]
-  })
 }
 
 test "a weekend total whose rejection staff withdrew is only accepted by itself" {

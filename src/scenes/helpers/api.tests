@@ -116,13 +116,31 @@ pub fn repair_path(gauge: Str, listed: Reply, at: Int) -> Text {
   "/gauges/{gauge}/repairs/{listed.text_at("repairs.{at}.id")}"
 }
 
+// Each proposal with the readings that it would leave, as in "weekend_total 2020-02-08 12.0 0.0".
+pub fn proposed(client: TestClient, gauge: Str) -> List<Text> {
+  listed = repairs_of(client, gauge)
+  List.filled_by(listed.int_at("repairs.size"), at => {
+    shown = client.get(repair_path(gauge, listed, at))
+    after = List.filled_by(shown.int_at("days.size"), day => shown.json_at("days.{day}.after_mm"))
+    "{shown.text_at("repair.kind")} {shown.text_at("repair.from")} {after.join(" ")}"
+  })
+}
+
 pub fn accept_repair(client: TestClient, gauge: Str, listed: Reply, at: Int) -> Reply {
   seen = json.object().put("preview", listed.text_at("repairs.{at}.preview")).finish()
   client.post("{repair_path(gauge, listed, at)}/accept", seen)
 }
 
+pub fn accept_first_repair(owner: TestClient, gauge: Str) {
+  expect accept_repair(owner, gauge, repairs_of(owner, gauge), 0).status() == 200
+}
+
 pub fn reject_repair(client: TestClient, gauge: Str, listed: Reply, at: Int) -> Reply {
   client.post("{repair_path(gauge, listed, at)}/reject", "")
+}
+
+pub fn accept_weekends(client: TestClient, gauge: Str) -> Reply {
+  client.post("/gauges/{gauge}/weekends/accept", "")
 }
 
 pub fn decisions_of(client: TestClient, gauge: Str) -> Reply {
