@@ -47,3 +47,31 @@ test "once the owner's password is changed, the last owner is locked out, even a
     expect anonymous().post("/login", "name=olive&password=under+new+owners", :form).status() == 200
   })
 }
+
+test "logging out ends just that session, even after a restart" {
+  with_server(() => {
+    (leaving, staying) = (log_in("olive"), log_in("olive"))
+    expect leaving.post("/logout", "").status() == 204
+    expect leaving.get("/gauges").status() == 401 and staying.get("/gauges").status() == 200
+
+    kill()
+    start([])
+    expect leaving.get("/gauges").status() == 401 and staying.get("/gauges").status() == 200
+  })
+}
+
+test "starting with another OWNER_NAME adds a second owner, and neither can remove the other" {
+  with_server(() => {
+    start(["OWNER_NAME=oscar", "OWNER_PASSWORD=oscar password"])
+    owners = [log_in("olive"), log_in("oscar")]
+    listed = owners[0].get("/staff")
+    expect listed.int_at("staff.size") == 2
+    for at, name in ["olive", "oscar"] {
+      expect listed.text_at("staff.{at}.name") == name
+      expect listed.json_at("staff.{at}.is_owner") == "true"
+      expect owners[1 - at].delete("/staff/{listed.text_at("staff.{at}.id")}").status() == 403
+    }
+
+    for owner in owners { expect owner.get("/staff").body == listed.body }
+  })
+}

@@ -7,7 +7,7 @@ import ./helpers/api {
   restock, runs_in, standing, upload, with_server,
 }
 import ./helpers/cases { Case, District, house, set_up }
-import ./helpers/rain { Rain, three_years }
+import ./helpers/rain { in_2020, Rain, three_years }
 
 with scenarios
 
@@ -151,6 +151,23 @@ test "the same estimates have to be looked at again if they would now change som
     _ = restock(owner, [24500, 30000])
     expect accept_estimates(owner, district.farm, offer).text_at("error") == "stale_preview"
     expect standing(owner, district.quote()) == "too_many_missing_days 1065 31 0"
+  })
+}
+
+test "a gap that's no longer offered keeps its estimates until the next offer is accepted" {
+  with_server(() => {
+    owner = log_in("olive")
+    district = set_up(owner, Case { farm: in_2020(6).on("2020-06-10", "_").on("2020-07-10", "_") })
+    both = offer_for(owner, district.farm)
+    expect runs_in(both) == "2020-06-10 1x3.6, 2020-07-10 1x3.6"
+    expect accept_estimates(owner, district.farm, both).status() == 200
+
+    expect upload(owner, district.neighbours[0], "2020-07-10,", "?replace=true").status() == 200
+    expect standing(owner, district.quote()) == "25000 364 0 2"
+    june_alone = offer_for(owner, district.farm)
+    expect runs_in(june_alone) == "2020-06-10 1x3.6"
+    expect accept_estimates(owner, district.farm, june_alone).status() == 200
+    expect standing(owner, district.quote()) == "25000 364 1 1"
   })
 }
 

@@ -1,11 +1,11 @@
 // What a repair's preview, and the overview, say would change.
 import server/scenarios
 import ./helpers/api {
-  accept_repair, add_quote, answer_at, close_quote, log_in, recommended, repairs_of, restock,
-  with_server,
+  Home, accept_repair, accept_weekends, add_quote, answer_at, changes_at, close_quote, log_in,
+  quote_form, recommended, repairs_of, restock, standing, with_server,
 }
 import ./helpers/cases { Case, cottage, relaxed_cottage, set_up, two_faults }
-import ./helpers/rain { dry_winter }
+import ./helpers/rain { dry_winter, in_2020 }
 
 with scenarios
 
@@ -84,5 +84,23 @@ test "the overview shows what each gauge's repairs would do together" {
       _ = restock(owner, litres)
       expect owner.get("/review").int_at("gauges.2.changes_if_all_accepted.size") == 0
     }
+  })
+}
+
+test "a quote that's moved to another gauge leaves the first one's previews" {
+  with_server(() => {
+    owner = log_in("olive")
+    district = set_up(owner, Case { farm: in_2020(6).on("2020-02-29", "_ _ 12") })
+    listed = repairs_of(owner, district.farm)
+    expect changes_at(listed, "repairs.0.changes") == "too_many_missing_days to 25000"
+
+    moved = quote_form(district.neighbours[0], Home {})
+    expect owner.put("/quotes/{district.quote()}", moved).status() == 200
+    expect standing(owner, district.quote()) == "25000 366 0 0"
+    expect changes_at(repairs_of(owner, district.farm), "repairs.0.changes") == ""
+
+    refused = accept_repair(owner, district.farm, listed, 0)
+    expect refused.status() == 409 and refused.text_at("error") == "stale_preview"
+    expect accept_weekends(owner, district.farm).body == `{"accepted":1,"left":0}`
   })
 }

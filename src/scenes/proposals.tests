@@ -1,8 +1,9 @@
 // Which repairs are proposed for a gauge. detect.tests tries the rules on far more weather.
 import server/scenarios { kill, start }
 import ./helpers/api {
-  accept_estimates, accept_first_repair, accept_weekends, column, Home, log_in, new_staff,
-  offer_for, proposed, recommended, repair_path, repairs_of, runs_in, standing, with_server,
+  accept_estimates, accept_first_repair, accept_weekends, column, Home, decisions_of, log_in,
+  new_staff, offer_for, proposed, recommended, reject_repair, repair_path, repairs_of, runs_in,
+  standing, upload, with_server,
 }
 import ./helpers/cases { Case, set_up, that_weekend, two_faults }
 import ./helpers/rain { in_2020 }
@@ -170,5 +171,19 @@ test "a total that's been spread no longer explains the zeros on each side of it
     accept_first_repair(owner, district.farm)
     expect proposed(owner, district.farm)
       == ["blanks_as_zero 2020-02-06 null", "blanks_as_zero 2020-02-11 null"]
+  })
+}
+
+test "a rejected blank comes back inside a longer one, and its rejection stays" {
+  with_server(() => {
+    owner = log_in("olive")
+    farm = set_up(owner, Case { farm: in_2020(6).on("2020-06-10", "0") }).farm
+    expect reject_repair(owner, farm, repairs_of(owner, farm), 0).text_at("kind")
+      == "blanks_as_zero"
+    expect proposed(owner, farm) == []
+
+    expect upload(owner, farm, "2020-06-11,0", "?replace=true").status() == 200
+    expect proposed(owner, farm) == ["blanks_as_zero 2020-06-10 null null"]
+    expect decisions_of(owner, farm).json_at("decisions.0.is_withdrawn") == "false"
   })
 }
