@@ -9,15 +9,15 @@ import server/config
 import server/http
 import server/members
 import server/saved_state
-import ./accounts
-import ./decisions
-import ./estimates
-import ./gauges
-import ./quotes
-import ./repairs
+import ./routes/accounts
+import ./routes/decisions
+import ./routes/estimates
+import ./routes/gauges
+import ./routes/quotes
+import ./routes/repairs
+import ./routes/tanks
+import ./routes/uploads
 import ./state { database, owner_role }
-import ./tanks
-import ./uploads
 
 fn add_routes(edit router: http.Router<Text>) {
   accounts.add_routes(edit router)

@@ -4,10 +4,10 @@ import json { Json }
 import time
 import server/http { Request, Response, SignedIn }
 import server/verbs { Verbs }
-import ./history { Decision }
-import ./record { Millimeters, Reading, Record }
-import ./sheet { Entry }
-import ./state { database, owner_role, State }
+import ../history { Decision }
+import ../record { Millimeters, Reading, Record }
+import ../sheet { Entry }
+import ../state { database, owner_role, State }
 
 pub fn add_routes(edit router: http.Router<Text>) {
   // That's room for every day since 1850, with a column of notes.

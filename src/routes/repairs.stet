@@ -3,14 +3,14 @@ import json { Json }
 import time
 import server/http { Request, SignedIn }
 import server/verbs { Verbs }
-import ./history { Change }
-import ./inspection { Neighbour }
-import ./paging { ShortPageWanted }
-import ./preview { Baseline }
+import ../history { Change }
+import ../inspection { Neighbour }
+import ../preview { Baseline }
+import ../record { Millimeters }
+import ../repair { Kind, Repair }
+import ../state { database }
+import ./common/paging { ShortPageWanted }
 import ./quotes { RecommendationView }
-import ./record { Millimeters }
-import ./repair { Kind, Repair }
-import ./state { database }
 
 pub fn add_routes(edit router: http.Router<Text>) {
   router.with(paging.long_read, group => {

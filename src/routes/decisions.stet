@@ -5,15 +5,15 @@ import time
 import server/http { Request, Response, SignedIn }
 import server/saved_state { Tx }
 import server/verbs { Verbs }
+import ../history { Change, Decision, Verdict }
+import ../inspection
+import ../preview { Baseline }
+import ../record
+import ../repair { Kind, Repair }
+import ../state { database, State }
 import ./accounts { Owner }
-import ./history { Change, Decision, Verdict }
-import ./inspection
-import ./paging { PageWanted }
-import ./preview { Baseline }
-import ./record
-import ./repair { Kind, Repair }
+import ./common/paging { PageWanted }
 import ./repairs { ChangeView }
-import ./state { database, State }
 
 // A change usually gets a second, and one that tries many weekends on a long record takes more.
 const long_write = http.Options { cpu: 60s, time_limit: 60s }

@@ -1,14 +1,14 @@
 import random
-import ./history { Change, Verdict }
-import ./inspection
-import ./offer
-import ./place { Place }
-import ./preview { Baseline }
-import ./record { Tenths }
-import ./repair { Repair }
-import ./sizing { Recommendation, Stock }
-import ./state { Estimates, Gauge, Quote }
-import ./tank { Household }
+import ../history { Change, Verdict }
+import ../inspection
+import ../offer
+import ../place { Place }
+import ../preview { Baseline }
+import ../record { Tenths }
+import ../repair { Repair }
+import ../sizing { Recommendation, Stock }
+import ../state { Estimates, Gauge, Quote }
+import ../tank { Household }
 
 const first_day = 20_000
 const record_days = 500

@@ -2,10 +2,10 @@
 import json { Json }
 import server/http { Request, Response, SignedIn }
 import server/verbs { Verbs }
+import ../sizing { Stock }
+import ../state { database }
+import ../tank { Litres }
 import ./accounts { Owner }
-import ./sizing { Stock }
-import ./state { database }
-import ./tank { Litres }
 
 pub fn add_routes(edit router: http.Router<Text>) {
   router.read("GET /tanks", show)

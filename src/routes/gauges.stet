@@ -3,9 +3,9 @@ import error
 import json { Json }
 import server/http { Created, Reply, Request, Response, SignedIn }
 import server/verbs { Verbs }
-import ./paging { PageWanted }
-import ./place { Latitude, Longitude, Place }
-import ./state { database, Gauge, Name }
+import ../place { Latitude, Longitude, Place }
+import ../state { database, Gauge, Name }
+import ./common/paging { PageWanted }
 
 pub fn add_routes(edit router: http.Router<Text>) {
   router.read("GET /gauges", list)

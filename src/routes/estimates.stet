@@ -5,17 +5,17 @@ import time
 import server/http { Request, Response, SignedIn }
 import server/saved_state { Tx }
 import server/verbs { Verbs }
+import ../estimate { Gap }
+import ../history { Change }
+import ../inspection
+import ../offer
+import ../preview { Baseline }
+import ../record { Millimeters, Tenths }
+import ../state { database, Estimates, State }
 import ./accounts { Owner }
+import ./common/paging
 import ./decisions { Acceptance }
-import ./estimate { Gap }
-import ./history { Change }
-import ./inspection
-import ./offer
-import ./paging
-import ./preview { Baseline }
-import ./record { Millimeters, Tenths }
 import ./repairs { ChangeView }
-import ./state { database, Estimates, State }
 
 pub fn add_routes(edit router: http.Router<Text>) {
   router.with(paging.long_read, group => group.read("GET /gauges/:gauge/estimates", show))

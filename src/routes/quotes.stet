@@ -4,10 +4,10 @@ import error
 import json { Json }
 import server/http { Created, Reply, Request, Response, SignedIn }
 import server/verbs { Verbs }
-import ./paging { PageWanted }
-import ./sizing { Advice, Recommendation }
-import ./state { database, Name, Quote, State }
-import ./tank { DaysInAYear, Household, Litres, RoofArea }
+import ../sizing { Advice, Recommendation }
+import ../state { database, Name, Quote, State }
+import ../tank { DaysInAYear, Household, Litres, RoofArea }
+import ./common/paging { PageWanted }
 
 pub fn add_routes(edit router: http.Router<Text>) {
   router.with(paging.long_read, group => group.read("GET /quotes", list))

@@ -7,7 +7,7 @@ import server/http { Anyone, Created, NoLimit, Reply, Request, Response, SignedI
 import server/members
 import server/saved_state { Tx }
 import server/verbs { Verbs }
-import ./state { database, owner_role }
+import ../state { database, owner_role }
 
 // A caller who's the business's owner. The library's word for the higher role is "staff", but here
 // staff are the others who sign in.
