@@ -1,9 +1,8 @@
 // Sets one gauge beside its neighbours. Proposals aren't stored. They're worked out from the
 // records whenever they're needed, so none can outlive the evidence for it.
-import codec
 import error
-import sha256
 import ./detect
+import ./fingerprint
 import ./nearby
 import ./record { Record }
 import ./repair { Repair }
@@ -85,10 +84,8 @@ pub fn Inspection.unchecked_days(self) -> Int {
 // longer finds it. It starts with the date, which puts a gauge's ids in order.
 pub fn id_of(proposal: Repair) -> Text {
   cells = (proposal.before + proposal.after).map(reading => reading.map(rain => "{rain}") else "")
-  "{record.date_of(proposal.first)}-{fingerprint("{proposal.kind} {cells.join(",")}")}"
+  "{record.date_of(proposal.first)}-{fingerprint.of("{proposal.kind} {cells.join(",")}")}"
 }
-
-pub fn fingerprint(text: Str) -> Text { codec.hex(sha256.sha256(text)[..8]) }
 
 pub fn Inspection.proposal(self, id: Str) -> Repair {
   @proposals.first_where(proposal => id_of(proposal) == id) else fail error.not_found(

@@ -3,6 +3,7 @@
 part proofs/preview
 
 import ./estimate { Gap, Weather }
+import ./fingerprint
 import ./history { Change, Decision }
 import ./inspection
 import ./record { Record }
@@ -266,7 +267,5 @@ pub spec fn sets_estimates(before: State, after: State, gauge: Str) -> Bool {
 
 // Two previews have the same token if they change the same quotes in the same way.
 pub fn token_for(changes: [Change]) -> Text {
-  inspection.fingerprint(
-    changes.map(change => "{change.quote} {change.before} {change.after}").join(",")
-  )
+  fingerprint.of(changes.map(change => "{change.quote} {change.before} {change.after}").join(","))
 }

@@ -5,19 +5,9 @@ import json { Json }
 import server/account
 import server/http { Anyone, Created, NoLimit, Reply, Request, Response, SignedIn }
 import server/members
-import server/saved_state { Tx }
 import server/verbs { Verbs }
 import ../state { database, owner_role }
-
-// A caller who's the business's owner. The library's word for the higher role is "staff", but here
-// staff are the others who sign in.
-pub type Owner = http.Staff<Text>
-
-// The name of whoever is making this change.
-pub fn name_in(tx: Tx) -> Text {
-  member = tx.members.get(tx.user_id) else panic("whoever is signed in is a member")
-  member.name
-}
+import ./common/callers { Owner }
 
 pub fn add_routes(edit router: http.Router<Text>) {
   router.write("POST /logout", log_out)

@@ -11,18 +11,16 @@ import ../preview { Baseline }
 import ../record
 import ../repair { Kind, Repair }
 import ../state { database, State }
-import ./accounts { Owner }
+import ./common/bodies { Acceptance, ChangeView }
+import ./common/callers { Owner }
 import ./common/paging { PageWanted }
-import ./repairs { ChangeView }
-
-// A change usually gets a second, and one that tries many weekends on a long record takes more.
-const long_write = http.Options { cpu: 60s, time_limit: 60s }
+import ./common/time_limits
 
 pub fn add_routes(edit router: http.Router<Text>) {
   router.write("POST /gauges/:gauge/repairs/:repair/accept", accept)
   router.write("POST /gauges/:gauge/repairs/:repair/reject", reject)
   router.with(
-    long_write,
+    time_limits.long_write,
     group => group.write("POST /gauges/:gauge/weekends/accept", accept_weekends),
   )
   router.read("GET /gauges/:gauge/decisions", list)
@@ -53,8 +51,6 @@ fn DecisionView.new(decision: Decision) -> DecisionView {
     changes: decision.changes.map(change => ChangeView(change)),
   }
 }
-
-pub data Acceptance is Json { preview: Text }
 
 // A new quote, another repair or a change of stock can alter what a repair does after the owner has
 // looked at it, so they say which preview they saw.
@@ -181,7 +177,7 @@ fn decide(
     and result.changes == changes
     and not result.is_withdrawn
 
-  decision = Decision { repair: proposal, verdict, by: accounts.name_in(tx), at: tx.now, changes }
+  decision = Decision { repair: proposal, verdict, by: callers.name_in(tx), at: tx.now, changes }
   state.decisions.insert((gauge, state.decisions.count_under(gauge)), decision)
   proof preview.next_row_adds_decision(old state, state, gauge, decision)
   decision

@@ -6,19 +6,19 @@ import server/http { Request, Response, SignedIn }
 import server/saved_state { Tx }
 import server/verbs { Verbs }
 import ../estimate { Gap }
+import ../fingerprint
 import ../history { Change }
 import ../inspection
 import ../offer
 import ../preview { Baseline }
 import ../record { Millimeters, Tenths }
 import ../state { database, Estimates, State }
-import ./accounts { Owner }
-import ./common/paging
-import ./decisions { Acceptance }
-import ./repairs { ChangeView }
+import ./common/bodies { Acceptance, ChangeView }
+import ./common/callers { Owner }
+import ./common/time_limits
 
 pub fn add_routes(edit router: http.Router<Text>) {
-  router.with(paging.long_read, group => group.read("GET /gauges/:gauge/estimates", show))
+  router.with(time_limits.long_read, group => group.read("GET /gauges/:gauge/estimates", show))
   router.write("POST /gauges/:gauge/estimates/accept", accept)
   router.write("DELETE /gauges/:gauge/estimates", take_back)
 }
@@ -39,7 +39,7 @@ fn days_in(gaps: [Gap]) -> List<EstimatedDay> {
 // Two offers have the same token if they have the same days, estimates and changes.
 fn token_for(gaps: [Gap], changes: [Change]) -> Text {
   days = days_in(gaps).map(each => "{each.day} {each.rain}")
-  inspection.fingerprint("{days.join(",")} {preview.token_for(changes)}")
+  fingerprint.of("{days.join(",")} {preview.token_for(changes)}")
 }
 
 type WhyNone = too_little_overlap
@@ -123,7 +123,7 @@ fn accept_as_seen(edit state: State, tx: Tx, gauge: Str, token: Str) -> List<Cha
     )
   }
 
-  state.estimates.put(gauge, Estimates { gaps, by: accounts.name_in(tx), at: tx.now })
+  state.estimates.put(gauge, Estimates { gaps, by: callers.name_in(tx), at: tx.now })
   proof preview.estimates_come_true(old state, state, gauge, changes, baseline, found.readings)
   changes
 }

@@ -7,10 +7,12 @@ import server/verbs { Verbs }
 import ../sizing { Advice, Recommendation }
 import ../state { database, Name, Quote, State }
 import ../tank { DaysInAYear, Household, Litres, RoofArea }
+import ./common/bodies { RecommendationView }
 import ./common/paging { PageWanted }
+import ./common/time_limits
 
 pub fn add_routes(edit router: http.Router<Text>) {
-  router.with(paging.long_read, group => group.read("GET /quotes", list))
+  router.with(time_limits.long_read, group => group.read("GET /quotes", list))
   router.read("GET /quotes/:quote", show)
   router.write("POST /quotes", create)
   router.write("PUT /quotes/:quote", revise)
@@ -37,35 +39,6 @@ fn QuoteForm.quote(self, state: State) -> Quote {
   }
 
   Quote { customer: @customer, gauge: @gauge, home }
-}
-
-type WhyNone = no_size_is_enough | too_few_readings | too_many_missing_days
-
-pub data RecommendationView { tank_litres: Litres?, why_none: WhyNone? }
-pub RecommendationView is Json { writes_null = true }
-
-pub fn RecommendationView.new(recommendation: Recommendation) -> RecommendationView {
-  claim result.shows(recommendation)
-
-  match recommendation {
-    :tank(litres) => RecommendationView { tank_litres: litres, why_none: none }
-    :no_size_is_enough => RecommendationView { tank_litres: none, why_none: :no_size_is_enough }
-    :too_few_readings => RecommendationView { tank_litres: none, why_none: :too_few_readings }
-    :too_many_missing_days => RecommendationView {
-      tank_litres: none,
-      why_none: :too_many_missing_days,
-    }
-  }
-}
-
-pub spec fn RecommendationView.shows(self, recommendation: Recommendation) -> Bool {
-  match (@tank_litres, @why_none) {
-    (some(litres), none) => recommendation == :tank(litres)
-    (none, some(:no_size_is_enough)) => recommendation is :no_size_is_enough
-    (none, some(:too_few_readings)) => recommendation is :too_few_readings
-    (none, some(:too_many_missing_days)) => recommendation is :too_many_missing_days
-    else => false
-  }
 }
 
 data QuoteView is Json {

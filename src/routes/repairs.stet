@@ -9,40 +9,16 @@ import ../preview { Baseline }
 import ../record { Millimeters }
 import ../repair { Kind, Repair }
 import ../state { database }
+import ./common/bodies { ChangeView }
 import ./common/paging { ShortPageWanted }
-import ./quotes { RecommendationView }
+import ./common/time_limits
 
 pub fn add_routes(edit router: http.Router<Text>) {
-  router.with(paging.long_read, group => {
+  router.with(time_limits.long_read, group => {
     group.read("GET /review", overview)
     group.read("GET /gauges/:gauge/repairs", list)
     group.read("GET /gauges/:gauge/repairs/:repair", show)
   })
-}
-
-pub data ChangeView is Json {
-  quote: Text,
-  customer: Text,
-  before: RecommendationView,
-  after: RecommendationView,
-}
-
-pub fn ChangeView.new(change: Change) -> ChangeView {
-  claim result.shows(change)
-
-  ChangeView {
-    quote: change.quote,
-    customer: change.customer,
-    before: RecommendationView(change.before),
-    after: RecommendationView(change.after),
-  }
-}
-
-spec fn ChangeView.shows(self, change: Change) -> Bool {
-  @quote == change.quote
-    and @customer == change.customer
-    and @before.shows(change.before)
-    and @after.shows(change.after)
 }
 
 data ProposalView is Json {

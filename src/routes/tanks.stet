@@ -5,7 +5,7 @@ import server/verbs { Verbs }
 import ../sizing { Stock }
 import ../state { database }
 import ../tank { Litres }
-import ./accounts { Owner }
+import ./common/callers { Owner }
 
 pub fn add_routes(edit router: http.Router<Text>) {
   router.read("GET /tanks", show)

@@ -1,9 +1,6 @@
 // How lists are sent in pages.
 import server/http
 
-// A page that reruns many tanks over long records can take seconds, so it runs behind other work.
-pub const long_read = http.Options { slow: :finish }
-
 type PageSize = Int where 1 <= it <= 200
 
 // `from` is the previous page's `next`.
