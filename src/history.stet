@@ -4,7 +4,8 @@ import ./record { Reading, Record }
 import ./repair { Repair }
 import ./sizing { Recommendation }
 
-// How a repair alters one open quote's recommendation.
+// How one open quote's recommendation is altered by a repair, or by accepting estimates or taking
+// them back.
 pub data Change { quote: Text, customer: Text, before: Recommendation, after: Recommendation }
 
 pub spec fn lists_each_quote_once(changes: [Change]) -> Bool {
@@ -26,6 +27,11 @@ pub data Decision {
 }
 
 pub fn Decision.is_in_effect(self) -> Bool { @verdict is :accepted and not @is_withdrawn }
+
+// Claims use this in place of `is_in_effect`, so that a slip there can't change them too.
+pub spec fn is_in_effect_spec(decision: Decision) -> Bool {
+  decision.verdict is :accepted and not decision.is_withdrawn
+}
 
 // The owner has at some time rejected a weekend total on one of this repair's days.
 pub spec fn meets_rejected_weekend(made: Repair, decisions: [Decision]) -> Bool {
@@ -114,18 +120,24 @@ pub proof fn one_replay(a: Record, b: Record, uploaded: Record, decisions: [Deci
 // A day has the reading from the last accepted repair that covers it, or else the uploaded one.
 pub spec fn reading_after(uploaded: Record, decisions: [Decision], day: Int) -> Reading {
   last = decisions.last() else return record.reading_on(uploaded, day)
-  if counts(last) and last.repair.first <= day < last.repair.first + last.repair.after.size {
+  if is_in_effect_spec(last)
+      and last.repair.first <= day < last.repair.first + last.repair.after.size {
     last.repair.after[day - last.repair.first]
   } else {
     reading_after(uploaded, decisions[..decisions.size - 1], day)
   }
 }
 
-// A shift can make the record longer, and nothing makes it shorter.
+// No repair that's proposed now alters a record's span. But a shift that an older version accepted
+// can reach past either end, and so makes it longer.
 pub spec fn span_after(uploaded: Record, decisions: [Decision]) -> record.Span {
   last = decisions.last() else return record.span_of(uploaded)
   earlier = span_after(uploaded, decisions[..decisions.size - 1])
-  if counts(last) { earlier.widened(last.repair.first, last.repair.after.size) } else { earlier }
+  if is_in_effect_spec(last) {
+    earlier.widened(last.repair.first, last.repair.after.size)
+  } else {
+    earlier
+  }
 }
 
 pub proof fn missing_outside_span(uploaded: Record, decisions: [Decision], day: Int) {
@@ -140,16 +152,12 @@ pub proof fn missing_outside_span(uploaded: Record, decisions: [Decision], day: 
 // Each accepted repair finds the readings that it was made for, once those before it are made.
 pub spec fn all_fit(uploaded: Record, decisions: [Decision]) -> Bool {
   every at, decision in decisions {
-    not counts(decision) or fits_after(decision.repair, uploaded, decisions[..at])
+    not is_in_effect_spec(decision) or fits_after(decision.repair, uploaded, decisions[..at])
   }
 }
 
 pub spec fn fits_after(made: Repair, uploaded: Record, earlier: [Decision]) -> Bool {
   every at, reading in made.before { reading_after(uploaded, earlier, made.first + at) == reading }
-}
-
-pub spec fn counts(decision: Decision) -> Bool {
-  decision.verdict is :accepted and not decision.is_withdrawn
 }
 
 spec fn is_repaired(decisions: [Decision], day: Int) -> Bool {
@@ -211,7 +219,7 @@ pub spec fn loses_ground(
   made = decision.repair
   is_changed = any day in made.first..made.first + made.before.size { changed_days.has(day) }
   not decision.is_withdrawn
-    and (is_changed or counts(decision) and not fits_after(made, uploaded, earlier))
+    and (is_changed or is_in_effect_spec(decision) and not fits_after(made, uploaded, earlier))
 }
 
 // The decisions, once those at these positions are withdrawn.

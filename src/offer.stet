@@ -67,7 +67,7 @@ fn Overlap.new(own: Record, nearby: Record) -> Overlap {
 
 fn Overlap.estimate_day(self, around: Reading) -> Reading {
   scaled = Int(try around) * @own_rain * percent_kept / (@nearby_rain * 100)
-  Tenths(min(scaled, 9_989))
+  Tenths(min(scaled, record.largest_reading))
 }
 
 fn Overlap.estimate_gap(self, own: Record, nearby: Record, first: Int, end: Int) -> Gap {

@@ -64,7 +64,7 @@ test "a whole gap is left out if a proposed repair has one of its days" {
   expect gaps?.size == if 250 <= day <= 252 { 0 } else { 1 }
 }
 
-// A plain version, written from the ticket, of what's offered for one day.
+// A plain version, written from NOTES.md, of what's offered for one day.
 fn plain_estimate(own: Record, nearby: Record, proposed: [Int], day: Int) -> Int? {
   if own.on(day) is not none { return none }
   var first = day, last = day

@@ -35,7 +35,8 @@ pub fn Baseline.new(state: State, gauge: Str, readings: Record) -> Baseline {
 
   gaps = state.estimated_gaps(gauge)
   weather = Weather(readings, gaps)
-  (dry, left_out) = (Rainfall.if_missing_were_dry(weather), Rainfall.of(weather))
+  dry = Rainfall.if_missing_were_dry(weather)
+  left_out = Rainfall.if_missing_were_left_out(weather)
   quotes = state.quotes.all_with_key(it => it.open_by_gauge, gauge).to_list().map(((id, quote)) => {
     if_dry = sizing.size_for(quote.home, dry, state.stock)
     recommendation = sizing.recommend(quote.home, if_dry, left_out, state.stock)
@@ -161,7 +162,8 @@ spec fn accepting(repairs: [Repair]) -> [Decision] {
 fn Baseline.changes_under(self, weather: Weather) -> List<Change> {
   claim @differs_by(result, weather)
 
-  (dry, left_out) = (Rainfall.if_missing_were_dry(weather), Rainfall.of(weather))
+  dry = Rainfall.if_missing_were_dry(weather)
+  left_out = Rainfall.if_missing_were_left_out(weather)
   var changes = List<Change>()
   for quote in @quotes {
     if_dry = sizing.size_for(quote.home, dry, @stock, likely: quote.if_dry)
@@ -255,7 +257,8 @@ spec fn goes_on_with(earlier: [Decision], later: [Decision], repairs: [Repair]) 
   later.size == earlier.size + repairs.size
     and later[..earlier.size] == earlier
     and every at, made in repairs {
-      later[earlier.size + at].repair == made and history.counts(later[earlier.size + at])
+      later[earlier.size + at].repair == made
+        and history.is_in_effect_spec(later[earlier.size + at])
     }
 }
 

@@ -5,6 +5,8 @@ import time
 // and which old records use to mean "no reading".
 pub type Tenths = u16 where it < 9_990
 
+pub const largest_reading: Tenths = 9_989
+
 // How rain is written for people. Inside, it's always a whole number of tenths.
 pub type Millimeters = Decimal(1)
 
@@ -110,7 +112,7 @@ pub spec fn is_trimmed(record: Record) -> Bool {
 }
 
 // The readings in order, without the days that are missing.
-pub fn Record.recorded(self) -> List<Tenths> {
+pub fn Record.without_missing_days(self) -> List<Tenths> {
   claim result.size == @days.count(reading => reading is not none)
   claim result.count(rain => rain == 0) == @days.count(reading => reading == some(0))
 

@@ -12,7 +12,8 @@ test "each share is within a tenth of its exact part" (total: Tenths, weights: [
   }
 }
 
-test "a shift can reach past either end of the record" {
+// No such shift is proposed now, but saved decisions are still replayed.
+test "a shift that an older version accepted can reach past either end of the record" {
   var readings = Record { first: 10, days: [5, 0, 7] }
   expect Repair.move_earlier(9, [none, 5, 0, 7]).apply_to(edit readings)
   expect readings == Record { first: 9, days: [5, 0, 7, none] }

@@ -19,14 +19,14 @@ pub type Rainfall {
 
 // A missing day is left out, so it neither fills the tank nor drains it. An estimate counts as its
 // day's rain, but not toward the readings that each month needs.
-pub fn Rainfall.of(weather: Weather) -> Rainfall {
-  claim result.rain == recorded_rain(weather.filled)
-    and result.lead_in == recorded_lead_in(weather.filled)
+pub fn Rainfall.if_missing_were_left_out(weather: Weather) -> Rainfall {
+  claim result.rain == rain_if_left_out(weather.filled)
+    and result.lead_in == lead_in_if_left_out(weather.filled)
   claim result.covers_every_month == coverage.is_enough(weather.readings)
 
   filled = weather.filled
   Rainfall {
-    rain: filled.recorded(),
+    rain: filled.without_missing_days(),
     lead_in: filled.days[..years.whole_days(filled)].count(reading => reading is not none),
     covers_every_month: coverage.covers_every_month(weather.readings),
   }
@@ -67,9 +67,10 @@ pub spec fn is_right(
 
 // Some size would do if the missing days were left out, but not if they were dry.
 spec fn gaps_matter(home: Household, weather: Weather, stock: Stock) -> Bool {
+  filled = weather.filled
   coverage.is_enough(weather.readings) and any size in stock.sizes {
-    tank.meets_limit(home, size, recorded_rain(weather.filled), recorded_lead_in(weather.filled))
-      and not meets_limit_in(rain_if_dry(weather.filled), home, size, weather.filled)
+    tank.meets_limit(home, size, rain_if_left_out(filled), lead_in_if_left_out(filled))
+      and not meets_limit_in(rain_if_dry(filled), home, size, filled)
   }
 }
 
@@ -101,17 +102,17 @@ pub proof fn one_answer(
   claim if is_right(a, home, weather, stock) and is_right(b, home, weather, stock) { a == b }
 }
 
-pub spec fn recorded_rain(readings: Record) -> [Tenths] {
-  readings.days.filter_map(reading => reading)
+// These three are given a weather's `filled` record, so they count the estimates in use as rain.
+
+pub spec fn rain_if_left_out(filled: Record) -> [Tenths] {
+  filled.days.filter_map(reading => reading)
 }
 
-pub spec fn recorded_lead_in(readings: Record) -> Int {
-  readings.days[..years.days_in_whole_years(readings)].count(reading => reading is not none)
+pub spec fn lead_in_if_left_out(filled: Record) -> Int {
+  filled.days[..years.days_in_whole_years(filled)].count(reading => reading is not none)
 }
 
-pub spec fn rain_if_dry(readings: Record) -> [Tenths] {
-  readings.days.map(reading => reading else 0)
-}
+pub spec fn rain_if_dry(filled: Record) -> [Tenths] { filled.days.map(reading => reading else 0) }
 
 // Whether a tank meets the limit if this is the rain on each of the record's days.
 pub spec fn meets_limit_in(rain: [Tenths], home: Household, litres: Int, readings: Record) -> Bool {
@@ -194,8 +195,8 @@ pub fn recommend(
 ) -> Recommendation {
   claim every weather: Weather {
     if is_size_if_dry(if_dry, home, weather, stock)
-        and left_out.rain == recorded_rain(weather.filled)
-        and left_out.lead_in == recorded_lead_in(weather.filled) {
+        and left_out.rain == rain_if_left_out(weather.filled)
+        and left_out.lead_in == lead_in_if_left_out(weather.filled) {
       is_right(result, home, weather, stock)
     }
   }
@@ -216,10 +217,6 @@ pub fn recommend(
   }
 
   if_dry
-}
-
-pub fn Recommendation.litres(self) -> Litres? {
-  if self is :tank(litres) { litres } else { none }
 }
 
 // A recommendation, with how much of the record it rests on.
@@ -266,8 +263,8 @@ pub spec fn is_sound(advice: Advice, home: Household, weather: Weather, stock: S
     and is_choice(
       advice.if_missing_were_left_out,
       home,
-      recorded_rain(weather.filled),
-      recorded_lead_in(weather.filled),
+      rain_if_left_out(weather.filled),
+      lead_in_if_left_out(weather.filled),
       coverage.is_enough(weather.readings),
       stock,
     )
@@ -284,7 +281,7 @@ pub fn advise(home: Household, weather: Weather, stock: Stock) -> Advice {
       result.if_missing_were_dry
     }
 
-  left_out = Rainfall.of(weather)
+  left_out = Rainfall.if_missing_were_left_out(weather)
   if_dry = size_for(home, Rainfall.if_missing_were_dry(weather), stock)
   recorded_days = weather.readings.days.size - weather.readings.missing_days()
   Advice {

@@ -10,6 +10,10 @@ const new_year = time.Date { year: 2025, month: 1, day: 1 }.day_number()
 
 fn as_read(readings: Record) -> Weather { Weather(readings, []) }
 
+fn gaps_left_out(readings: Record) -> Rainfall {
+  Rainfall.if_missing_were_left_out(as_read(readings))
+}
+
 // A wet year, except for some days from 1 March.
 fn wet_year_with(days: Size, reading: Reading) -> Record {
   var readings = Record { first: new_year, days: List.filled<Reading>(365, 500) }
@@ -18,11 +22,11 @@ fn wet_year_with(days: Size, reading: Reading) -> Record {
 }
 
 test "the smallest size that lasts the drought is chosen" {
-  expect size_for(cottage, Rainfall.of(as_read(wet_year_with(9, 0))), stock) == :tank(1_000)
-  expect size_for(cottage, Rainfall.of(as_read(wet_year_with(10, 0))), stock) == :tank(2_000)
+  expect size_for(cottage, gaps_left_out(wet_year_with(9, 0)), stock) == :tank(1_000)
+  expect size_for(cottage, gaps_left_out(wet_year_with(10, 0)), stock) == :tank(2_000)
   expect size_for(
     Household { ..cottage, max_empty_days: 1 },
-    Rainfall.of(as_read(wet_year_with(10, 0))),
+    gaps_left_out(wet_year_with(10, 0)),
     stock,
   ) == :tank(1_000)
 }
@@ -38,19 +42,17 @@ test "a likely answer, right or wrong, doesn't alter the choice" {
     :too_few_readings,
     :too_many_missing_days,
   )
-  expect size_for(cottage, Rainfall.of(as_read(wet_year_with(10, 0))), stock, likely)
-    == :tank(2_000)
+  expect size_for(cottage, gaps_left_out(wet_year_with(10, 0)), stock, likely) == :tank(2_000)
 }
 
 test "the largest size isn't recommended if it isn't enough" {
-  expect size_for(cottage, Rainfall.of(as_read(wet_year_with(50, 0))), stock) == :no_size_is_enough
-  expect size_for(cottage, Rainfall.of(as_read(wet_year_with(0, 0))), Stock {})
-    == :no_size_is_enough
+  expect size_for(cottage, gaps_left_out(wet_year_with(50, 0)), stock) == :no_size_is_enough
+  expect size_for(cottage, gaps_left_out(wet_year_with(0, 0)), Stock {}) == :no_size_is_enough
 }
 
 test "missing days aren't a drought, except in the figure that says so" {
   gappy = wet_year_with(11, none)
-  expect size_for(cottage, Rainfall.of(as_read(gappy)), stock) == :tank(500)
+  expect size_for(cottage, gaps_left_out(gappy), stock) == :tank(500)
   expect size_for(cottage, Rainfall.if_missing_were_dry(as_read(gappy)), stock) == :tank(2_000)
 }
 
@@ -70,9 +72,8 @@ test "the size if missing days were dry can be the smaller, when a gap joins two
 }
 
 test "a month with 19 readings is too few" {
-  expect size_for(cottage, Rainfall.of(as_read(wet_year_with(12, none))), stock)
-    == :too_few_readings
-  expect size_for(cottage, Rainfall.of(as_read(Record {})), stock) == :too_few_readings
+  expect size_for(cottage, gaps_left_out(wet_year_with(12, none)), stock) == :too_few_readings
+  expect size_for(cottage, gaps_left_out(Record {}), stock) == :too_few_readings
 }
 
 test "too few readings come before too many missing days" {
@@ -167,7 +168,7 @@ test "a quote that was closed before there were estimates has no estimated days"
 
 test "years of wet days, with the dry ones left blank, get no recommendation" {
   days = List.filled_by<Reading>(3_650, at => if at % 3 == 0 { 100 } else { none })
-  expect size_for(cottage, Rainfall.of(as_read(Record { first: new_year - 3_650, days })), stock)
+  expect size_for(cottage, gaps_left_out(Record { first: new_year - 3_650, days }), stock)
     == :too_few_readings
 }
 
@@ -226,6 +227,10 @@ fn plain_choice(days: [Reading], roof: Int, use: Int, limit: Int, sizes: [Int]) 
       passes
     })
     .min()
+}
+
+fn Recommendation.litres(self) -> Litres? {
+  if self is :tank(litres) { litres } else { none }
 }
 
 test "the choice agrees with a plain version" (seed: u32) {

@@ -9,7 +9,7 @@ pub proof fn acceptance_comes_true(
   baseline: Baseline,
   readings: Record,
 ) {
-  require adds_decision(before, after, gauge, decision), history.counts(decision)
+  require adds_decision(before, after, gauge, decision), history.is_in_effect_spec(decision)
   require before.is_repaired_as(gauge, readings), baseline.is_of(before, gauge, readings)
   require baseline.foresees(decision.changes, [decision.repair])
   claim comes_true(decision.changes, before, after)
@@ -28,7 +28,7 @@ proof fn quote_comes_true(
   readings: Record,
   id: Str,
 ) {
-  require adds_decision(before, after, gauge, decision), history.counts(decision)
+  require adds_decision(before, after, gauge, decision), history.is_in_effect_spec(decision)
   require before.is_repaired_as(gauge, readings), baseline.is_of(before, gauge, readings)
   require baseline.foresees(decision.changes, [decision.repair])
   claim is_reported(decision.changes, id, before, after)
@@ -129,7 +129,7 @@ proof fn replay_goes_on(
   decisions: [Decision],
   last: Decision,
 ) {
-  require history.is_replay(earlier, uploaded, decisions), history.counts(last)
+  require history.is_replay(earlier, uploaded, decisions), history.is_in_effect_spec(last)
   claim if history.is_replay(later, uploaded, decisions + [last]) {
     history.is_replay(later, earlier, accepting([last.repair]))
   }

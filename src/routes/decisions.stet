@@ -62,7 +62,7 @@ fn accept(owner: Owner, request: Request, gauge: Str, repair: Str, seen: Accepta
 
 fn accept_as_seen(edit state: State, tx: Tx, gauge: Str, repair: Str, token: Str) -> Decision {
   claim if succeeds {
-    preview.adds_decision(old state, state, gauge, result) and history.counts(result)
+    preview.adds_decision(old state, state, gauge, result) and history.is_in_effect_spec(result)
   }
 
   claim if succeeds { preview.token_for(result.changes) == token }

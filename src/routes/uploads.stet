@@ -78,7 +78,7 @@ fn take_in(
   claim if fails { identical(state, old state) }
   claim if may_replace and fails {
     role < owner_role
-      and any decision in (old state).decisions_on(gauge) { history.counts(decision) }
+      and any decision in (old state).decisions_on(gauge) { history.is_in_effect_spec(decision) }
   }
 
   // The file's rows are saved, and no other day or gauge is touched.
@@ -108,7 +108,7 @@ fn take_in(
   claim if not may_replace or role < owner_role {
     every number: Int {
       (old state).decisions.row((gauge, number)) is not some(decision)
-        or not history.counts(decision)
+        or not history.is_in_effect_spec(decision)
         or state.decisions.row((gauge, number)) == decision
     }
   }

@@ -79,7 +79,7 @@ fn recommendations(state: State) -> Map<Text, Recommendation> {
   )
 }
 
-fn total(readings: Record) -> Int { readings.recorded().sum(rain => Int(rain)) }
+fn total(readings: Record) -> Int { readings.without_missing_days().sum(rain => Int(rain)) }
 
 test "through any uploads and decisions, no rain is lost and every preview comes true" (
   steps: [Step; 12],
