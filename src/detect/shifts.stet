@@ -1,6 +1,6 @@
 // Finds stretches of a record that match the neighbours much better one day over.
-import ./record { Record, Tenths }
-import ./repair { Repair }
+import ../record { Record, Tenths }
+import ../repair { Repair }
 
 // Which way the readings would have to move.
 table Direction | step: Int {
