@@ -6,8 +6,14 @@ import ../repair { Repair }
 const widespread_rain = 50
 
 // Proposes one repair for each run of zeros that has lost some widespread rain. The run's other
-// zeros stay, since making them missing could erase a real drought.
-pub fn blanks_as_zero(own: Record, nearby: Record, spreads: [Repair]) -> List<Repair> {
+// zeros stay, since making them missing could erase a real drought. So do those on the `waiting`
+// days, for which another repair has to be decided first.
+pub fn blanks_as_zero(
+  own: Record,
+  nearby: Record,
+  spreads: [Repair],
+  waiting: Set<Int>,
+) -> List<Repair> {
   claim every proposal in result { proposal.is_within(own) }
 
   as_read = with_totals_on_monday(own, spreads)
@@ -21,25 +27,23 @@ pub fn blanks_as_zero(own: Record, nearby: Record, spreads: [Repair]) -> List<Re
     next = end
     if run[0] != some(0) { continue }
 
-    found.push(first_to_last(first, lost_days(own, as_read, nearby, first, end)) else continue)
+    var was_blank = lost_days(own, as_read, nearby, first, end)
+    for day in first..end {
+      if was_blank[day - first] and waiting.has(day) { was_blank[day - first] = false }
+    }
+
+    found.push(repair_for_run(first, was_blank) else continue)
   }
 
   found
 }
 
-// One repair for the blanks among these zeros, if there are any.
-fn first_to_last(first: Int, was_blank: [Bool]) -> Repair? {
+// One repair for a run of zeros, from its first blank to its last. It's none if there are no
+// blanks.
+fn repair_for_run(first: Int, was_blank: [Bool]) -> Repair? {
   start = try was_blank.find(true)
   last = try was_blank.find_last_where(is_blank => is_blank)
   Repair.restore_blanks(first + start, was_blank[start..=last])
-}
-
-// Returns none if that leaves no blanks. A repair of another kind stays as it is.
-pub fn without_blanks_on(found: Repair, days: Set<Int>) -> Repair? {
-  if found.kind is not :blanks_as_zero { return found }
-  first_to_last(found.first, List.filled_by(found.after.size, at => {
-    found.after[at] is none and not days.has(found.first + at)
-  }))
 }
 
 // The record with each accepted weekend total as blank days, and all of its rain on Monday. Its
@@ -96,11 +100,11 @@ fn surplus(own: Record, nearby: Record, day: Int) -> Int {
 
 // The same for its next wet reading from this day on, which may also hold the rain of the days
 // before it.
-fn later_surplus(own: Record, nearby: Record, first: Int) -> Int {
+fn later_surplus(as_read: Record, nearby: Record, first: Int) -> Int {
   var expected = 0
-  for day in first..own.end() {
+  for day in first..as_read.end() {
     expected += Int(nearby.on(day) else break)
-    if own.on(day) is some(rain) and rain > 0 { return Int(rain) - expected }
+    if as_read.on(day) is some(rain) and rain > 0 { return Int(rain) - expected }
 
     // No reading could hold more, so there's no need to search the rest of a long record.
     if Tenths.of(expected) is none { break }
