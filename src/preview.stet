@@ -67,10 +67,10 @@ pub spec fn Baseline.is_of(self, state: State, gauge: Str, readings: Record) -> 
     }
 }
 
-// The repairs have to be proposals for the baseline's readings. They may put estimates out of use,
-// or back in.
-pub fn Baseline.changes_from(self, repairs: [Repair]) -> List<Change> {
-  claim @foresees(result, repairs)
+// What these repairs would change. They have to be proposals for the baseline's readings, and may
+// put estimates out of use, or back in.
+pub fn Baseline.changes_if_repaired(self, repairs: [Repair]) -> List<Change> {
+  claim @foresees_repairs(result, repairs)
 
   if @quotes.is_empty() { return [] }
   var readings = copy @weather.readings
@@ -82,7 +82,7 @@ pub fn Baseline.changes_from(self, repairs: [Repair]) -> List<Change> {
     }
   }
 
-  @changes_under(Weather(readings, @gaps))
+  @changes_in_weather(Weather(readings, @gaps))
 }
 
 // Other changes wait while the routine repairs are picked out, so this keeps that to a few seconds.
@@ -94,10 +94,10 @@ const max_days_run = 250_000_000
 // It stops early if trying them all would take too long.
 pub fn Baseline.routine_among(self, proposals: [Repair]) -> List<Repair> {
   claim every picked in result { proposals.has(picked) }
-  claim @foresees([], result)
+  claim @foresees_repairs([], result)
 
   // No recommendation changes on the way either, so none is changed by one and put back by another.
-  claim every count in 0..result.size { @foresees([], result[..count]) }
+  claim every count in 0..result.size { @foresees_repairs([], result[..count]) }
   claim if @quotes.is_empty() { result == proposals }
 
   if @quotes.is_empty() { return copy proposals }
@@ -115,7 +115,7 @@ pub fn Baseline.routine_among(self, proposals: [Repair]) -> List<Repair> {
     }
 
     weather = Weather(tried, @gaps)
-    if @changes_under(weather).is_empty() {
+    if @changes_in_weather(weather).is_empty() {
       routine.push(proposal)
       prove history.is_replay(tried, @weather.readings, accepting(routine))
       readings = tried
@@ -126,40 +126,14 @@ pub fn Baseline.routine_among(self, proposals: [Repair]) -> List<Repair> {
 }
 
 // What these estimates would change, in place of the saved ones.
-pub fn Baseline.changes_with(self, gaps: [Gap]) -> List<Change> {
-  claim @foresees_with(result, gaps)
+pub fn Baseline.changes_if_estimated(self, gaps: [Gap]) -> List<Change> {
+  claim @foresees_estimates(result, gaps)
 
-  @changes_under(Weather(@weather.readings, gaps))
+  @changes_in_weather(Weather(@weather.readings, gaps))
 }
 
-pub spec fn Baseline.foresees_with(self, changes: [Change], gaps: [Gap]) -> Bool {
-  @lists_its_quotes(changes) and every later: Weather {
-    if later.readings == @weather.readings and later.uses(gaps) { @differs_by(changes, later) }
-  }
-}
-
-spec fn Baseline.lists_its_quotes(self, changes: [Change]) -> Bool {
-  history.lists_each_quote_once(changes) and every change in changes {
-    any quote in @quotes {
-      change.quote == quote.id and change.customer == quote.customer
-    }
-  }
-}
-
-pub spec fn Baseline.foresees(self, changes: [Change], repairs: [Repair]) -> Bool {
-  @lists_its_quotes(changes) and every later: Weather {
-    if history.is_replay(later.readings, @weather.readings, accepting(repairs))
-        and later.uses(@gaps) {
-      @differs_by(changes, later)
-    }
-  }
-}
-
-spec fn accepting(repairs: [Repair]) -> [Decision] {
-  repairs.map(each => Decision { repair: each, verdict: :accepted, by: "", at: Moment.epoch() })
-}
-
-fn Baseline.changes_under(self, weather: Weather) -> List<Change> {
+// What would change if the quotes were worked out from this weather, whatever brought it about.
+fn Baseline.changes_in_weather(self, weather: Weather) -> List<Change> {
   claim @differs_by(result, weather)
 
   dry = Rainfall.if_missing_were_dry(weather)
@@ -179,6 +153,35 @@ fn Baseline.changes_under(self, weather: Weather) -> List<Change> {
   }
 
   changes
+}
+
+// These are the changes that making the repairs would bring, with the saved estimates.
+pub spec fn Baseline.foresees_repairs(self, changes: [Change], repairs: [Repair]) -> Bool {
+  @lists_its_quotes(changes) and every later: Weather {
+    if history.is_replay(later.readings, @weather.readings, accepting(repairs))
+        and later.uses(@gaps) {
+      @differs_by(changes, later)
+    }
+  }
+}
+
+spec fn accepting(repairs: [Repair]) -> [Decision] {
+  repairs.map(each => Decision { repair: each, verdict: :accepted, by: "", at: Moment.epoch() })
+}
+
+// These are the changes that the estimates would bring, with the readings as they are.
+pub spec fn Baseline.foresees_estimates(self, changes: [Change], gaps: [Gap]) -> Bool {
+  @lists_its_quotes(changes) and every later: Weather {
+    if later.readings == @weather.readings and later.uses(gaps) { @differs_by(changes, later) }
+  }
+}
+
+spec fn Baseline.lists_its_quotes(self, changes: [Change]) -> Bool {
+  history.lists_each_quote_once(changes) and every change in changes {
+    any quote in @quotes {
+      change.quote == quote.id and change.customer == quote.customer
+    }
+  }
 }
 
 // Every change is real, and no quote is left out unless its recommendation is still right.

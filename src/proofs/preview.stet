@@ -11,7 +11,7 @@ pub proof fn acceptance_comes_true(
 ) {
   require adds_decision(before, after, gauge, decision), history.is_in_effect_spec(decision)
   require before.is_repaired_as(gauge, readings), baseline.is_of(before, gauge, readings)
-  require baseline.foresees(decision.changes, [decision.repair])
+  require baseline.foresees_repairs(decision.changes, [decision.repair])
   claim comes_true(decision.changes, before, after)
 
   prove every id: Text { is_reported(decision.changes, id, before, after) } by {
@@ -30,7 +30,7 @@ proof fn quote_comes_true(
 ) {
   require adds_decision(before, after, gauge, decision), history.is_in_effect_spec(decision)
   require before.is_repaired_as(gauge, readings), baseline.is_of(before, gauge, readings)
-  require baseline.foresees(decision.changes, [decision.repair])
+  require baseline.foresees_repairs(decision.changes, [decision.repair])
   claim is_reported(decision.changes, id, before, after)
 
   if before.quotes.row(id) is some(quote) {
@@ -60,7 +60,7 @@ pub proof fn routine_changes_nothing(
 ) {
   require accepts_all(before, after, gauge, repairs)
   require before.is_repaired_as(gauge, readings), baseline.is_of(before, gauge, readings)
-  require baseline.foresees([], repairs)
+  require baseline.foresees_repairs([], repairs)
   claim comes_true([], before, after)
 
   prove every id: Text { is_reported([], id, before, after) } by {
@@ -93,7 +93,7 @@ pub proof fn estimates_come_true(
 ) {
   require sets_estimates(before, after, gauge)
   require before.is_repaired_as(gauge, readings), baseline.is_of(before, gauge, readings)
-  require baseline.foresees_with(changes, after.gaps_of(gauge))
+  require baseline.foresees_estimates(changes, after.gaps_of(gauge))
   claim comes_true(changes, before, after)
 
   prove every other: Text { after.decisions_on(other) == before.decisions_on(other) } by {

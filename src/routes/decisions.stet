@@ -71,7 +71,7 @@ fn accept_as_seen(edit state: State, tx: Tx, gauge: Str, repair: Str, token: Str
   found = inspection.inspect(state, gauge)
   proposal = found.proposal(repair)
   baseline = Baseline(state, gauge, found.readings)
-  changes = baseline.changes_from([proposal])
+  changes = baseline.changes_if_repaired([proposal])
   if preview.token_for(changes) != token {
     fail error.conflict(
       "this would now change other recommendations than that preview showed; look at it again",

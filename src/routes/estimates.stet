@@ -66,7 +66,7 @@ fn OfferView.new(state: State, gauge: Str) -> OfferView {
   changes: List<Change> = if gaps.is_empty() {
     []
   } else {
-    Baseline(state, gauge, found.readings).changes_with(gaps)
+    Baseline(state, gauge, found.readings).changes_if_estimated(gaps)
   }
 
   OfferView {
@@ -115,7 +115,7 @@ fn accept_as_seen(edit state: State, tx: Tx, gauge: Str, token: Str) -> List<Cha
   }
 
   baseline = Baseline(state, gauge, found.readings)
-  changes = baseline.changes_with(gaps)
+  changes = baseline.changes_if_estimated(gaps)
   if token_for(gaps, changes) != token {
     fail error.conflict(
       "the estimates, or what they would change, are no longer those shown; look at them again",
@@ -141,7 +141,7 @@ fn remove_estimates(edit state: State, gauge: Str) -> List<Change> {
 
   readings = state.repaired(gauge)
   baseline = Baseline(state, gauge, readings)
-  changes = baseline.changes_with([])
+  changes = baseline.changes_if_estimated([])
   state.estimates.remove(gauge)
   proof preview.estimates_come_true(old state, state, gauge, changes, baseline, readings)
   changes

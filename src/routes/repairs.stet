@@ -33,13 +33,13 @@ data ProposalView is Json {
 fn ProposalView.new(proposal: Repair, baseline: Baseline) -> ProposalView {
   // The token stands for the changes that are shown beside it.
   claim any changes: List<Change> {
-    baseline.foresees(changes, [proposal])
+    baseline.foresees_repairs(changes, [proposal])
       and result.preview == preview.token_for(changes)
       and result.changes.size == changes.size
       and every at, change in changes { result.changes[at].shows(change) }
   }
 
-  changes = baseline.changes_from([proposal])
+  changes = baseline.changes_if_repaired([proposal])
   ProposalView {
     id: inspection.id_of(proposal),
     kind: proposal.kind,
@@ -123,7 +123,7 @@ fn overview(_: SignedIn<Text>, request: Request, wanted: ShortPageWanted) -> Ove
   database.read(request, state => {
     page = state.gauges.all().page(wanted.from, wanted.limit, (id, gauge) => {
       found = inspection.inspect(state, id)
-      changes = Baseline(state, id, found.readings).changes_from(found.proposals)
+      changes = Baseline(state, id, found.readings).changes_if_repaired(found.proposals)
       GaugeSummary {
         id,
         name: gauge.name,

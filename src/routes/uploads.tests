@@ -105,7 +105,7 @@ test "through any uploads and decisions, no rain is lost and every preview comes
         proposal = found.proposals[Int(which) % found.proposals.size]
 
         var expected = recommendations(state)
-        for change in Baseline(state, "farm", found.readings).changes_from([proposal]) {
+        for change in Baseline(state, "farm", found.readings).changes_if_repaired([proposal]) {
           expect expected.get(change.quote) == change.before
           if verdict is :accepted { expected[change.quote] = change.after }
         }
@@ -185,20 +185,20 @@ test "through any uploads, repairs and estimates, previews come true and no esti
         if found.proposals.is_empty() { continue }
         repair = found.proposals[Int(which) % found.proposals.size]
         decision = Decision { repair, verdict: :accepted, by: "olive", at: Moment.epoch() }
-        expect_changes(edit state, baseline.changes_from([repair]), later => {
+        expect_changes(edit state, baseline.changes_if_repaired([repair]), later => {
           later.decisions.insert(("farm", later.decisions.size()), decision)
         })
       }
       :accept_offer => {
         gaps = offer.for_gaps(found.readings, found.nearby, found.proposals) else continue
-        expect_changes(edit state, baseline.changes_with(gaps), later => {
+        expect_changes(edit state, baseline.changes_if_estimated(gaps), later => {
           later.estimates.put("farm", Estimates { gaps, by: "olive", at: Moment.epoch() })
         })
 
         expect state.advice_for(state.quotes.all().values()[0]).estimated_days
           == gaps.sum(gap => gap.amounts.count(amount => amount is not none))
       }
-      :take_back => expect_changes(edit state, baseline.changes_with([]), later => {
+      :take_back => expect_changes(edit state, baseline.changes_if_estimated([]), later => {
         later.estimates.remove("farm")
       })
     }
