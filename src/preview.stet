@@ -238,31 +238,20 @@ spec fn reports(changes: [Change], id: Str, was: Recommendation, now: Recommenda
   }
 }
 
-// The only difference is one more decision on this gauge.
-pub spec fn adds_decision(before: State, after: State, gauge: Str, decision: Decision) -> Bool {
+// The only difference is these further decisions on this gauge.
+pub spec fn adds_decisions(before: State, after: State, gauge: Str, added: [Decision]) -> Bool {
   identical(after, State { ..before, decisions: after.decisions })
-    and after.decisions_on(gauge) == before.decisions_on(gauge) + [decision]
+    and after.decisions_on(gauge) == before.decisions_on(gauge) + added
     and every other: Text {
       other == gauge or after.decisions_on(other) == before.decisions_on(other)
     }
 }
 
-// The only difference is more decisions on this gauge, which accept these repairs in turn.
-pub spec fn accepts_all(before: State, after: State, gauge: Str, repairs: [Repair]) -> Bool {
-  identical(after, State { ..before, decisions: after.decisions })
-    and goes_on_with(before.decisions_on(gauge), after.decisions_on(gauge), repairs)
-    and every other: Text {
-      other == gauge or after.decisions_on(other) == before.decisions_on(other)
-    }
-}
-
-spec fn goes_on_with(earlier: [Decision], later: [Decision], repairs: [Repair]) -> Bool {
-  later.size == earlier.size + repairs.size
-    and later[..earlier.size] == earlier
-    and every at, made in repairs {
-      later[earlier.size + at].repair == made
-        and history.is_in_effect_spec(later[earlier.size + at])
-    }
+// These decisions accept those repairs, one for one.
+pub spec fn accepts_each(decisions: [Decision], repairs: [Repair]) -> Bool {
+  decisions.size == repairs.size and every at, decision in decisions {
+    decision.repair == repairs[at] and history.is_in_effect_spec(decision)
+  }
 }
 
 // The only difference is this gauge's estimates.

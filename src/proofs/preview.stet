@@ -1,80 +1,34 @@
-// Why a preview comes true once its repair or its estimates are accepted.
+// Why a preview comes true once its repairs or its estimates are accepted.
 part of preview
 
-pub proof fn acceptance_comes_true(
+// This serves for one repair, and for any number that are accepted together.
+pub proof fn repairs_come_true(
   before: State,
   after: State,
   gauge: Str,
-  decision: Decision,
-  baseline: Baseline,
-  readings: Record,
-) {
-  require adds_decision(before, after, gauge, decision), history.is_in_effect_spec(decision)
-  require before.is_repaired_as(gauge, readings), baseline.is_of(before, gauge, readings)
-  require baseline.foresees_repairs(decision.changes, [decision.repair])
-  claim comes_true(decision.changes, before, after)
-
-  prove every id: Text { is_reported(decision.changes, id, before, after) } by {
-    quote_comes_true(before, after, gauge, decision, baseline, readings, id)
-  }
-}
-
-proof fn quote_comes_true(
-  before: State,
-  after: State,
-  gauge: Str,
-  decision: Decision,
-  baseline: Baseline,
-  readings: Record,
-  id: Str,
-) {
-  require adds_decision(before, after, gauge, decision), history.is_in_effect_spec(decision)
-  require before.is_repaired_as(gauge, readings), baseline.is_of(before, gauge, readings)
-  require baseline.foresees_repairs(decision.changes, [decision.repair])
-  claim is_reported(decision.changes, id, before, after)
-
-  if before.quotes.row(id) is some(quote) {
-    if quote.closed_with is none and quote.gauge == gauge {
-      prove every later: Weather {
-        if after.has_weather(gauge, later) { baseline.differs_by(decision.changes, later) }
-      } by {
-        replay_goes_on(
-          readings,
-          later.readings,
-          before.upload_of(gauge),
-          before.decisions_on(gauge),
-          decision,
-        )
-      }
-    }
-  }
-}
-
-pub proof fn routine_changes_nothing(
-  before: State,
-  after: State,
-  gauge: Str,
+  added: [Decision],
   repairs: [Repair],
+  changes: [Change],
   baseline: Baseline,
   readings: Record,
 ) {
-  require accepts_all(before, after, gauge, repairs)
+  require adds_decisions(before, after, gauge, added), accepts_each(added, repairs)
   require before.is_repaired_as(gauge, readings), baseline.is_of(before, gauge, readings)
-  require baseline.foresees_repairs([], repairs)
-  claim comes_true([], before, after)
+  require baseline.foresees_repairs(changes, repairs)
+  claim comes_true(changes, before, after)
 
-  prove every id: Text { is_reported([], id, before, after) } by {
+  prove every id: Text { is_reported(changes, id, before, after) } by {
     if before.quotes.row(id) is some(quote) {
       if quote.closed_with is none and quote.gauge == gauge {
         prove every later: Weather {
-          if after.has_weather(gauge, later) { baseline.differs_by([], later) }
+          if after.has_weather(gauge, later) { baseline.differs_by(changes, later) }
         } by {
-          replay_goes_through(
+          replay_goes_on(
             readings,
             later.readings,
             before.upload_of(gauge),
             before.decisions_on(gauge),
-            after.decisions_on(gauge),
+            added,
             repairs,
           )
         }
@@ -117,39 +71,25 @@ pub proof fn rejection_changes_nothing(
   gauge: Str,
   decision: Decision,
 ) {
-  require adds_decision(before, after, gauge, decision), decision.verdict is :rejected
+  require adds_decisions(before, after, gauge, [decision]), decision.verdict is :rejected
   claim comes_true([], before, after)
 }
 
-// Replaying a history with one more acceptance is making that repair on the record so far.
+// Replaying a history with more acceptances is making those repairs on the record so far.
 proof fn replay_goes_on(
   earlier: Record,
   later: Record,
   uploaded: Record,
   decisions: [Decision],
-  last: Decision,
-) {
-  require history.is_replay(earlier, uploaded, decisions), history.is_in_effect_spec(last)
-  claim if history.is_replay(later, uploaded, decisions + [last]) {
-    history.is_replay(later, earlier, accepting([last.repair]))
-  }
-}
-
-// The same for several acceptances.
-proof fn replay_goes_through(
-  earlier: Record,
-  later: Record,
-  uploaded: Record,
-  decisions: [Decision],
-  all: [Decision],
+  added: [Decision],
   repairs: [Repair],
 ) {
-  require history.is_replay(earlier, uploaded, decisions), goes_on_with(decisions, all, repairs)
-  claim if history.is_replay(later, uploaded, all) {
+  require history.is_replay(earlier, uploaded, decisions), accepts_each(added, repairs)
+  claim if history.is_replay(later, uploaded, decisions + added) {
     history.is_replay(later, earlier, accepting(repairs))
   }
 
-  replays_agree(earlier, later, uploaded, decisions, all, repairs)
+  replays_agree(earlier, later, uploaded, decisions, added, repairs)
 }
 
 proof fn replays_agree(
@@ -157,18 +97,19 @@ proof fn replays_agree(
   later: Record,
   uploaded: Record,
   decisions: [Decision],
-  all: [Decision],
+  added: [Decision],
   repairs: [Repair],
 ) {
-  require history.is_replay(earlier, uploaded, decisions), goes_on_with(decisions, all, repairs)
-  claim history.span_after(uploaded, all) == history.span_after(earlier, accepting(repairs))
+  require history.is_replay(earlier, uploaded, decisions), accepts_each(added, repairs)
+  claim history.span_after(uploaded, decisions + added)
+    == history.span_after(earlier, accepting(repairs))
   claim every day: Int {
-    history.reading_after(uploaded, all, day)
+    history.reading_after(uploaded, decisions + added, day)
       == history.reading_after(earlier, accepting(repairs), day)
   }
 
   claim every at, _ in later.days {
-    history.reading_after(uploaded, all, later.first + at)
+    history.reading_after(uploaded, decisions + added, later.first + at)
       == history.reading_after(earlier, accepting(repairs), later.first + at)
   }
 
@@ -178,7 +119,7 @@ proof fn replays_agree(
       later,
       uploaded,
       decisions,
-      all[..all.size - 1],
+      added[..added.size - 1],
       repairs[..repairs.size - 1],
     )
   } else {
@@ -201,7 +142,7 @@ pub proof fn next_row_adds_decision(before: State, after: State, gauge: Str, dec
   require before.decisions.row((gauge, count)) is none,
     after.decisions.row((gauge, count)) == decision
 
-  claim adds_decision(before, after, gauge, decision)
+  claim adds_decisions(before, after, gauge, [decision])
 
   prove after.decisions.count_in(:under(gauge)) == count + 1
   prove every other: Text {

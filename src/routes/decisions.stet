@@ -62,7 +62,7 @@ fn accept(owner: Owner, request: Request, gauge: Str, repair: Str, seen: Accepta
 
 fn accept_as_seen(edit state: State, tx: Tx, gauge: Str, repair: Str, token: Str) -> Decision {
   claim if succeeds {
-    preview.adds_decision(old state, state, gauge, result) and history.is_in_effect_spec(result)
+    preview.adds_decisions(old state, state, gauge, [result]) and history.is_in_effect_spec(result)
   }
 
   claim if succeeds { preview.token_for(result.changes) == token }
@@ -80,7 +80,16 @@ fn accept_as_seen(edit state: State, tx: Tx, gauge: Str, repair: Str, token: Str
   }
 
   decision = decide(edit state, tx, gauge, proposal, :accepted, changes)
-  proof preview.acceptance_comes_true(old state, state, gauge, decision, baseline, found.readings)
+  proof preview.repairs_come_true(
+    old state,
+    state,
+    gauge,
+    [decision],
+    [proposal],
+    changes,
+    baseline,
+    found.readings,
+  )
   decision
 }
 
@@ -98,13 +107,15 @@ fn accept_routine_weekends(edit state: State, tx: Tx, gauge: Str) -> Tally {
 
   // It accepts nothing but this gauge's proposed weekend totals, and does nothing else.
   claim if succeeds {
-    any accepted: List<Repair> {
-      preview.accepts_all(old state, state, gauge, accepted)
-        and result.accepted == accepted.size
+    any added: List<Decision> {
+      preview.adds_decisions(old state, state, gauge, added)
+        and result.accepted == added.size
         and any inspection.inspect(seen, inspected) returned found {
-          identical(seen, old state)
-            and inspected == gauge
-            and every made in accepted { made.kind is :weekend_total and found.proposals.has(made) }
+          identical(seen, old state) and inspected == gauge and every made in added {
+            history.is_in_effect_spec(made)
+              and made.repair.kind is :weekend_total
+              and found.proposals.has(made.repair)
+          }
         }
     }
   }
@@ -122,9 +133,11 @@ fn accept_routine_weekends(edit state: State, tx: Tx, gauge: Str) -> Tally {
   baseline = Baseline(state, gauge, found.readings)
   never_rejected = history.without_rejected_weekends(weekends, state.history(gauge))
   routine = baseline.routine_among(never_rejected)
+  spec var added: List<Decision> = []
   for at, weekend in routine {
     invariant state.has_decisions(gauge, state.decisions.count_in(:under(gauge)))
-    invariant preview.accepts_all(old state, state, gauge, routine[..at])
+    invariant preview.adds_decisions(old state, state, gauge, added)
+    invariant preview.accepts_each(added, routine[..at])
     invariant every key: (Text, Int) {
       state.decisions.row(key) == (old state).decisions.row(key)
         or (old state).decisions.row(key) is none
@@ -134,10 +147,27 @@ fn accept_routine_weekends(edit state: State, tx: Tx, gauge: Str) -> Tally {
           and made.changes == []
     }
 
-    _ = decide(edit state, tx, gauge, weekend, :accepted, [])
+    decision = decide(edit state, tx, gauge, weekend, :accepted, [])
+    spec added += [decision]
   }
 
-  proof preview.routine_changes_nothing(old state, state, gauge, routine, baseline, found.readings)
+  prove added.size == routine.size
+  prove every made in added {
+    history.is_in_effect_spec(made)
+      and made.repair.kind is :weekend_total
+      and found.proposals.has(made.repair)
+  }
+
+  proof preview.repairs_come_true(
+    old state,
+    state,
+    gauge,
+    added,
+    routine,
+    [],
+    baseline,
+    found.readings,
+  )
   Tally { accepted: routine.size, left: weekends.size - routine.size }
 }
 
@@ -149,7 +179,7 @@ fn reject(owner: Owner, request: Request, gauge: Str, repair: Str) -> Response {
 
 fn turn_down(edit state: State, tx: Tx, gauge: Str, repair: Str) -> Decision {
   claim if succeeds {
-    preview.adds_decision(old state, state, gauge, result) and result.verdict is :rejected
+    preview.adds_decisions(old state, state, gauge, [result]) and result.verdict is :rejected
   }
 
   claim if succeeds {
@@ -171,7 +201,7 @@ fn decide(
   changes: [Change],
 ) -> Decision {
   proved require state.has_decisions(gauge, state.decisions.count_in(:under(gauge)))
-  claim preview.adds_decision(old state, state, gauge, result)
+  claim preview.adds_decisions(old state, state, gauge, [result])
   claim result.repair == proposal
     and result.verdict == verdict
     and result.changes == changes
